@@ -1,0 +1,54 @@
+// What a manager remembers of the director, and how afraid that has left them.
+import ./news { Fear, most_fear }
+
+pub type Reaction = praise | forgive | blame
+
+// What the manager had just done. If they were `caught`, a visit found a fault that they had passed
+// as ready.
+pub type Occasion = good_news | bad_news | caught
+
+pub data Memory { week: Int, reaction: Reaction, occasion: Occasion }
+
+// Praise teaches people to do more of whatever they were praised for.
+table fear_added(reaction: Reaction, occasion: Occasion) -> Int {
+  :praise  | :good_news => 1
+  :praise  | :bad_news  => -2
+  :praise  | :caught    => 2
+  :forgive | :good_news => 0
+  :forgive | :bad_news  => -1
+  :forgive | :caught    => -3
+  :blame   | :good_news => 2
+  :blame   | :bad_news  => 4
+  :blame   | :caught    => 3
+}
+
+fn fear_after(fear: Fear, memory: Memory) -> Fear {
+  (fear + fear_added(memory.reaction, memory.occasion)).clamp(0, most_fear)
+}
+
+spec fn fear_from(temperament: Fear, memories: [Memory]) -> Fear {
+  latest = memories.last() else return temperament
+  fear_after(fear_from(temperament, memories[..memories.size - 1]), latest)
+}
+
+pub type Mind { temperament: Fear, pub readonly fear: Fear, pub readonly memories: List<Memory> }
+  // Nothing but their own memories moves a manager's fear from where it began.
+  claim @fear == fear_from(@temperament, @memories)
+
+pub fn Mind.new(temperament: Fear) -> Mind {
+  claim result.fear == temperament and result.memories.is_empty()
+
+  Mind { temperament, fear: temperament, memories: [] }
+}
+
+pub fn Mind.remember(edit self, memory: Memory) {
+  claim @memories == old @memories + [memory]
+  claim match (memory.reaction, memory.occasion) {
+    (:forgive, :good_news) => @fear == old @fear
+    (:forgive, _) | (:praise, :bad_news) => @fear < old @fear or @fear == 0
+    (:blame, _) | (:praise, _) => @fear > old @fear or @fear == most_fear
+  }
+
+  @fear = fear_after(@fear, memory)
+  @memories.push(memory)
+}
