@@ -1,21 +1,33 @@
 // The project, week by week, and all that its director can do. The faults are private, so a view
 // can learn of one only from a memo or a visit.
 import random
+import ./budget { LaunchWeek, cost_of_a_delay, reserve_after_booking }
 import ./bulletin { Bulletin, Minds }
 import ./chart { Manager, Mirror }
-import ./fault { Faults, Week, condition_of, draw_faults, last_polishing_week, last_week }
+import ./fault {
+  Fault, Faults, Week, bill_for, condition_of, draw_faults, last_week, weeks_to_repair,
+}
 import ./mind { Mind }
-import ./news { Condition }
+import ./news { Condition, Severity }
 
-pub type LaunchWeek = Int where last_polishing_week <= it <= last_week
-
-pub type Refusal = visit_used | launch_is_due
+pub type Refusal =
+  | visit_used
+  | launch_is_due
+  | no_fault_known
+  | too_costly(bill: Int)
+  | no_later_date
 
 pub data Visit { mirror: Mirror, memo_said: Condition, found: Condition }
 
+// The `estimate` came from what the director knew, and the `bill` from the truth.
+pub data Order { mirror: Mirror, week: Week, estimate: Int, bill: Int, back_in_week: Int }
+
 pub type Project {
   pub readonly week: Week = 1,
+  pub readonly booked_week: LaunchWeek,
   pub readonly launch_week: LaunchWeek,
+  pub readonly reserve: Int,
+  pub readonly orders: List<Order> = [],
   pub readonly visits: Map<Week, Visit> = Map(),
   faults: Faults,
   minds: Minds,
@@ -23,6 +35,13 @@ pub type Project {
 }
   claim @week <= @launch_week and @archive.size == @week
   claim every i, bulletin in @archive { bulletin.week == i + 1 }
+
+  // The reserve is never overdrawn, and every million is accounted for.
+  claim @reserve >= 0
+  claim @reserve
+    == reserve_after_booking(@booked_week)
+      - cost_of_a_delay * (@launch_week - @booked_week)
+      - @orders.sum(order => order.bill)
 
   // A memo that has been sent is never rewritten.
   claim every method {
@@ -38,7 +57,14 @@ pub fn Project.new(seed: u32, launch_week: LaunchWeek) -> Project {
 }
 
 pub fn Project.with_faults(faults: Faults, minds: Minds, launch_week: LaunchWeek) -> Project {
-  Project { launch_week, faults, minds, archive: [Bulletin { week: 1, faults, minds }] }
+  Project {
+    booked_week: launch_week,
+    launch_week,
+    reserve: reserve_after_booking(launch_week),
+    faults,
+    minds,
+    archive: [Bulletin { week: 1, faults, minds }],
+  }
 }
 
 // What this week's memo says of a mirror.
@@ -65,7 +91,7 @@ pub fn Project.visit(edit self, mirror: Mirror) {
   @visits[@week] = Visit { mirror, memo_said: @memo(mirror), found }
 }
 
-spec fn is_true_of(condition: Condition, record: fault.Fault?, week: Week) -> Bool {
+spec fn is_true_of(condition: Condition, record: Fault?, week: Week) -> Bool {
   fault = record else return condition == :sound
   match condition {
     :sound => week < fault.began
@@ -76,6 +102,60 @@ spec fn is_true_of(condition: Condition, record: fault.Fault?, week: Week) -> Bo
     :in_repair(back) => fault.back_in_week() == back and week < back
     :repaired => fault.is_repaired_by(week)
   }
+}
+
+pub fn Project.order_for(self, mirror: Mirror) -> Order? {
+  @orders.first_where(order => order.mirror == mirror)
+}
+
+pub fn Project.has_seen_fault(self, mirror: Mirror) -> Bool {
+  @visits.any((_, visit) => visit.mirror == mirror and visit.found is :faulty(_))
+}
+
+// How bad the director believes a mirror is, or none if there's no known fault to repair. A fault
+// that has been seen in person is known for good, but one that a memo admitted can be taken back.
+pub fn Project.known_severity(self, mirror: Mirror) -> Severity? {
+  :faulty(trouble) = condition_of(mirror, @faults, @week) else return none
+  if @has_seen_fault(mirror) { return trouble.severity }
+  if @memo(mirror).admits_trouble() { @memo(mirror).severity() } else { none }
+}
+
+pub fn Project.order_repair(edit self, mirror: Mirror) {
+  spec truth = condition_of(mirror, old @faults, old @week)
+  spec is_known = old @has_seen_fault(mirror) or old @memo(mirror).admits_trouble()
+  claim succeeds
+    == (truth is :faulty(_) and is_known and bill_for(truth.severity()) <= old @reserve)
+  claim if fails { identical(self, old self) }
+
+  // The bill is for the fault as it really is, and only that mirror's record changes.
+  claim if succeeds {
+    @reserve == old @reserve - bill_for(truth.severity())
+      and @faults.get(mirror)?.repair_ordered == some(@week)
+  }
+
+  claim every other: Mirror {
+    other == mirror or @faults.get(other) == (old @faults).get(other)
+  }
+
+  believed = @known_severity(mirror) else fail Refusal.no_fault_known
+  fault = @faults.get(mirror) else panic("a known fault has no record")
+  severity = fault.severity_in(@week)
+  bill = bill_for(severity)
+  if bill > @reserve { fail Refusal.too_costly(bill) }
+  back_in_week = @week + weeks_to_repair(severity)
+  @faults[mirror] = Fault { ..fault, repair_ordered: @week }
+  @orders.push(Order { mirror, week: @week, estimate: bill_for(believed), bill, back_in_week })
+  @reserve -= bill
+}
+
+pub fn Project.delay_launch(edit self) {
+  claim succeeds == (old @launch_week < last_week and old @reserve >= cost_of_a_delay)
+  claim if fails { identical(self, old self) } else { @launch_week == old @launch_week + 1 }
+
+  if @launch_week == last_week { fail Refusal.no_later_date }
+  if @reserve < cost_of_a_delay { fail Refusal.too_costly(cost_of_a_delay) }
+  @launch_week += 1
+  @reserve -= cost_of_a_delay
 }
 
 pub fn Project.end_week(edit self) {

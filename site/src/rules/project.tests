@@ -41,3 +41,47 @@ test "in the first week, all mirrors are reported ready" (seed: u32) {
   project = Project(seed, 10)
   expect Mirror.all.all(mirror => not project.memo(mirror).admits_trouble())
 }
+
+test "a repair can't be ordered for a fault that nobody has admitted or seen" {
+  var project = sample(8)
+  expect project.order_repair(:b3) fails Refusal.no_fault_known
+  project.visit(:b3)
+  project.order_repair(:b3)
+  expect project.orders == [Order { mirror: :b3, week: 1, estimate: 10, bill: 10, back_in_week: 3 }]
+  expect project.order_repair(:b3) fails Refusal.no_fault_known
+}
+
+test "a repair that's ordered from a memo is estimated from the memo, and billed in full" {
+  var project = sample(4)
+  project.skip_to(6)
+
+  // The team writes 60, and the three managers make that 48, 37 and 28.
+  expect project.memo(:b3) == hazy(28)
+  project.order_repair(:b3)
+  expect project.orders == [Order { mirror: :b3, week: 6, estimate: 7, bill: 15, back_in_week: 8 }]
+  expect project.reserve == 135
+  project.end_week()
+  expect project.memo(:b3) == :in_repair(8)
+  project.end_week()
+  expect project.memo(:b3) == :repaired
+}
+
+test "a repair that the reserve can't cover is refused" {
+  var faults = Faults()
+  for mirror in Mirror.all {
+    faults[mirror] = Fault { kind: :warp, began: 1, first_severity: 40 }
+  }
+
+  var project = Project.with_faults(faults, List.filled(10, Mind(0)), 15)
+  project.skip_to(15)
+  for mirror in Mirror.all[..5] { project.order_repair(mirror) }
+  expect project.reserve == 10
+  expect project.order_repair(:c6) fails Refusal.too_costly(24)
+}
+
+test "the launch can be put off, at a price, until week 16" {
+  var project = sample(5, launch_week: 15)
+  project.delay_launch()
+  expect (project.launch_week, project.reserve) == (16, 123)
+  expect project.delay_launch() fails Refusal.no_later_date
+}
