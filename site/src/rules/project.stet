@@ -1,14 +1,16 @@
 // The project, week by week, and all that its director can do. The faults are private, so a view
 // can learn of one only from a memo or a visit.
 import random
-import ./budget { LaunchWeek, cost_of_a_delay, reserve_after_booking }
+import ./budget { LaunchWeek, cost_of_a_delay, docked_for, reserve_after_booking }
 import ./bulletin { Bulletin, Minds }
 import ./chart { Manager, Mirror }
 import ./fault {
   Fault, Faults, Week, bill_for, condition_of, draw_faults, last_week, weeks_to_repair,
 }
-import ./mind { Mind }
-import ./news { Condition, Severity }
+import ./mind { Memory, Mind, Occasion, Reaction }
+import ./news { Condition, Fear, Severity }
+
+pub const words_a_week = 2
 
 pub type Refusal =
   | visit_used
@@ -16,11 +18,16 @@ pub type Refusal =
   | no_fault_known
   | too_costly(bill: Int)
   | no_later_date
+  | no_words_left
+  | already_spoken_to
 
 pub data Visit { mirror: Mirror, memo_said: Condition, found: Condition }
 
 // The `estimate` came from what the director knew, and the `bill` from the truth.
 pub data Order { mirror: Mirror, week: Week, estimate: Int, bill: Int, back_in_week: Int }
+
+// A word with a manager, and what came of it.
+pub data Word { manager: Manager, memory: Memory, fear_before: Fear, fear_after: Fear, docked: Int }
 
 pub type Project {
   pub readonly week: Week = 1,
@@ -29,6 +36,7 @@ pub type Project {
   pub readonly reserve: Int,
   pub readonly orders: List<Order> = [],
   pub readonly visits: Map<Week, Visit> = Map(),
+  pub readonly words: List<Word> = [],
   faults: Faults,
   minds: Minds,
   archive: List<Bulletin>,
@@ -42,6 +50,7 @@ pub type Project {
     == reserve_after_booking(@booked_week)
       - cost_of_a_delay * (@launch_week - @booked_week)
       - @orders.sum(order => order.bill)
+      + @words.sum(word => word.docked)
 
   // A memo that has been sent is never rewritten.
   claim every method {
@@ -146,6 +155,57 @@ pub fn Project.order_repair(edit self, mirror: Mirror) {
   @faults[mirror] = Fault { ..fault, repair_ordered: @week }
   @orders.push(Order { mirror, week: @week, estimate: bill_for(believed), bill, back_in_week })
   @reserve -= bill
+}
+
+pub fn Project.this_weeks_words(self) -> List<Word> {
+  @words.filter(word => word.memory.week == @week)
+}
+
+// The mirror that this week's visit showed this manager to have wrongly passed as ready.
+pub fn Project.caught_over(self, manager: Manager) -> Mirror? {
+  visit = try @this_weeks_visit()
+  was_hidden = visit.found is :faulty(_) and not visit.memo_said.admits_trouble()
+  if was_hidden and manager.answers_for(visit.mirror) { visit.mirror } else { none }
+}
+
+// The mirrors of this manager's that this week's memos admit to be in trouble.
+pub fn Project.admitted_by(self, manager: Manager) -> List<Mirror> {
+  manager.mirrors().filter(mirror => @memo(mirror).admits_trouble())
+}
+
+pub fn Project.occasion(self, manager: Manager) -> Occasion {
+  if @caught_over(manager) is not none { return :caught }
+  if @admitted_by(manager).is_empty() { :good_news } else { :bad_news }
+}
+
+pub fn Project.react(edit self, manager: Manager, reaction: Reaction) {
+  spec spoken = old @this_weeks_words()
+  spec memory = Memory { week: old @week, reaction, occasion: old @occasion(manager) }
+  claim succeeds == (spoken.size < words_a_week and not spoken.any(word => word.manager == manager))
+  claim if fails { identical(self, old self) }
+
+  // That manager remembers it, and nobody else is affected.
+  claim if succeeds {
+    @mind(manager).memories == old @mind(manager).memories + [memory]
+  }
+
+  claim every other: Manager {
+    other == manager or identical(@mind(other), old @mind(other))
+  }
+
+  claim identical(@faults, old @faults)
+
+  words = @this_weeks_words()
+  if words.any(word => word.manager == manager) { fail Refusal.already_spoken_to }
+  if words.size >= words_a_week { fail Refusal.no_words_left }
+  occasion = @occasion(manager)
+  remembered = Memory { week: @week, reaction, occasion }
+  fear_before = @mind(manager).fear
+  @minds[Int(manager)].remember(remembered)
+  fear_after = @minds[Int(manager)].fear
+  docked = docked_for(reaction, occasion)
+  @words.push(Word { manager, memory: remembered, fear_before, fear_after, docked })
+  @reserve += docked
 }
 
 pub fn Project.delay_launch(edit self) {

@@ -85,3 +85,46 @@ test "the launch can be put off, at a price, until week 16" {
   expect (project.launch_week, project.reserve) == (16, 123)
   expect project.delay_launch() fails Refusal.no_later_date
 }
+
+test "a visit that finds a hidden fault catches the three managers above it, for that week" {
+  var project = sample(8)
+  project.visit(:b3)
+  expect Manager.all.filter(it => project.occasion(it) == :caught) == [:nkechi, :desmond, :conrad]
+  project.end_week()
+  expect Manager.all.all(it => project.occasion(it) == :good_news)
+}
+
+test "nobody is caught by a visit to a fault that they admitted" {
+  var project = sample(0)
+  project.visit(:b3)
+  expect project.occasion(:nkechi) == :bad_news and project.occasion(:walt) == :good_news
+}
+
+test "a reaction changes next week's memo, and not this week's" {
+  var forgiving = sample(5), blaming = sample(5)
+  forgiving.visit(:b3)
+  blaming.visit(:b3)
+  for manager in [Manager.nkechi, :desmond] {
+    forgiving.react(manager, :forgive)
+    blaming.react(manager, :blame)
+  }
+
+  expect forgiving.memo(:b3) == hazy(10) and blaming.memo(:b3) == hazy(10)
+  expect (forgiving.reserve, blaming.reserve) == (150, 156)
+  forgiving.end_week()
+  blaming.end_week()
+
+  // From 44, it goes by 38 and 33 to 23, or by 26 and 12 to nothing.
+  expect forgiving.memo(:b3) == hazy(23) and blaming.memo(:b3) == :sound
+}
+
+test "there's time for a word with two different managers each week" {
+  var project = sample(5)
+  project.react(:walt, :blame)
+  expect project.reserve == 150
+  expect project.react(:walt, :forgive) fails Refusal.already_spoken_to
+  project.react(:suki, :praise)
+  expect project.react(:odile, :praise) fails Refusal.no_words_left
+  project.end_week()
+  project.react(:walt, :forgive)
+}
