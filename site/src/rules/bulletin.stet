@@ -61,3 +61,7 @@ pub fn Bulletin.trail(self, mirror: Mirror) -> Trail {
 }
 
 pub fn Bulletin.trails(self) -> List<Trail> { Mirror.all.map(mirror => @trail(mirror)) }
+
+pub fn Bulletin.severity_written(self) -> Int { @trails().sum(trail => Int(trail.note.severity())) }
+
+pub fn Bulletin.severity_told(self) -> Int { @trails().sum(trail => Int(trail.memo.severity())) }

@@ -1,14 +1,16 @@
 // The project, week by week, and all that its director can do. The faults are private, so a view
-// can learn of one only from a memo or a visit.
+// can learn of one only from a memo, a visit or the debrief.
 import random
 import ./budget { LaunchWeek, cost_of_a_delay, docked_for, reserve_after_booking }
 import ./bulletin { Bulletin, Minds }
 import ./chart { Manager, Mirror }
+import ./debrief { Debrief }
 import ./fault {
   Fault, Faults, Week, bill_for, condition_of, draw_faults, last_week, weeks_to_repair,
 }
 import ./mind { Memory, Mind, Occasion, Reaction }
 import ./news { Condition, Fear, Severity }
+import ./picture { flaws_at_launch }
 
 pub const words_a_week = 2
 
@@ -20,6 +22,8 @@ pub type Refusal =
   | no_later_date
   | no_words_left
   | already_spoken_to
+  | too_early
+  | has_launched
 
 pub data Visit { mirror: Mirror, memo_said: Condition, found: Condition }
 
@@ -37,6 +41,7 @@ pub type Project {
   pub readonly orders: List<Order> = [],
   pub readonly visits: Map<Week, Visit> = Map(),
   pub readonly words: List<Word> = [],
+  pub readonly has_launched: Bool = false,
   faults: Faults,
   minds: Minds,
   archive: List<Bulletin>,
@@ -52,10 +57,25 @@ pub type Project {
       - @orders.sum(order => order.bill)
       + @words.sum(word => word.docked)
 
+  // It goes on its date, and nothing can be done about it afterward.
+  claim if @has_launched { @week == @launch_week }
+  claim every method {
+    if old @has_launched { identical(self, old self) }
+  }
+
+  // No fault is ever added to the record, struck from it or rewritten, apart from its repair.
+  claim every method {
+    every mirror: Mirror {
+      as_built(@faults.get(mirror)) == as_built((old @faults).get(mirror))
+    }
+  }
+
   // A memo that has been sent is never rewritten.
   claim every method {
     every i, bulletin in old @archive { i < @archive.size and identical(@archive[i], bulletin) }
   }
+
+spec fn as_built(record: Fault?) -> Fault? { Fault { ..try record, repair_ordered: none } }
 
 // The same seed gives the same faults and the same temperaments, whatever the director does.
 pub fn Project.new(seed: u32, launch_week: LaunchWeek) -> Project {
@@ -84,7 +104,7 @@ pub fn Project.mind(self, manager: Manager) -> read Mind { @minds[Int(manager)] 
 pub fn Project.this_weeks_visit(self) -> Visit? { @visits.get(@week) }
 
 pub fn Project.visit(edit self, mirror: Mirror) {
-  claim succeeds == not (old @visits).has(@week)
+  claim succeeds == (not @has_launched and not (old @visits).has(@week))
   claim if fails { identical(self, old self) }
   claim identical(self, Project { ..old self, visits: @visits })
 
@@ -95,6 +115,7 @@ pub fn Project.visit(edit self, mirror: Mirror) {
       and is_true_of(visit.found, @faults.get(mirror), @week)
   }
 
+  if @has_launched { fail Refusal.has_launched }
   if @visits.has(@week) { fail Refusal.visit_used }
   found = condition_of(mirror, @faults, @week)
   @visits[@week] = Visit { mirror, memo_said: @memo(mirror), found }
@@ -133,7 +154,10 @@ pub fn Project.order_repair(edit self, mirror: Mirror) {
   spec truth = condition_of(mirror, old @faults, old @week)
   spec is_known = old @has_seen_fault(mirror) or old @memo(mirror).admits_trouble()
   claim succeeds
-    == (truth is :faulty(_) and is_known and bill_for(truth.severity()) <= old @reserve)
+    == (not @has_launched
+      and truth is :faulty(_)
+      and is_known
+      and bill_for(truth.severity()) <= old @reserve)
   claim if fails { identical(self, old self) }
 
   // The bill is for the fault as it really is, and only that mirror's record changes.
@@ -146,6 +170,7 @@ pub fn Project.order_repair(edit self, mirror: Mirror) {
     other == mirror or @faults.get(other) == (old @faults).get(other)
   }
 
+  if @has_launched { fail Refusal.has_launched }
   believed = @known_severity(mirror) else fail Refusal.no_fault_known
   fault = @faults.get(mirror) else panic("a known fault has no record")
   severity = fault.severity_in(@week)
@@ -181,7 +206,10 @@ pub fn Project.occasion(self, manager: Manager) -> Occasion {
 pub fn Project.react(edit self, manager: Manager, reaction: Reaction) {
   spec spoken = old @this_weeks_words()
   spec memory = Memory { week: old @week, reaction, occasion: old @occasion(manager) }
-  claim succeeds == (spoken.size < words_a_week and not spoken.any(word => word.manager == manager))
+  claim succeeds
+    == (not @has_launched
+      and spoken.size < words_a_week
+      and not spoken.any(word => word.manager == manager))
   claim if fails { identical(self, old self) }
 
   // That manager remembers it, and nobody else is affected.
@@ -195,6 +223,7 @@ pub fn Project.react(edit self, manager: Manager, reaction: Reaction) {
 
   claim identical(@faults, old @faults)
 
+  if @has_launched { fail Refusal.has_launched }
   words = @this_weeks_words()
   if words.any(word => word.manager == manager) { fail Refusal.already_spoken_to }
   if words.size >= words_a_week { fail Refusal.no_words_left }
@@ -209,9 +238,11 @@ pub fn Project.react(edit self, manager: Manager, reaction: Reaction) {
 }
 
 pub fn Project.delay_launch(edit self) {
-  claim succeeds == (old @launch_week < last_week and old @reserve >= cost_of_a_delay)
+  claim succeeds
+    == (not @has_launched and old @launch_week < last_week and old @reserve >= cost_of_a_delay)
   claim if fails { identical(self, old self) } else { @launch_week == old @launch_week + 1 }
 
+  if @has_launched { fail Refusal.has_launched }
   if @launch_week == last_week { fail Refusal.no_later_date }
   if @reserve < cost_of_a_delay { fail Refusal.too_costly(cost_of_a_delay) }
   @launch_week += 1
@@ -232,4 +263,32 @@ pub fn Project.end_week(edit self) {
   if @week == @launch_week { fail Refusal.launch_is_due }
   @week += 1
   @archive.push(Bulletin { week: @week, faults: @faults, minds: @minds })
+}
+
+pub fn Project.launch(edit self) {
+  claim succeeds == (@week == @launch_week and not old @has_launched)
+  claim identical(self, Project { ..old self, has_launched: succeeds or old @has_launched })
+
+  if @has_launched { fail Refusal.has_launched }
+  if @week < @launch_week { fail Refusal.too_early }
+  @has_launched = true
+}
+
+pub fn Project.debrief(self) -> Debrief? {
+  claim (result is not none) == @has_launched
+  claim if result is some(it) {
+    identical(it.faults, @faults)
+      and it.flaws == flaws_at_launch(@faults, @launch_week)
+      and identical(it.archive, @archive)
+  }
+
+  if not @has_launched { return none }
+  flaws = flaws_at_launch(@faults, @launch_week)
+  Debrief {
+    launch_week: @launch_week,
+    reserve: @reserve,
+    faults: @faults,
+    flaws,
+    archive: @archive,
+  }
 }

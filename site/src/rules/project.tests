@@ -128,3 +128,19 @@ test "there's time for a word with two different managers each week" {
   project.end_week()
   project.react(:walt, :forgive)
 }
+
+test "the launch waits for its date, and opens the archive" {
+  var project = sample(0, launch_week: 8)
+  project.order_repair(:b3)
+  expect project.launch() fails Refusal.too_early
+  project.skip_to(8)
+  expect project.debrief() is none
+  project.launch()
+  debrief = project.debrief() else panic("no debrief")
+  expect debrief.flaws == [picture.Flaw { mirror: :a1, kind: :scratch, severity: 44 }]
+  expect (debrief.sharpness(), debrief.months(), debrief.galaxies()) == (90, 134, 10_854)
+
+  // The notes came to 40 for B3 and 204 for A1, and the memos to 36 and 182.
+  expect debrief.truth_heard() == 89
+  expect project.order_repair(:a1) fails Refusal.has_launched
+}

@@ -1,0 +1,30 @@
+// Everything that the inquiry opens once the telescope has gone.
+import ./bulletin { Bulletin }
+import ./fault { Faults, Week }
+import ./picture { Flaw }
+
+pub data Debrief {
+  launch_week: Week,
+  reserve: Int,
+  faults: Faults,
+  flaws: List<Flaw>,
+  archive: List<Bulletin>,
+}
+
+pub fn Debrief.sharpness(self) -> Int { picture.sharpness(@flaws) }
+
+pub fn Debrief.months(self) -> Int { picture.months_of_observing(@reserve) }
+
+pub fn Debrief.galaxies(self) -> Int { picture.galaxies_found(@sharpness(), @months()) }
+
+pub fn Debrief.bulletin(self, week: Week) -> read Bulletin { @archive[week - 1] }
+
+// The percentage of all the severity in the teams' notes that reached the director's memos.
+pub fn Debrief.truth_heard(self) -> Int {
+  written = @archive.sum(bulletin => bulletin.severity_written())
+  if written == 0 {
+    100
+  } else {
+    100 * @archive.sum(bulletin => bulletin.severity_told()) / written
+  }
+}

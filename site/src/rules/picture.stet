@@ -1,0 +1,58 @@
+// The first picture, and what the telescope goes on to be worth.
+import ./chart { Mirror }
+import ./fault { Faults, Week }
+import ./news { Kind, Severity }
+
+pub data Flaw { mirror: Mirror, kind: Kind, severity: Severity }
+
+pub fn flaws_at_launch(faults: Faults, week: Week) -> List<Flaw> {
+  // Every flaw matches a recorded fault that wasn't repaired in time.
+  claim every flaw in result {
+    faults.get(flaw.mirror) is some(fault)
+      and not fault.is_repaired_by(week)
+      and flaw.kind == fault.kind
+      and flaw.severity == fault.severity_in(week)
+  }
+
+  // Every such fault shows exactly once, and no other mirror shows anything.
+  claim every mirror: Mirror {
+    result.count(flaw => flaw.mirror == mirror) == if is_left(mirror, faults, week) { 1 } else { 0 }
+  }
+
+  var flaws = List<Flaw>()
+  for i, mirror in Mirror.all {
+    invariant every other: Mirror {
+      flaws.count(flaw => flaw.mirror == other)
+        == if Int(other) < i and is_left(other, faults, week) { 1 } else { 0 }
+    }
+
+    fault = faults.get(mirror) else continue
+    if fault.is_repaired_by(week) { continue }
+    flaws.push(Flaw { mirror, kind: fault.kind, severity: fault.severity_in(week) })
+  }
+
+  flaws
+}
+
+spec fn is_left(mirror: Mirror, faults: Faults, week: Week) -> Bool {
+  faults.get(mirror) is some(fault) and not fault.is_repaired_by(week)
+}
+
+// This much severity, over all the flaws, halves the sharpness.
+const halving_severity = 400
+
+// As a percentage.
+pub fn sharpness(flaws: [Flaw]) -> Int {
+  claim 0 <= result <= 100
+  claim (result == 100) == flaws.all(flaw => flaw.severity == 0)
+
+  100 * halving_severity / (halving_severity + flaws.sum(flaw => Int(flaw.severity)))
+}
+
+// Five years are paid for already, and every two million left in the reserve buys a month more.
+pub fn months_of_observing(reserve: Int) -> Int { 60 + reserve / 2 }
+
+// This is the score. A faint galaxy needs a sharp picture, so the sharpness counts twice.
+pub fn galaxies_found(sharpness_percent: Int, months: Int) -> Int {
+  sharpness_percent * sharpness_percent * months / 100
+}
