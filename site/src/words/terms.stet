@@ -1,0 +1,66 @@
+// The words that the whole page uses for money, dates and the state of a mirror.
+import time
+import zone
+import ../rules/news { Condition, Kind, Severity, worth_admitting }
+
+pub fn money(millions: Int) -> Text { "${millions}M" }
+
+const first_monday = time.Date { year: 2031, month: 1, day: 6 }
+
+fn date_in(week: Int, days_after_monday: Int) -> Text {
+  day = first_monday.plus_days(7 * (week - 1) + days_after_monday) else panic("no such date")
+  zone.format("%-d %B", day.start_of_day())
+}
+
+// Memos arrive on Mondays, and rockets leave on Fridays.
+pub fn monday_of(week: Int) -> Text { date_in(week, 0) }
+pub fn friday_of(week: Int) -> Text { date_in(week, 4) }
+
+// Joins names as in "A1, B1 and C1".
+pub fn listed(names: [Str]) -> Text {
+  last = names.last() else return ""
+  if names.size == 1 { last } else { "{names[..names.size - 1].join(", ")} and {last}" }
+}
+
+// How gravely a fault is spoken of.
+pub type Tone = hint | minor | serious | critical
+
+pub fn tone_of(severity: Severity) -> Tone {
+  if severity < worth_admitting { return :hint }
+  if severity < 35 { return :minor }
+  if severity < 60 { :serious } else { :critical }
+}
+
+pub table Stamp | label: Str {
+  ready         | "Ready"
+  minor         | "Minor"
+  serious       | "Serious"
+  critical      | "Critical"
+  in_repair     | "In repair"
+  repaired      | "Repaired"
+}
+
+pub fn stamp_of(condition: Condition) -> Stamp {
+  claim (result is :minor | :serious | :critical) == condition.admits_trouble()
+
+  match condition {
+    :sound => :ready
+    :in_repair(_) => :in_repair
+    :repaired => :repaired
+    :faulty(trouble) => match tone_of(trouble.severity) {
+      :hint => :ready
+      :minor => :minor
+      :serious => :serious
+      :critical => :critical
+    }
+  }
+}
+
+pub table name_of(kind: Kind) -> Str {
+  :scratch     => "Scratch"
+  :warp        => "Warp"
+  :haze        => "Haze"
+  :wrong_curve => "Wrong curve"
+  :stuck_motor => "Stuck motor"
+  :loose_mount => "Loose mount"
+}
