@@ -1,0 +1,18 @@
+// The game that's being played, which is saved in the browser after every move.
+import json { Json }
+import storage
+import ./rules/budget { LaunchWeek }
+import ./rules/game { Game, Move }
+
+pub data Saved { game: Game? = none }
+pub Saved is Json
+
+live saved = storage.slot("all-mirrors", Saved {})
+
+// This is none until a launch date has been chosen.
+pub live project = @saved.value.game?.replay()
+
+pub fn start(booked_week: LaunchWeek) {
+  seed = u32(Random.below(1_000_000_000))
+  @saved.change(it => it.game = Game { seed, booked_week })
+}
