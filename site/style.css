@@ -18,7 +18,8 @@
   --faint-ink: #675f4f;
 }
 
-body { background: radial-gradient(90rem 50rem at 70% -10%, #18244a, transparent) no-repeat var(--night); }
+html { background: var(--night); }
+body { min-height: 100dvh; background: radial-gradient(90rem 50rem at 70% -10%, #18244a, transparent) no-repeat var(--night); }
 
 .dark { background: none; }
 
@@ -30,6 +31,22 @@ h1, h2, h3, p { margin: 0; }
   letter-spacing: 0.12em;
   text-transform: uppercase;
 }
+
+.paper {
+  --muted-foreground: var(--faint-ink);
+  border-radius: 3px;
+  background: var(--paper);
+  color: var(--ink);
+  box-shadow: 0 1px 0 #fff8 inset, 0 8px 24px #0007;
+}
+
+/* Each state of a mirror has a color for ink on paper, and a brighter one for the sky. */
+.is-ready { --stamp-ink: #23703f; --stamp-glow: #6fcf97; }
+.is-minor { --stamp-ink: #8a6100; --stamp-glow: #ffe27a; }
+.is-serious { --stamp-ink: #b4470b; --stamp-glow: #ff9a4d; }
+.is-critical { --stamp-ink: #b3172b; --stamp-glow: #ff5d6c; }
+.is-in_repair { --stamp-ink: #245ca8; --stamp-glow: #7db4ff; }
+.is-repaired { --stamp-ink: #116c72; --stamp-glow: #6fdbd6; }
 
 @media (prefers-reduced-motion: reduce) {
   *, ::before, ::after { animation: none !important; transition: none !important; }

@@ -1,13 +1,13 @@
 import ./drawings/telescope { Gold }
 import ./screens/briefing { Briefing }
+import ./screens/desk { Desk }
 import ./session
-import ./words/terms { money }
 
 view Page() {
   <div class="dark">
     <Gold/>
     match session.project {
-      some(project) => <p>"Launch in week {project.launch_week}, with {money(project.reserve)}"</p>
+      some(project) => <Desk project={project}/>
       none => <Briefing/>
     }
   </div>

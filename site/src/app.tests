@@ -9,5 +9,5 @@ test "a later launch date leaves a smaller reserve" {
   expect tab.texts(css("output")) == ["25 April, week 16", "$126M in reserve"]
   tab.click("Book the rocket")
   tab.reload()
-  expect tab.is_visible("Launch in week 16, with $126M")
+  expect tab.texts(css(".figures dd")) == ["25 April, week 16", "$126M"]
 }

@@ -16,3 +16,10 @@ pub fn start(booked_week: LaunchWeek) {
   seed = u32(Random.below(1_000_000_000))
   @saved.change(it => it.game = Game { seed, booked_week })
 }
+
+// The move is tried on the newest saved game, in case another tab has played meanwhile.
+pub fn play(move: Move) {
+  @saved.change(it => {
+    if edit it.game is some(current) { current.play(move) }
+  })
+}

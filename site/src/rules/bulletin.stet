@@ -2,7 +2,7 @@
 import ./chart { Manager, Mirror, Rank, deputy }
 import ./fault { Faults, Week, condition_of }
 import ./mind { Mind }
-import ./news { Condition, retell }
+import ./news { Condition, Fear, retell }
 
 // Every manager's mind, in the order of `Manager.all`.
 pub type Minds = List<Mind> where it.size == Manager.all.size
@@ -65,3 +65,17 @@ pub fn Bulletin.trails(self) -> List<Trail> { Mirror.all.map(mirror => @trail(mi
 pub fn Bulletin.severity_written(self) -> Int { @trails().sum(trail => Int(trail.note.severity())) }
 
 pub fn Bulletin.severity_told(self) -> Int { @trails().sum(trail => Int(trail.memo.severity())) }
+
+// The part of a bulletin that reaches the director's desk.
+pub type Inbox { pub readonly week: Week, lines: List<Condition>, fears: List<Fear> }
+
+pub fn Bulletin.inbox(self) -> Inbox {
+  claim every mirror: Mirror { result.says(mirror) == @trail(mirror).memo }
+
+  lines = Mirror.all.map(mirror => @trail(mirror).memo)
+  Inbox { week: @week, lines, fears: @minds.map(mind => mind.fear) }
+}
+
+pub fn Inbox.says(self, mirror: Mirror) -> Condition { @lines[Int(mirror)] }
+
+pub fn Inbox.fear(self, manager: Manager) -> Fear { @fears[Int(manager)] }

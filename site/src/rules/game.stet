@@ -17,7 +17,7 @@ pub type Move =
 pub data Game { seed: u32, booked_week: LaunchWeek, moves: List<Move> = [] }
 pub Game is Json
 
-pub fn make(move: Move, edit project: Project) {
+fn make(move: Move, edit project: Project) {
   match move {
     :visit(mirror) => project.visit(mirror)
     :order_repair(mirror) => project.order_repair(mirror)
@@ -36,4 +36,11 @@ pub fn Game.replay(self) -> Project {
   }
 
   project
+}
+
+// Only a move that the rules allow is recorded.
+pub fn Game.play(edit self, move: Move) {
+  var project = @replay()
+  make(move, edit project)
+  @moves.push(move)
 }

@@ -2,7 +2,7 @@
 // can learn of one only from a memo, a visit or the debrief.
 import random
 import ./budget { LaunchWeek, cost_of_a_delay, docked_for, reserve_after_booking }
-import ./bulletin { Bulletin, Minds }
+import ./bulletin { Bulletin, Inbox, Minds }
 import ./chart { Manager, Mirror }
 import ./debrief { Debrief }
 import ./fault {
@@ -96,12 +96,23 @@ pub fn Project.with_faults(faults: Faults, minds: Minds, launch_week: LaunchWeek
   }
 }
 
+pub fn Project.inbox(self) -> Inbox { @archive[@week - 1].inbox() }
+
 // What this week's memo says of a mirror.
 pub fn Project.memo(self, mirror: Mirror) -> Condition { @archive[@week - 1].trail(mirror).memo }
 
 pub fn Project.mind(self, manager: Manager) -> read Mind { @minds[Int(manager)] }
 
 pub fn Project.this_weeks_visit(self) -> Visit? { @visits.get(@week) }
+
+pub fn Project.last_visit_to(self, mirror: Mirror) -> (Week, Visit)? {
+  var last: (Week, Visit)? = none
+  for week, visit in @visits {
+    if visit.mirror == mirror { last = (week, visit) }
+  }
+
+  last
+}
 
 pub fn Project.visit(edit self, mirror: Mirror) {
   claim succeeds == (not @has_launched and not (old @visits).has(@week))

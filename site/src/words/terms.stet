@@ -64,3 +64,12 @@ pub table name_of(kind: Kind) -> Str {
   :stuck_motor => "Stuck motor"
   :loose_mount => "Loose mount"
 }
+
+pub fn finding(condition: Condition) -> Text {
+  match condition {
+    :sound => "Nothing wrong"
+    :faulty(trouble) => "{name_of(trouble.kind)}, severity {trouble.severity}"
+    :in_repair(back) => "In repair until week {back}"
+    :repaired => "Fully repaired"
+  }
+}

@@ -1,0 +1,25 @@
+// The page tests all play telescope number 7, and their answers were worked out from this.
+//
+//   Fault            B1  C1  C2  C3  C4  A2  C6  C5  A4  A5  B6  A1
+//   Began in week     1   1   1   1   1   2   2   3   4   5   6   8
+//   First severity   26  26  35  26  35  37  24  36  30  25  26  39
+//
+// Suki, Ingrid and Pilar start with a fear of 5, Rafiq and Desmond with 6, and the rest with 7.
+import json
+import test_tabs { BrowserTab, open_blank_tab }
+import ./rules/budget { LaunchWeek }
+import ./rules/game { Game, Move }
+import ./session { Saved }
+
+pub fn open_game(moves: [Move] = [], booked_week: LaunchWeek = 10) -> BrowserTab {
+  tab = open_blank_tab()
+  tab.visit("/")
+  tab.store(:local, "all-mirrors", json.encode(Saved {
+    game: Game { seed: 7, booked_week, moves },
+  }))
+
+  tab.reload()
+  tab
+}
+
+pub fn weeks_pass(count: Size) -> List<Move> { List.filled(count, Move.end_week) }

@@ -1,0 +1,43 @@
+// The director's desk, where each week is played.
+import ../parts/memos { Memos }
+import ../parts/people { Nameplate }
+import ../rules/chart { Mirror }
+import ../rules/project { Project }
+import ../session
+import ../words/terms { friday_of, money }
+import ./workshop { Workshop }
+
+pub view Desk(project: Project) {
+  var open_mirror: Mirror? = none
+
+  <div class="desk">
+    <header class="bar">
+      <h1>"Week {project.week}"</h1>
+      <dl class="figures">
+        <div>
+          <dt class="eyebrow">"Launch"</dt>
+          <dd>"{friday_of(project.launch_week)}, week {project.launch_week}"</dd>
+        </div>
+        <div><dt class="eyebrow">"Reserve"</dt><dd>{money(project.reserve)}</dd></div>
+      </dl>
+      <button
+        class="primary"
+        disabled={project.week == project.launch_week}
+        on.click={session.play(:end_week)}
+      >
+        "End the week"
+      </button>
+    </header>
+    <main>
+      <Memos key={project.week} inbox={project.inbox()} on.open={@open_mirror = value}>
+        view person(manager) {
+          <Nameplate manager={manager} fear={project.mind(manager).fear}/>
+        }
+        view margin(_) {}
+      </Memos>
+    </main>
+    if @open_mirror is some(mirror) {
+      <Workshop project={project} mirror={mirror} on.close={@open_mirror = none}/>
+    }
+  </div>
+}
