@@ -13,6 +13,7 @@
   --line: #2a3552;
   --dim: #a3aec8;
   --gold: #f0c459;
+  --alarm: #ff9a8a;
   --paper: #f6f0e1;
   --ink: #26221b;
   --faint-ink: #675f4f;

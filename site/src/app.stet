@@ -1,3 +1,4 @@
+import widgets/toasts
 import ./drawings/telescope { Gold }
 import ./screens/briefing { Briefing }
 import ./screens/desk { Desk }
@@ -10,5 +11,6 @@ view Page() {
       some(project) => <Desk project={project}/>
       none => <Briefing/>
     }
+    <toasts.ToastList/>
   </div>
 }

@@ -1,8 +1,10 @@
 // The game that's being played, which is saved in the browser after every move.
 import json { Json }
 import storage
+import widgets/toasts
 import ./rules/budget { LaunchWeek }
 import ./rules/game { Game, Move }
+import ./words/terms { explain }
 
 pub data Saved { game: Game? = none }
 pub Saved is Json
@@ -21,5 +23,7 @@ pub fn start(booked_week: LaunchWeek) {
 pub fn play(move: Move) {
   @saved.change(it => {
     if edit it.game is some(current) { current.play(move) }
-  })
+  }) catch refusal {
+    toasts.show(explain(refusal), kind: :warning)
+  }
 }

@@ -9,8 +9,9 @@ import ./project { Project, words_a_week }
 type Style = trusting | silent | flattering | blaming | listening
 
 fn visit_the_likeliest(edit project: Project) {
-  unknown =
-    Mirror.all.filter(it => project.known_severity(it) is none and project.order_for(it) is none)
+  unknown = Mirror.all.filter(
+    it => not project.belief(it).admits_trouble() and project.order_for(it) is none
+  )
   chosen = unknown.max_by(mirror => {
     visits = project.visits.count((_, visit) => visit.mirror == mirror)
     (project.memo(mirror).severity(), -visits)

@@ -9,7 +9,7 @@ import ./fault {
   Fault, Faults, Week, bill_for, condition_of, draw_faults, last_week, weeks_to_repair,
 }
 import ./mind { Memory, Mind, Occasion, Reaction }
-import ./news { Condition, Fear, Severity }
+import ./news { Condition, Fear }
 import ./picture { flaws_at_launch }
 
 pub const words_a_week = 2
@@ -153,12 +153,11 @@ pub fn Project.has_seen_fault(self, mirror: Mirror) -> Bool {
   @visits.any((_, visit) => visit.mirror == mirror and visit.found is :faulty(_))
 }
 
-// How bad the director believes a mirror is, or none if there's no known fault to repair. A fault
-// that has been seen in person is known for good, but one that a memo admitted can be taken back.
-pub fn Project.known_severity(self, mirror: Mirror) -> Severity? {
-  :faulty(trouble) = condition_of(mirror, @faults, @week) else return none
-  if @has_seen_fault(mirror) { return trouble.severity }
-  if @memo(mirror).admits_trouble() { @memo(mirror).severity() } else { none }
+// The best that the director knows of a mirror. A fault that has been seen in person is known for
+// good, but one that a memo admitted can be taken back by the next.
+pub fn Project.belief(self, mirror: Mirror) -> Condition {
+  truth = condition_of(mirror, @faults, @week)
+  if truth is :faulty(_) and not @has_seen_fault(mirror) { @memo(mirror) } else { truth }
 }
 
 pub fn Project.order_repair(edit self, mirror: Mirror) {
@@ -182,14 +181,16 @@ pub fn Project.order_repair(edit self, mirror: Mirror) {
   }
 
   if @has_launched { fail Refusal.has_launched }
-  believed = @known_severity(mirror) else fail Refusal.no_fault_known
+  believed = @belief(mirror)
+  if not believed.admits_trouble() { fail Refusal.no_fault_known }
   fault = @faults.get(mirror) else panic("a known fault has no record")
   severity = fault.severity_in(@week)
   bill = bill_for(severity)
   if bill > @reserve { fail Refusal.too_costly(bill) }
   back_in_week = @week + weeks_to_repair(severity)
   @faults[mirror] = Fault { ..fault, repair_ordered: @week }
-  @orders.push(Order { mirror, week: @week, estimate: bill_for(believed), bill, back_in_week })
+  estimate = bill_for(believed.severity())
+  @orders.push(Order { mirror, week: @week, estimate, bill, back_in_week })
   @reserve -= bill
 }
 

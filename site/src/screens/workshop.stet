@@ -2,7 +2,7 @@
 import icons { Icon }
 import ../drawings/clean_room { CleanRoom }
 import ../parts/memos { RubberStamp }
-import ../parts/sheet { Sheet }
+import ../parts/folder { Folder }
 import ../rules/chart { Mirror }
 import ../rules/news { Condition }
 import ../rules/project { Project }
@@ -10,12 +10,13 @@ import ../session
 import ../words/notes { remark }
 import ../words/reports { report }
 import ../words/terms { finding }
+import ./repair { Repair }
 
 pub view Workshop(project: Project, mirror: Mirror, on.close) {
   live visit = project.this_weeks_visit()
   live found: Condition? = if @visit is some(it) and it.mirror == mirror { it.found } else { none }
 
-  <Sheet
+  <Folder
     title="Mirror {mirror.label}"
     subtitle="{mirror.head.post} · Bay {mirror.bay}"
     on.close={on.close()}
@@ -41,7 +42,8 @@ pub view Workshop(project: Project, mirror: Mirror, on.close) {
         }
       </div>
     </div>
-  </Sheet>
+    <Repair project={project} mirror={mirror}/>
+  </Folder>
 }
 
 view Doorstep(project: Project, mirror: Mirror) {
@@ -55,7 +57,7 @@ view Doorstep(project: Project, mirror: Mirror) {
   if project.this_weeks_visit() is some(visit) {
     <p class="muted">"This week's visit went to {visit.mirror.label}."</p>
   } else {
-    <button class="primary" autofocus on.click={session.play(:visit(mirror))}>
+    <button class="primary" on.click={session.play(:visit(mirror))}>
       <Icon name={icons.door_open}/>"Visit the workshop"
     </button>
     <p class="muted">"You have time for one visit a week."</p>

@@ -2,6 +2,7 @@
 import time
 import zone
 import ../rules/news { Condition, Kind, Severity, worth_admitting }
+import ../rules/project { Refusal }
 
 pub fn money(millions: Int) -> Text { "${millions}M" }
 
@@ -71,5 +72,19 @@ pub fn finding(condition: Condition) -> Text {
     :faulty(trouble) => "{name_of(trouble.kind)}, severity {trouble.severity}"
     :in_repair(back) => "In repair until week {back}"
     :repaired => "Fully repaired"
+  }
+}
+
+pub fn explain(refusal: Refusal) -> Text {
+  match refusal {
+    :visit_used => "You've made this week's visit."
+    :launch_is_due => "It's the week of the launch."
+    :no_fault_known => "You know of nothing to repair there."
+    :too_costly(bill) => "The real bill would be {money(bill)}, which is more than your reserve."
+    :no_later_date => "There's no later date to be had."
+    :no_words_left => "You've had this week's words."
+    :already_spoken_to => "You've already spoken this week."
+    :too_early => "The rocket isn't here yet."
+    :has_launched => "The telescope has gone."
   }
 }

@@ -1,7 +1,9 @@
-.sheet {
-  width: min(var(--sheet-width, 50rem), 100vw - 1rem);
+/* It hangs from the top, so that its buttons stay still when it grows. */
+.folder {
+  margin: min(5dvh, 3rem) auto auto;
+  width: min(var(--folder-width, 50rem), 100vw - 1rem);
   max-width: none;
-  max-height: calc(100dvh - 1rem);
+  max-height: calc(95dvh - 0.5rem);
   padding: 1.1rem 1.25rem 1.25rem;
   gap: 0.8rem;
   border: 1px solid var(--line);

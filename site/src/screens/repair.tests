@@ -1,0 +1,57 @@
+import test_tabs { css }
+import ../helpers { open_game, weeks_pass }
+import ../rules/game { Move }
+
+with test_tabs
+
+test "a fault that was seen is repaired at the price that was offered" {
+  tab = open_game()
+  tab.click(css("#line-c2"))
+  expect not tab.is_visible("Order the repair")
+  tab.click("Visit the workshop")
+  expect tab.texts(css(".repair b")) == ["$8M and 2 weeks"]
+  tab.click("Order the repair")
+  expect tab.texts(css(".repair p")) == ["The repair cost $8M. It will be back in week 3."]
+  tab.click("Close")
+  expect tab.texts(css(".figures dd"))[1] == "$142M"
+  tab.click("End the week")
+  expect tab.texts(css("#line-c2 .stamp")) == ["In repair"]
+}
+
+test "a fault that was seen and left costs more the next week" {
+  tab = open_game([:visit(:c2), :end_week])
+  tab.click(css("#line-c2"))
+  expect tab.texts(css(".repair b")) == ["$9M and 2 weeks"]
+}
+
+test "a repair that's ordered from a memo costs more and takes longer than the memo suggested" {
+  tab = open_game(weeks_pass(9), booked_week: 11)
+  tab.click(css("#line-c2"))
+  expect tab.texts(css(".repair b")) == ["$5M and 1 week"] and tab.count(css(".repair strong")) == 0
+  tab.click("Order the repair")
+  expect tab.has_text(
+    css(".repair p"),
+    "cost $17M, though the memo suggested $5M. It will be back in week 13.",
+  )
+  expect tab.has_text(css(".repair strong"), "after the launch")
+}
+
+test "a repair that can't be finished in time says so before it's ordered" {
+  tab = open_game(weeks_pass(9))
+  tab.click(css("#line-c2"))
+  expect tab.texts(css(".repair strong"))
+    == ["It won't be back in time unless you delay the launch."]
+}
+
+test "a bill that's more than the reserve is refused, and nothing is spent" {
+  // In week 16 these cost 21, 21, 23, 22 and 23 of the 126.
+  repairs = [
+    Move.order_repair(:b1), :order_repair(:c1), :order_repair(:c2), :order_repair(:c5),
+    :order_repair(:a2),
+  ]
+  tab = open_game(weeks_pass(15) + repairs, booked_week: 16)
+  tab.click(css("#line-c4"))
+  tab.click("Order the repair")
+  expect tab.is_visible("The real bill would be $23M, which is more than your reserve.")
+  expect tab.texts(css(".figures dd"))[1] == "$16M"
+}
