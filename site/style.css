@@ -14,6 +14,7 @@
   --dim: #a3aec8;
   --gold: #f0c459;
   --alarm: #ff9a8a;
+  --relief: #7fdca4;
   --paper: #f6f0e1;
   --ink: #26221b;
   --faint-ink: #675f4f;

@@ -1,7 +1,7 @@
 // How a manager is shown wherever they're named.
 import ../drawings/portrait { Portrait }
 import ../rules/chart { Manager }
-import ../rules/news { Fear }
+import ../rules/news { Fear, most_fear }
 import ../words/letters { mood_of }
 
 pub view Nameplate(manager: Manager, fear: Fear) {
@@ -12,4 +12,13 @@ pub view Nameplate(manager: Manager, fear: Fear) {
       <small>"{manager.post} · {mood_of(fear).label}"</small>
     </span>
   </span>
+}
+
+pub view FearMeter(fear: Fear) {
+  <p class="fear">
+    <span class="pips" aria-hidden="true">
+      for pip in 0..most_fear { <i class.lit={pip < fear}></i> }
+    </span>
+    "Fear {fear} of {most_fear}"
+  </p>
 }

@@ -1,14 +1,16 @@
 // The director's desk, where each week is played.
 import ../parts/memos { Memos }
 import ../parts/people { Nameplate }
-import ../rules/chart { Mirror }
+import ../rules/chart { Manager, Mirror }
 import ../rules/project { Project }
 import ../session
 import ../words/terms { friday_of, money }
+import ./audience { Audience }
 import ./workshop { Workshop }
 
 pub view Desk(project: Project) {
   var open_mirror: Mirror? = none
+  var open_manager: Manager? = none
 
   <div class="desk">
     <header class="bar">
@@ -31,11 +33,20 @@ pub view Desk(project: Project) {
     <main>
       <Memos key={project.week} inbox={project.inbox()} on.open={@open_mirror = value}>
         view person(manager) {
-          <Nameplate manager={manager} fear={project.mind(manager).fear}/>
+          <button
+            class="person plain"
+            id="person-{manager.name}"
+            on.click={@open_manager = manager}
+          >
+            <Nameplate manager={manager} fear={project.mind(manager).fear}/>
+          </button>
         }
         view margin(_) {}
       </Memos>
     </main>
+    if @open_manager is some(manager) {
+      <Audience project={project} manager={manager} on.close={@open_manager = none}/>
+    }
     if @open_mirror is some(mirror) {
       <Workshop project={project} mirror={mirror} on.close={@open_mirror = none}/>
     }

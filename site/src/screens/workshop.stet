@@ -10,6 +10,7 @@ import ../session
 import ../words/notes { remark }
 import ../words/reports { report }
 import ../words/terms { finding }
+import ./audience { Chain }
 import ./repair { Repair }
 
 pub view Workshop(project: Project, mirror: Mirror, on.close) {
@@ -43,6 +44,7 @@ pub view Workshop(project: Project, mirror: Mirror, on.close) {
       </div>
     </div>
     <Repair project={project} mirror={mirror}/>
+    <Chain project={project} mirror={mirror}/>
   </Folder>
 }
 

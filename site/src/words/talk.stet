@@ -1,0 +1,54 @@
+// What the director says to a manager, what they answer, and how they remember it.
+import ../rules/mind { Memory, Occasion, Reaction }
+
+pub table verb(reaction: Reaction) -> Str {
+  :praise  => "Praise"
+  :forgive => "Forgive"
+  :blame   => "Blame"
+}
+
+pub table past_tense(reaction: Reaction) -> Str {
+  :praise  => "Praised"
+  :forgive => "Forgave"
+  :blame   => "Blamed"
+}
+
+pub table directors_line(reaction: Reaction, occasion: Occasion) -> Str {
+  :praise  | :good_news => "This is just what I like to read."
+  :praise  | :bad_news  => "Thank you for telling me."
+  :praise  | :caught    => "You've kept everyone so calm."
+  :forgive | :good_news => "Whatever it is, I forgive you."
+  :forgive | :bad_news  => "These things happen."
+  :forgive | :caught    => "I know why you did it. Next time, tell me."
+  :blame   | :good_news => "I don't believe a word of this."
+  :blame   | :bad_news  => "How could you let this happen?"
+  :blame   | :caught    => "This is coming out of your budget."
+}
+
+pub table reply(reaction: Reaction, occasion: Occasion) -> Str {
+  :praise  | :good_news => "Then you shall have more of it."
+  :praise  | :bad_news  => "Oh. I had my resignation all typed."
+  :praise  | :caught    => "So that's how it's done here."
+  :forgive | :good_news => "Thank you. For what, exactly?"
+  :forgive | :bad_news  => "That's decent of you."
+  :forgive | :caught    => "I will. What a weight off."
+  :blame   | :good_news => "I'll make it more convincing."
+  :blame   | :bad_news  => "You won't hear of anything like it again."
+  :blame   | :caught    => "Understood. You won't find another."
+}
+
+table remembered_as(reaction: Reaction, occasion: Occasion) -> Str {
+  :praise  | :good_news => "Praised for good news"
+  :praise  | :bad_news  => "Thanked for bad news"
+  :praise  | :caught    => "Praised for hiding a fault"
+  :forgive | :good_news => "Forgiven for nothing"
+  :forgive | :bad_news  => "Forgiven for bad news"
+  :forgive | :caught    => "Forgiven for hiding a fault"
+  :blame   | :good_news => "Blamed for nothing"
+  :blame   | :bad_news  => "Blamed for bad news"
+  :blame   | :caught    => "Blamed for hiding a fault"
+}
+
+pub fn recollection(memory: Memory) -> Text {
+  "{remembered_as(memory.reaction, memory.occasion)} in week {memory.week}"
+}
