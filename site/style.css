@@ -23,7 +23,13 @@
 html { background: var(--night); }
 body { min-height: 100dvh; background: radial-gradient(90rem 50rem at 70% -10%, #18244a, transparent) no-repeat var(--night); }
 
-.dark { background: none; }
+.dark {
+  --secondary: #2a3860;
+  --accent: #33436f;
+  --popover: var(--panel);
+  --border: var(--line);
+  background: none;
+}
 
 h1, h2, h3, p { margin: 0; }
 

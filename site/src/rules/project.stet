@@ -160,6 +160,10 @@ pub fn Project.belief(self, mirror: Mirror) -> Condition {
   if truth is :faulty(_) and not @has_seen_fault(mirror) { @memo(mirror) } else { truth }
 }
 
+pub fn Project.awaiting_repair(self) -> List<Mirror> {
+  Mirror.all.filter(mirror => @belief(mirror).admits_trouble())
+}
+
 pub fn Project.order_repair(edit self, mirror: Mirror) {
   spec truth = condition_of(mirror, old @faults, old @week)
   spec is_known = old @has_seen_fault(mirror) or old @memo(mirror).admits_trouble()

@@ -7,7 +7,7 @@ import ../rules/chart { Manager, Mirror, Rank }
 import ../rules/mind { Reaction }
 import ../rules/project { Project, Word, words_a_week }
 import ../session
-import ../words/talk { directors_line, recollection, reply, verb }
+import ../words/talk { directors_line, effect_of, recollection, reply, verb }
 import ../words/terms { listed, money }
 
 pub view Audience(project: Project, manager: Manager, on.close) {
@@ -114,10 +114,4 @@ view Answer(word: Word) {
     {effect_of(word)}
     if word.docked > 0 { " You dock {money(word.docked)}." }
   </p>
-}
-
-pub fn effect_of(word: Word) -> Text {
-  if word.fear_after == word.fear_before { return "Fear stays at {word.fear_after}." }
-  direction = if word.fear_after > word.fear_before { "rises" } else { "falls" }
-  "Fear {direction} from {word.fear_before} to {word.fear_after}."
 }

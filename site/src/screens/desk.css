@@ -1,9 +1,23 @@
-.desk { display: grid; gap: 0.9rem; max-width: 92rem; margin-inline: auto; padding: 0.9rem 1.25rem 1.5rem; }
+.desk {
+  display: grid;
+  grid-template-columns: clamp(15rem, 21vw, 21rem) minmax(0, 1fr);
+  gap: 0.9rem 1.25rem;
+  max-width: 96rem;
+  margin-inline: auto;
+  padding: 0.9rem 1.25rem 1.5rem;
+}
 
-.bar { display: flex; flex-wrap: wrap; gap: 0.6rem 1.75rem; align-items: center; }
+aside { display: grid; gap: 0.9rem; align-content: start; }
+
+.bar { grid-column: 1 / -1; display: flex; flex-wrap: wrap; gap: 0.6rem 1.75rem; align-items: center; }
 .bar h1 { font: 500 2rem / 1 var(--font-heading); }
 .figures { display: flex; gap: 1.75rem; margin: 0 0 0 auto; }
 .figures dd { margin: 0; font: 1.25rem / 1.2 var(--font-heading); }
 
 .person { display: block; padding: 0; border-radius: 4px; cursor: pointer; }
 .person:hover { background: #f0c45944; }
+
+@media (width < 68rem) {
+  .desk { grid-template-columns: minmax(0, 1fr); padding-inline: 0.75rem; }
+  aside { grid-template-columns: repeat(auto-fit, minmax(16rem, 1fr)); align-items: center; }
+}

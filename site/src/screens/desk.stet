@@ -1,10 +1,12 @@
 // The director's desk, where each week is played.
+import ../drawings/status_map { StatusMap }
 import ../parts/memos { Memos }
 import ../parts/people { Nameplate }
 import ../rules/chart { Manager, Mirror }
 import ../rules/project { Project }
 import ../session
 import ../words/terms { friday_of, money }
+import ./agenda { Agenda, MarginNote }
 import ./audience { Audience }
 import ./workshop { Workshop }
 
@@ -30,6 +32,10 @@ pub view Desk(project: Project) {
         "End the week"
       </button>
     </header>
+    <aside>
+      <StatusMap project={project} on.open={@open_mirror = value}/>
+      <Agenda project={project}/>
+    </aside>
     <main>
       <Memos key={project.week} inbox={project.inbox()} on.open={@open_mirror = value}>
         view person(manager) {
@@ -41,7 +47,7 @@ pub view Desk(project: Project) {
             <Nameplate manager={manager} fear={project.mind(manager).fear}/>
           </button>
         }
-        view margin(_) {}
+        view margin(mirror) { <MarginNote project={project} mirror={mirror}/> }
       </Memos>
     </main>
     if @open_manager is some(manager) {

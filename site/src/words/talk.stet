@@ -1,5 +1,6 @@
 // What the director says to a manager, what they answer, and how they remember it.
 import ../rules/mind { Memory, Occasion, Reaction }
+import ../rules/project { Word }
 
 pub table verb(reaction: Reaction) -> Str {
   :praise  => "Praise"
@@ -51,4 +52,10 @@ table remembered_as(reaction: Reaction, occasion: Occasion) -> Str {
 
 pub fn recollection(memory: Memory) -> Text {
   "{remembered_as(memory.reaction, memory.occasion)} in week {memory.week}"
+}
+
+pub fn effect_of(word: Word) -> Text {
+  if word.fear_after == word.fear_before { return "Fear stays at {word.fear_after}." }
+  direction = if word.fear_after > word.fear_before { "rises" } else { "falls" }
+  "Fear {direction} from {word.fear_before} to {word.fear_after}."
 }
