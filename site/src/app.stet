@@ -1,3 +1,4 @@
+import widgets/dialog
 import widgets/toasts
 import ./drawings/telescope { Gold }
 import ./screens/briefing { Briefing }
@@ -11,6 +12,7 @@ view Page() {
       some(project) => <Desk project={project}/>
       none => <Briefing/>
     }
+    <dialog.ConfirmDialog/>
     <toasts.ToastList/>
   </div>
 }

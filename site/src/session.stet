@@ -27,3 +27,5 @@ pub fn play(move: Move) {
     toasts.show(explain(refusal), kind: :warning)
   }
 }
+
+pub fn leave() { @saved.change(it => it.game = none) }

@@ -11,3 +11,7 @@
 text { text-anchor: middle; user-select: none; }
 .name { font: 700 25px var(--font-typed); }
 .state { font: 600 14px var(--font-sans); }
+
+@media (width < 68rem) {
+  .map { max-width: 17rem; }
+}

@@ -26,7 +26,7 @@ pub view StatusMap(project: Project, on.open: Mirror) {
           if stamp != :ready {
             {stamp.label}
           } else if project.last_visit_to(mirror) is some((week, _)) {
-            "Seen wk {week}"
+            "OK wk {week}"
           }
         </text>
       </g>

@@ -34,7 +34,7 @@
   gap: 0.4rem;
   align-items: center;
   width: 100%;
-  min-height: 2.9rem;
+  min-height: 3.3rem;
   padding: 0.2rem 0.4rem;
   border-radius: 4px;
   text-align: start;

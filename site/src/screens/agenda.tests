@@ -17,7 +17,7 @@ test "the agenda follows the week, and starts afresh in the next" {
 test "the map and the margin show what the director knows, and no more" {
   tab = open_game([:visit(:b2), :end_week, :visit(:c2), :end_week, :visit(:c4), :order_repair(:c4)])
   expect tab.texts(css(".tile .state")).filter(it => it != "")
-    == ["Seen wk 1", "Serious", "In repair"]
+    == ["OK wk 1", "Serious", "In repair"]
   expect tab.texts(css(".tile:not(.is-ready) .name")) == ["C2", "C4"]
   expect tab.texts(css(".line:has(.margin) .label")) == ["C2", "C4"]
   expect tab.texts(css(".margin")) == ["I saw it. Not fixed!", "Repair ordered."]

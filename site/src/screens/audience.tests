@@ -34,6 +34,7 @@ test "blaming the messenger pays three million, and the bad news goes away" {
   expect tab.texts(css(".figures dd"))[1] == "$145M"
   expect tab.texts(css("#person-tomas small")) == ["Bay 2 · Beaming"]
   tab.click("End the week")
+  tab.click("End it anyway")
   expect tab.texts(css("#line-a2 .stamp, #line-c2 .stamp")) == ["Ready", "Ready"]
 }
 

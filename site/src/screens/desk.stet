@@ -4,10 +4,9 @@ import ../parts/memos { Memos }
 import ../parts/people { Nameplate }
 import ../rules/chart { Manager, Mirror }
 import ../rules/project { Project }
-import ../session
-import ../words/terms { friday_of, money }
 import ./agenda { Agenda, MarginNote }
 import ./audience { Audience }
+import ./calendar { Calendar }
 import ./workshop { Workshop }
 
 pub view Desk(project: Project) {
@@ -15,23 +14,7 @@ pub view Desk(project: Project) {
   var open_manager: Manager? = none
 
   <div class="desk">
-    <header class="bar">
-      <h1>"Week {project.week}"</h1>
-      <dl class="figures">
-        <div>
-          <dt class="eyebrow">"Launch"</dt>
-          <dd>"{friday_of(project.launch_week)}, week {project.launch_week}"</dd>
-        </div>
-        <div><dt class="eyebrow">"Reserve"</dt><dd>{money(project.reserve)}</dd></div>
-      </dl>
-      <button
-        class="primary"
-        disabled={project.week == project.launch_week}
-        on.click={session.play(:end_week)}
-      >
-        "End the week"
-      </button>
-    </header>
+    <Calendar project={project}/>
     <aside>
       <StatusMap project={project} on.open={@open_mirror = value}/>
       <Agenda project={project}/>

@@ -1,0 +1,119 @@
+// The bar above the desk: the date, the money, and the decisions that move the project on.
+import icons { Icon }
+import widgets/dialog
+import ../parts/folder { Folder }
+import ../rules/budget { cost_of_a_delay }
+import ../rules/fault { last_polishing_week, last_week }
+import ../rules/project { Project }
+import ../session
+import ../words/terms { friday_of, money }
+import ./briefing { Duties }
+
+pub view Calendar(project: Project) {
+  var is_help_open = false
+
+  <header class="bar">
+    <h1>"Week {project.week}"</h1>
+    <Timeline project={project}/>
+    <dl class="figures">
+      <div>
+        <dt class="eyebrow">"Launch"</dt>
+        <dd>"{friday_of(project.launch_week)}, week {project.launch_week}"</dd>
+      </div>
+      <div><dt class="eyebrow">"Reserve"</dt><dd>{money(project.reserve)}</dd></div>
+    </dl>
+    <div class="decisions">
+      <button class="icon ghost" aria-label="Help" on.click={@is_help_open = true}>
+        <Icon name={icons.circle_question_mark}/>
+      </button>
+      <button
+        disabled={project.launch_week == last_week or project.reserve < cost_of_a_delay}
+        on.click={ask_to_delay(project.launch_week + 1)}
+      >
+        "Delay"
+      </button>
+      <button
+        class="primary"
+        disabled={project.week == project.launch_week}
+        on.click={end_week(project.this_weeks_visit() is not none)}
+      >
+        "End the week"
+      </button>
+    </div>
+  </header>
+  if @is_help_open { <Help on.close={@is_help_open = false}/> }
+}
+
+view Timeline(project: Project) {
+  <ol class="timeline" aria-hidden="true">
+    for week in 1..=project.launch_week {
+      <li
+        class.past={week < project.week}
+        class.now={week == project.week}
+        class.polishing={week <= last_polishing_week}
+      >
+        if week == project.launch_week { <Icon name={icons.rocket}/> } else { "{week}" }
+      </li>
+    }
+  </ol>
+}
+
+// The question also keeps a double click from throwing a week away.
+action end_week(has_visited: Bool) {
+  skip if running
+
+  detail = "You haven't been to a workshop, and the visit can't be saved for later."
+  if has_visited
+      or await dialog.confirm(
+        "End the week without a visit?",
+        detail: detail,
+        accept: "End it anyway",
+      ) {
+    session.play(:end_week)
+  }
+}
+
+action ask_to_delay(week: Int) {
+  skip if running
+
+  detail = "It would move to {friday_of(week)}, in week {week}, and can't be moved back."
+  if await dialog.confirm(
+    "Delay the launch by a week?",
+    detail: detail,
+    accept: "Pay {money(cost_of_a_delay)}",
+  ) {
+    session.play(:delay_launch)
+  }
+}
+
+action ask_to_resign() {
+  skip if running
+
+  detail = "This project will be lost, and you'll start on a new telescope."
+  if await dialog.confirm(
+    "Resign as director?",
+    detail: detail,
+    accept: "Resign",
+    is_destructive: true,
+  ) {
+    session.leave()
+  }
+}
+
+view Help(on.close) {
+  <Folder
+    class="help"
+    title="How to direct"
+    subtitle="All Mirrors Reported Ready"
+    on.close={on.close()}
+  >
+    <Duties/>
+    <p>
+      "Managers do more of whatever you praise them for, so thank them for bad news. Forgive those you catch hiding a fault. Blame wins back a little money, and they don't forget it."
+    </p>
+    <p>
+      "New faults can appear until week {last_polishing_week}. Your score is the galaxies that the telescope finds, which needs a sharp picture above all, and some reserve left to run it."
+    </p>
+    <button class="danger resign" on.click={ask_to_resign()}>"Resign and start over"</button>
+  </Folder>
+}
