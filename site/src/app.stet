@@ -3,13 +3,18 @@ import widgets/toasts
 import ./drawings/telescope { Gold }
 import ./screens/briefing { Briefing }
 import ./screens/desk { Desk }
+import ./screens/inquiry { Inquiry }
 import ./session
 
 view Page() {
   <div class="dark">
     <Gold/>
     match session.project {
-      some(project) => <Desk project={project}/>
+      some(project) => if project.debrief() is some(debrief) {
+        <Inquiry debrief={debrief}/>
+      } else {
+        <Desk project={project}/>
+      }
       none => <Briefing/>
     }
     <dialog.ConfirmDialog/>

@@ -23,3 +23,12 @@ pub fn open_game(moves: [Move] = [], booked_week: LaunchWeek = 10) -> BrowserTab
 }
 
 pub fn weeks_pass(count: Size) -> List<Move> { List.filled(count, Move.end_week) }
+
+// Launches in week 10. C2 was repaired in good time, and C4 too late.
+pub fn launched() -> BrowserTab {
+  open_game(
+    [Move.visit(:c2), :order_repair(:c2), :react(:tomas, :forgive)]
+      + weeks_pass(8)
+      + [:visit(:c4), :order_repair(:c4), :end_week, :launch]
+  )
+}

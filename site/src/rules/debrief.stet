@@ -1,5 +1,6 @@
 // Everything that the inquiry opens once the telescope has gone.
 import ./bulletin { Bulletin }
+import ./chart { Mirror }
 import ./fault { Faults, Week }
 import ./picture { Flaw }
 
@@ -27,4 +28,12 @@ pub fn Debrief.truth_heard(self) -> Int {
   } else {
     100 * @archive.sum(bulletin => bulletin.severity_told()) / written
   }
+}
+
+pub fn Debrief.first_admitted(self, mirror: Mirror) -> Week? {
+  @archive.first_where(bulletin => bulletin.trail(mirror).memo.admits_trouble())?.week
+}
+
+pub fn Debrief.faults_admitted(self) -> Int {
+  Mirror.all.count(mirror => @first_admitted(mirror) is not none)
 }

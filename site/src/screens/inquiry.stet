@@ -1,0 +1,49 @@
+// After the launch: the first picture, the score, and everything that was kept from the director.
+import extra/zoomable { Zoomable }
+import ../drawings/first_light { FirstLight }
+import ../rules/debrief { Debrief }
+import ../session
+import ../words/terms { friday_of, money }
+import ../words/verdict { verdict }
+
+pub view Inquiry(debrief: Debrief) {
+  var shows_mirrors = false
+
+  <main class="inquiry">
+    <div class="first-light">
+      <Zoomable label="The first picture" most={4.0}>
+        <FirstLight flaws={debrief.flaws} shows_mirrors={@shows_mirrors}/>
+      </Zoomable>
+      <div class="verdict">
+        <p class="eyebrow">"First light · launched on {friday_of(debrief.launch_week)}"</p>
+        <h1>{verdict(debrief.sharpness()).headline}</h1>
+        <p class="story">{verdict(debrief.sharpness()).story}</p>
+        <Score debrief={debrief}/>
+        <label>
+          <input type="checkbox" role="switch" checked={edit @shows_mirrors}/>
+          "Outline the mirrors"
+        </label>
+        <div class="row">
+          <button on.click={session.leave()}>"Build a new telescope"</button>
+        </div>
+      </div>
+    </div>
+  </main>
+}
+
+view Score(debrief: Debrief) {
+  <dl class="score">
+    <div class="total"><dt>"Galaxies found"</dt><dd>{debrief.galaxies().with_commas()}</dd></div>
+    <div>
+      <dt>"Sharpness, with {debrief.flaws.size.with_noun("flaw", "flaws")}"</dt>
+      <dd>"{debrief.sharpness()}%"</dd>
+    </div>
+    <div>
+      <dt>"Months of observing, with {money(debrief.reserve)} left"</dt><dd>{debrief.months()}</dd>
+    </div>
+    <div>
+      <dt>"Faults that a memo ever admitted"</dt>
+      <dd>"{debrief.faults_admitted()} of {debrief.faults.size}"</dd>
+    </div>
+  </dl>
+}
