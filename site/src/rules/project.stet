@@ -164,6 +164,11 @@ pub fn Project.awaiting_repair(self) -> List<Mirror> {
   Mirror.all.filter(mirror => @belief(mirror).admits_trouble())
 }
 
+// The mirrors that the director knows would be faulty if they were launched this week.
+pub fn Project.known_faults(self) -> List<Mirror> {
+  Mirror.all.filter(mirror => @belief(mirror).admits_trouble() or @belief(mirror) is :in_repair(_))
+}
+
 pub fn Project.order_repair(edit self, mirror: Mirror) {
   spec truth = condition_of(mirror, old @faults, old @week)
   spec is_known = old @has_seen_fault(mirror) or old @memo(mirror).admits_trouble()

@@ -8,6 +8,7 @@ import ../rules/project { Project }
 import ../session
 import ../words/terms { friday_of, money }
 import ./briefing { Duties }
+import ./liftoff
 
 pub view Calendar(project: Project) {
   var is_help_open = false
@@ -32,13 +33,15 @@ pub view Calendar(project: Project) {
       >
         "Delay"
       </button>
-      <button
-        class="primary"
-        disabled={project.week == project.launch_week}
-        on.click={end_week(project.this_weeks_visit() is not none)}
-      >
-        "End the week"
-      </button>
+      if project.week == project.launch_week {
+        <button class="primary" on.click={liftoff.ask_to_launch(project.known_faults())}>
+          <Icon name={icons.rocket}/>"Launch"
+        </button>
+      } else {
+        <button class="primary" on.click={end_week(project.this_weeks_visit() is not none)}>
+          "End the week"
+        </button>
+      }
     </div>
   </header>
   if @is_help_open { <Help on.close={@is_help_open = false}/> }

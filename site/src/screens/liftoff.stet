@@ -1,0 +1,70 @@
+// The decision to launch, and the few seconds that follow it.
+import widgets/dialog
+import ../rules/chart { Mirror }
+import ../session
+import ../words/terms { listed }
+
+// There's no way back from a launch, so the director is told what they know they're launching with.
+pub action ask_to_launch(known_faults: List<Mirror>) {
+  skip if running
+
+  detail = if known_faults.is_empty() {
+    "You know of nothing wrong with any mirror."
+  } else {
+    "You know that {listed(known_faults.map(mirror => mirror.label))} will fly unrepaired."
+  }
+
+  if await dialog.confirm(
+    "Go for launch?",
+    detail: "{detail} Nothing can be fixed in space.",
+    accept: "Go",
+    decline: "Hold",
+  ) {
+    session.play(:launch)
+    climb()
+  }
+}
+
+pub action climb() {
+  restart if running
+
+  await sleep(4500ms)
+}
+
+pub view Liftoff() {
+  <main class="liftoff">
+    <svg
+      viewBox="0 0 400 600"
+      preserveAspectRatio="xMidYMax meet"
+      role="img"
+      aria-label="The rocket leaves the pad"
+    >
+      <path
+        class="tower"
+        d="M140 560V370h22v190m-22 0 22-24-22-24 22-24-22-24 22-24-22-24 22-24-22-22m22 40h20"
+      />
+      <g class="rocket">
+        <path class="flame" d="M176 548q24 190 48 0z" fill="#ff9d42"/>
+        <path class="flame" d="M188 548q12 110 24 0z" fill="#fff3d6"/>
+        <path d="M172 550v-84q6-20 12 0v84zm44 0v-84q6-20 12 0v84z" fill="#b9c3d8"/>
+        <path d="M186 550V415l-4-8v-32q18-58 36 0v32l-4 8v135z" fill="#eef2f9"/>
+        <path d="M190 386l5-9h10l5 9-5 9h-10z" fill="url(#gold)"/>
+      </g>
+      for i in -4..=4 {
+        <circle
+          class="smoke"
+          cx={200 + i * 30}
+          cy="560"
+          r={44 - i.abs() * 6}
+          style.--order={i.abs()}
+        />
+      }
+      <rect x="-4000" y="560" width="8400" height="40" fill="#05070f"/>
+    </svg>
+    <div class="caption">
+      <h1>"Liftoff."</h1>
+      <p>"It's a million miles to where the memos can't help."</p>
+      <button autofocus on.click={climb.stop()}>"Skip to first light"</button>
+    </div>
+  </main>
+}
