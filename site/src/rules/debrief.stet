@@ -37,3 +37,8 @@ pub fn Debrief.first_admitted(self, mirror: Mirror) -> Week? {
 pub fn Debrief.faults_admitted(self) -> Int {
   Mirror.all.count(mirror => @first_admitted(mirror) is not none)
 }
+
+// The last week in which this mirror's team wrote about a fault.
+pub fn Debrief.last_worry(self, mirror: Mirror) -> Week? {
+  @archive.last_where(bulletin => bulletin.trail(mirror).note is :faulty(_))?.week
+}

@@ -1,24 +1,39 @@
 // After the launch: the first picture, the score, and everything that was kept from the director.
 import extra/zoomable { Zoomable }
 import ../drawings/first_light { FirstLight }
+import ../rules/chart { Mirror }
 import ../rules/debrief { Debrief }
+import ../rules/fault { Week }
 import ../session
 import ../words/terms { friday_of, money }
 import ../words/verdict { verdict }
+import ./unfolding { Unfolding }
 
 pub view Inquiry(debrief: Debrief) {
   var shows_mirrors = false
+  var open_line: (Mirror, Week)? = none
+
+  fn trace_fault(mirror: Mirror) {
+    @open_line = (mirror, debrief.last_worry(mirror) else panic("a fault has no note"))
+  }
 
   <main class="inquiry">
     <div class="first-light">
       <Zoomable label="The first picture" most={4.0}>
-        <FirstLight flaws={debrief.flaws} shows_mirrors={@shows_mirrors}/>
+        <FirstLight
+          flaws={debrief.flaws}
+          shows_mirrors={@shows_mirrors}
+          on.open={trace_fault(value)}
+        />
       </Zoomable>
       <div class="verdict">
         <p class="eyebrow">"First light · launched on {friday_of(debrief.launch_week)}"</p>
         <h1>{verdict(debrief.sharpness()).headline}</h1>
         <p class="story">{verdict(debrief.sharpness()).story}</p>
         <Score debrief={debrief}/>
+        if not debrief.flaws.is_empty() {
+          <p>"Each stray shape is one mirror's fault. Pick one to unfold its memo."</p>
+        }
         <label>
           <input type="checkbox" role="switch" checked={edit @shows_mirrors}/>
           "Outline the mirrors"
@@ -28,6 +43,9 @@ pub view Inquiry(debrief: Debrief) {
         </div>
       </div>
     </div>
+    if @open_line is some((mirror, week)) {
+      <Unfolding debrief={debrief} mirror={mirror} first_week={week} on.close={@open_line = none}/>
+    }
   </main>
 }
 

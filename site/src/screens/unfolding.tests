@@ -1,0 +1,44 @@
+import test_tabs { browser_only, css }
+import ../helpers { launched }
+
+with test_tabs
+
+test "a flaw's cheerful memo unfolds, a level at a time, into the worried note" {
+  tab = launched()
+  tab.click(css("#flaw-b1"))
+  expect tab.has_text(css("dialog .heading"), "Scratch from week 1, launched unrepaired")
+  expect tab.texts(css(".said")) == ["Good to go, with a richly detailed surface."]
+  for _ in 0..3 { tab.click("Unfold") }
+  expect tab.texts(css(".gauge small"))
+    == ["Severity 16", "Severity 30", "Severity 42", "Severity 62"]
+  expect tab.texts(css(".gauge .stamp")) == ["Ready", "Minor", "Serious", "Critical"]
+  expect tab.texts(css(".fold .nameplate b"))
+    == ["Conrad Fairweather", "Ingrid Solberg", "Odile Marsh"]
+  expect tab.texts(css(".said"))[1..] == [
+    "The bay is monitoring a faint mark on the gold. No effect on the schedule is foreseen.",
+    "Failed inspection, with a scratch across the coating. We could use money and bench time.",
+    "The scratch runs from edge to edge. Every star will have a line through it. I've written this every week. Is anybody reading these?",
+  ]
+  tab.click("Fold it up again")
+  expect tab.count(css(".fold")) == 1
+  tab.click(css(".letter"))
+  expect tab.count(css(".fold")) == 2
+}
+
+test "each week's papers show their authors as they were that Monday" {
+  tab = launched()
+  tab.press_in(css("#flaw-a2"), "enter")
+  expect tab.is_disabled("Week after")
+  for _ in 0..3 { tab.click("Unfold") }
+  expect tab.texts(css(".memory"))[2] == "Fear 4. Forgiven for hiding a fault in week 1."
+  for _ in 0..9 { tab.click("Week before") }
+  expect tab.texts(css(".memory"))[2] == "Fear 7. You hadn't yet spoken."
+  expect tab.texts(css(".gauge small"))[3] == "Severity 0" and tab.is_disabled("Week before")
+}
+
+test "a flaw that was being repaired opens at its team's last worried note" {
+  browser_only()
+  tab = launched()
+  tab.click(css("#flaw-c4"))
+  expect tab.texts(css(".stepper b")) == ["Week 9, 3 March"]
+}
