@@ -42,3 +42,8 @@ pub fn Debrief.faults_admitted(self) -> Int {
 pub fn Debrief.last_worry(self, mirror: Mirror) -> Week? {
   @archive.last_where(bulletin => bulletin.trail(mirror).note is :faulty(_))?.week
 }
+
+// The week in which the teams had the most to worry about.
+pub fn Debrief.worst_week(self) -> Week {
+  @archive.max_by(bulletin => bulletin.severity_written())?.week else panic("the archive is empty")
+}

@@ -7,6 +7,7 @@ import ../rules/fault { Week }
 import ../session
 import ../words/terms { friday_of, money }
 import ../words/verdict { verdict }
+import ./archive { Archive }
 import ./unfolding { Unfolding }
 
 pub view Inquiry(debrief: Debrief) {
@@ -39,10 +40,12 @@ pub view Inquiry(debrief: Debrief) {
           "Outline the mirrors"
         </label>
         <div class="row">
+          <a class="button primary" href="#archive">"Open the archive"</a>
           <button on.click={session.leave()}>"Build a new telescope"</button>
         </div>
       </div>
     </div>
+    <Archive debrief={debrief} on.open={@open_line = value}/>
     if @open_line is some((mirror, week)) {
       <Unfolding debrief={debrief} mirror={mirror} first_week={week} on.close={@open_line = none}/>
     }
