@@ -23,13 +23,17 @@
 html { background: var(--night); }
 body { min-height: 100dvh; background: radial-gradient(90rem 50rem at 70% -10%, #18244a, transparent) no-repeat var(--night); }
 
-.dark {
+:root, .dark {
   --secondary: #2a3860;
   --accent: #33436f;
   --popover: var(--panel);
+  --background: var(--night);
+  --card: var(--panel);
+  --muted: #1a2440;
   --border: var(--line);
-  background: none;
 }
+
+.dark { background: none; }
 
 h1, h2, h3, p { margin: 0; }
 

@@ -36,11 +36,8 @@ pub proof fn waiting_costs_more(fault: Fault, sooner: Week, later: Week) {
   claim weeks_to_repair(fault.severity_in(later)) >= weeks_to_repair(fault.severity_in(sooner))
 }
 
-// What was paid for the repair, which is nothing if none was ordered.
-pub fn Fault.paid(self) -> Int {
-  ordered = @repair_ordered else return 0
-  bill_for(@severity_in(ordered))
-}
+// What was paid for the repair, if one was ordered.
+pub fn Fault.paid(self) -> Int? { bill_for(@severity_in(try @repair_ordered)) }
 
 pub fn Fault.back_in_week(self) -> Int? {
   claim (result is none) == (@repair_ordered is none)

@@ -8,6 +8,7 @@ import ../session
 import ../words/terms { friday_of, money }
 import ../words/verdict { verdict }
 import ./archive { Archive }
+import ./ledger { Ledger }
 import ./unfolding { Unfolding }
 
 pub view Inquiry(debrief: Debrief) {
@@ -46,6 +47,7 @@ pub view Inquiry(debrief: Debrief) {
       </div>
     </div>
     <Archive debrief={debrief} on.open={@open_line = value}/>
+    <Ledger debrief={debrief} on.open={trace_fault(value)}/>
     if @open_line is some((mirror, week)) {
       <Unfolding debrief={debrief} mirror={mirror} first_week={week} on.close={@open_line = none}/>
     }

@@ -1,0 +1,32 @@
+import test_tabs { css }
+import ../helpers { launched }
+
+with test_tabs
+
+test "the record has every fault, with its prices and its fate" {
+  tab = launched()
+  expect tab.texts(css(".ledger .link"))
+    == ["B1", "C1", "C2", "C3", "C4", "A2", "C6", "C5", "A4", "A5", "B6", "A1"]
+  cells = tab.texts(css(".ledger tbody :is(td, th)"))
+  expect cells[14..21] == ["C2", "Wrong curve", "Week 1", "Never", "$8M", "$8M", "Repaired"]
+  expect cells[28..35] == [
+    "C4",
+    "Stuck motor",
+    "Week 1",
+    "Never",
+    "$8M",
+    "$16M",
+    "In the picture at severity 67, repair unfinished",
+  ]
+
+  // In week 7 it was 57, which became 45, 33 and 19. A week later it was 61, 49, 36 and 21.
+  expect cells[35..42]
+    == ["A2", "Wrong curve", "Week 2", "Week 8", "$9M", "Nothing", "In the picture at severity 69"]
+}
+
+test "a repaired fault can be traced too" {
+  tab = launched()
+  tab.click("Unfold C2")
+  expect tab.has_text(css("dialog .heading"), "Wrong curve from week 1, repaired")
+  expect tab.texts(css(".stepper b")) == ["Week 1, 6 January"]
+}
