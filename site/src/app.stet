@@ -8,8 +8,15 @@ import ./screens/inquiry { Inquiry }
 import ./screens/liftoff { Liftoff }
 import ./session
 
+// On a phone, each new screen would otherwise open part of the way down.
+task start_at_the_top {
+  restart on session.project?.has_launched
+
+  Window.scroll_to("top")
+}
+
 view Page() {
-  <div class="dark">
+  <div class="dark" id="top">
     <Gold/>
     <Screen/>
     <dialog.ConfirmDialog/>

@@ -6,13 +6,16 @@ import ./rules/budget { LaunchWeek }
 import ./rules/game { Game, Move }
 import ./words/terms { explain }
 
-pub data Saved { game: Game? = none }
+pub data Saved { game: Game? = none, best_score: Int = 0 }
 pub Saved is Json
 
 live saved = storage.slot("all-mirrors", Saved {})
 
 // This is none until a launch date has been chosen.
 pub live project = @saved.value.game?.replay()
+
+// The most galaxies that any earlier telescope found, or 0 if none has been launched.
+pub live best_score = @saved.value.best_score
 
 pub fn start(booked_week: LaunchWeek) {
   seed = u32(Random.below(1_000_000_000))
@@ -28,4 +31,7 @@ pub fn play(move: Move) {
   }
 }
 
-pub fn leave() { @saved.change(it => it.game = none) }
+pub fn leave() {
+  score = @project?.debrief()?.galaxies() else 0
+  @saved.change(it => it = Saved { game: none, best_score: max(it.best_score, score) })
+}

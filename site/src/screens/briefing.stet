@@ -15,6 +15,11 @@ pub view Briefing() {
       </p>
       <Duties/>
       <Booking/>
+      if session.best_score > 0 {
+        <p class="muted">
+          "Your best telescope found {session.best_score.with_commas()} galaxies."
+        </p>
+      }
     </div>
     <Brochure/>
   </main>

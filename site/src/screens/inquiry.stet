@@ -1,5 +1,6 @@
 // After the launch: the first picture, the score, and everything that was kept from the director.
 import extra/zoomable { Zoomable }
+import widgets/dialog
 import ../drawings/first_light { FirstLight }
 import ../rules/chart { Mirror }
 import ../rules/debrief { Debrief }
@@ -41,8 +42,8 @@ pub view Inquiry(debrief: Debrief) {
           "Outline the mirrors"
         </label>
         <div class="row">
-          <a class="button primary" href="#archive">"Open the archive"</a>
-          <button on.click={session.leave()}>"Build a new telescope"</button>
+          <button class="primary" on.click={open_archive()}>"Open the archive"</button>
+          <button on.click={ask_to_start_again()}>"Build a new telescope"</button>
         </div>
       </div>
     </div>
@@ -52,6 +53,20 @@ pub view Inquiry(debrief: Debrief) {
       <Unfolding debrief={debrief} mirror={mirror} first_week={week} on.close={@open_line = none}/>
     }
   </main>
+}
+
+fn open_archive() {
+  Window.scroll_to("archive")
+  Window.focus("archive")
+}
+
+action ask_to_start_again() {
+  skip if running
+
+  detail = "This picture and its archive will be put away for good. Your best score is kept."
+  if await dialog.confirm("Build a new telescope?", detail: detail, accept: "Start again") {
+    session.leave()
+  }
 }
 
 view Score(debrief: Debrief) {
@@ -68,5 +83,8 @@ view Score(debrief: Debrief) {
       <dt>"Faults that a memo ever admitted"</dt>
       <dd>"{debrief.faults_admitted()} of {debrief.faults.size}"</dd>
     </div>
+    if session.best_score > 0 {
+      <div><dt>"Your best before this"</dt><dd>{session.best_score.with_commas()}</dd></div>
+    }
   </dl>
 }
