@@ -23,14 +23,15 @@
 html { background: var(--night); }
 body { min-height: 100dvh; background: radial-gradient(90rem 50rem at 70% -10%, #18244a, transparent) no-repeat var(--night); }
 
+/* Stet's own controls take their dark colors from the sky. */
 :root, .dark {
-  --secondary: #2a3860;
-  --accent: #33436f;
-  --popover: var(--panel);
-  --background: var(--night);
-  --card: var(--panel);
-  --muted: #1a2440;
-  --border: var(--line);
+  --background: light-dark(var(--paper), var(--night));
+  --card: light-dark(var(--paper), var(--panel));
+  --popover: light-dark(var(--paper), var(--panel));
+  --muted: light-dark(#f6f0e1, #1a2440);
+  --secondary: light-dark(#fffcf3, #2a3860);
+  --accent: light-dark(#fffcf3, #33436f);
+  --border: light-dark(#d6ccb3, var(--line));
 }
 
 .dark { background: none; }

@@ -32,6 +32,7 @@ pub view Climb(bulletin: Bulletin, on.open: Mirror) {
       trail = bulletin.trail(mirror)
       <g
         class="column"
+        role="presentation"
         id="climb-{mirror.name}"
         transform="translate({column_x(mirror)} 0)"
         on.click={on.open(mirror)}

@@ -1,15 +1,16 @@
 // What each kind of fault does to its mirror's share of the starlight.
 import math { tau }
 import ../rules/picture { Flaw }
-import ./geometry { Point }
+import ./geometry { Point, bearing }
 
-pub fn size_of(flaw: Flaw) -> F64 { 18.0 + 0.5 * F64(flaw.severity) }
+fn size_of(flaw: Flaw) -> F64 { 18.0 + 0.5 * F64(flaw.severity) }
 
-// Each shape is drawn at a radius of about 50, and then scaled by the severity.
+// Each shape is drawn at a radius of about 50, and then scaled by the severity. It's turned to lie
+// across the star's spikes, where one of them can't hide it.
 pub view Blemish(flaw: Flaw) {
   <g
     class="blemish kind-{flaw.kind.name}"
-    transform="scale({size_of(flaw) / 50.0}) rotate({Int(flaw.mirror) * 47 % 180})"
+    transform="scale({size_of(flaw) / 50.0}) rotate({bearing(flaw.mirror) + 15.0})"
     filter="url(#soft)"
   >
     match flaw.kind {

@@ -16,6 +16,7 @@ pub view StatusMap(project: Project, on.open: Mirror) {
       stamp = stamp_of(project.belief(mirror))
       <g
         class="tile is-{stamp.name}"
+        role="presentation"
         id="tile-{mirror.name}"
         transform={moved_to(center_of(mirror, 50.0))}
         on.click={on.open(mirror)}

@@ -19,7 +19,7 @@ test "the picture has one flaw for each fault that wasn't repaired in time" {
 test "a flaw is drawn in its mirror's place, in its fault's shape, and to its size" {
   tab = launched()
   expect tab.attribute(css("#flaw-c5"), "transform") == "translate(-264.0,0.0)"
-  expect tab.attribute(css("#flaw-c5 .kind-warp"), "transform") == "scale(1) rotate(118)"
+  expect tab.attribute(css("#flaw-c5 .kind-warp"), "transform") == "scale(1) rotate(285)"
 }
 
 // The flaws come to 630, and the repairs cost 8 and 16 of the 150.

@@ -4,7 +4,7 @@
 .stepper b { min-width: 10.5rem; font-weight: 600; text-align: center; }
 
 /* Each fold is darker along its crease, and swings down from the one above. */
-.letter { perspective: 60rem; }
+.folds { perspective: 60rem; }
 
 .fold {
   display: grid;

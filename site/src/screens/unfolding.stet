@@ -20,6 +20,14 @@ pub view Unfolding(debrief: Debrief, mirror: Mirror, first_week: Week, on.close)
   var opened = 0
   live bulletin = debrief.bulletin(@week)
 
+  action open_to(depth: Int) {
+    restart if running
+
+    @opened = depth
+    await next_draw()
+    Window.scroll_into_view("flap")
+  }
+
   <Folder
     class="unfolding"
     title="Mirror {mirror.label}"
@@ -41,19 +49,26 @@ pub view Unfolding(debrief: Debrief, mirror: Mirror, first_week: Week, on.close)
       </button>
     </div>
     // The button moves down with each fold, so the paper that takes its place unfolds too.
-    <div class="letter" aria-live="polite" on.click={@opened = min(@opened + 1, creases)}>
-      for depth, rank in Rank.all.reversed() key rank {
-        if depth <= @opened {
-          <Retelling bulletin={@bulletin} mirror={mirror} rank={rank}/>
+    <div
+      class="letter"
+      role="presentation"
+      on.click={if @opened < creases { open_to(@opened + 1) }}
+    >
+      <div class="folds" aria-live="polite">
+        for depth, rank in Rank.all.reversed() key rank {
+          if depth <= @opened {
+            <Retelling bulletin={@bulletin} mirror={mirror} rank={rank}/>
+          }
         }
-      }
-      if @opened == creases { <Note bulletin={@bulletin} mirror={mirror}/> }
+        if @opened == creases { <Note bulletin={@bulletin} mirror={mirror}/> }
+      </div>
     </div>
     <button
       class="flap"
       class.primary={@opened < creases}
       autofocus
-      on.click={@opened = (@opened + 1) % (creases + 1)}
+      id="flap"
+      on.click={open_to(if @opened < creases { @opened + 1 } else { 0 })}
     >
       if @opened < creases { "Unfold" } else { "Fold it up again" }
     </button>

@@ -1,4 +1,4 @@
-import test_tabs { browser_only, css }
+import test_tabs { css, wait }
 import ../helpers { launched }
 
 with test_tabs
@@ -37,8 +37,13 @@ test "each week's papers show their authors as they were that Monday" {
 }
 
 test "a flaw that was being repaired opens at its team's last worried note" {
-  browser_only()
   tab = launched()
-  tab.click(css("#flaw-c4"))
+  wait(5s)
+
+  // This is a real press, which the frame that pans and zooms the picture has to let through.
+  box = tab.bounding_box(css("#flaw-c4"))
+  tab.point_at(css("#flaw-c4"), box.width / 2.0, box.height / 2.0)
+  tab.pointer_down()
+  tab.pointer_up()
   expect tab.texts(css(".stepper b")) == ["Week 9, 3 March"]
 }

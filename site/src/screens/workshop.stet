@@ -1,8 +1,8 @@
 // One mirror's file: what the memo says, what a visit shows, and what can be done about it.
 import icons { Icon }
 import ../drawings/clean_room { CleanRoom }
-import ../parts/memos { RubberStamp }
 import ../parts/folder { Folder }
+import ../parts/memos { RubberStamp }
 import ../rules/chart { Mirror }
 import ../rules/news { Condition }
 import ../rules/project { Project }

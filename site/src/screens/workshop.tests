@@ -36,3 +36,23 @@ test "opening a file isn't a visit, and a reload doesn't give a second one" {
   expect tab.is_visible("This week's visit went to B1.")
     and not tab.is_visible("Visit the workshop")
 }
+
+test "a double click on a button makes its move once" {
+  tab = open_game([:visit(:c2)])
+  tab.click(css("#line-c2"))
+  tab.double_click("Order the repair")
+  expect tab.texts(css(".figures dd"))[1] == "$142M" and tab.count(css(".toast")) == 0
+}
+
+test "a double click on a memo's line doesn't press the button that appears under it" {
+  tab = open_game()
+  tab.click(css("#line-b4"))
+  button = tab.bounding_box("Praise Conrad")
+  tab.click("Close")
+  (x, y) = (button.x + button.width / 2.0, button.y + button.height / 2.0)
+  name = ["a4", "b4", "c4"].last_where(it => tab.bounding_box(css("#line-{it}")).y <= y) else "a4"
+  line = tab.bounding_box(css("#line-{name}"))
+  tab.point_at(css("#line-{name}"), x - line.x, y - line.y)
+  tab.double_click(css("#line-{name}"))
+  expect tab.is_visible("Praise Conrad") and tab.count(css(".agenda .done")) == 0
+}
