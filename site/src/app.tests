@@ -1,5 +1,6 @@
-import test_tabs { css, open_tab, wait }
-import ./helpers { launched, open_game }
+import test_tabs { BrowserTab, css, open_tab, wait }
+import ./helpers { launched, open_game, weeks_pass }
+import ./rules/chart { Mirror }
 
 with test_tabs
 
@@ -42,4 +43,52 @@ test "on a phone, the desk opens at its top" {
   tab.click("Book the rocket")
   wait(1s)
   expect tab.bounding_box(css("h1")).y >= 0.0
+}
+
+// The director visits a mirror, forgives whoever was caught, and repairs all that's known.
+fn direct_one_week(tab: BrowserTab, mirror: Mirror) {
+  tab.click(css("#line-{mirror.name}"))
+  tab.click("Visit the workshop")
+  for manager in [mirror.supervisor, mirror.head] { tab.click("Forgive {manager.first_name}") }
+  tab.click("Order the repair")
+  tab.click("Close")
+}
+
+// The bills are 8, 9, 10, 9, 10, 11, 13, 12, 12, 11, 11 and 13, which leave 5 of the 134.
+test "a director who finds every fault in time gets a perfect star" {
+  set_time_limit(120s)
+  tab = open_game(booked_week: 14)
+  for mirror in [Mirror.c2, :c4, :a2, :b1, :c1, :c3, :c5, :c6, :a4, :a5, :b6, :a1] {
+    direct_one_week(tab, mirror)
+    tab.click("End the week")
+  }
+
+  tab.click("End the week")
+  tab.click("End it anyway")
+  tab.click(css("button", text: "Launch"))
+  tab.click("Go")
+  tab.click("Skip to first light")
+  expect tab.texts(css("h1")) == ["A perfect star"] and tab.count(css(".flaw")) == 0
+  expect tab.texts(css(".score dd"))[..3] == ["6,200", "100%", "62"]
+}
+
+test "every screen fits a phone" {
+  set_time_limit(120s)
+  tab = open_tab("/")
+  tab.resize(360, 640)
+  expect not tab.overflows_horizontally(css("html"))
+  desk = open_game([:visit(:c2)], booked_week: 16)
+  desk.resize(360, 640)
+  expect not desk.overflows_horizontally(css("html"))
+  desk.click(css("#line-c2"))
+  expect not desk.overflows_horizontally(css("dialog"))
+  inquiry = launched()
+  inquiry.resize(360, 640)
+  expect not inquiry.overflows_horizontally(css("html"))
+}
+
+test "random clicks don't break the desk or the inquiry" {
+  set_time_limit(120s)
+  tab = if each(true, false) { launched() } else { open_game(weeks_pass(7), booked_week: 9) }
+  tab.run_random_steps(120)
 }

@@ -5,7 +5,7 @@
 .memories { margin: 0; padding-left: 1.1rem; font: italic 1rem / 1.35 var(--font-heading); }
 
 .chain { display: grid; grid-template-columns: repeat(3, minmax(0, 1fr)); gap: 0.6rem; margin: -0.3rem 0 0; padding: 0; }
-.chain li { display: grid; gap: 0.2rem; align-content: start; min-height: 8.4rem; padding: 0.4rem; border-radius: 8px; background: #1a2440; }
+.chain li { display: grid; gap: 0.2rem; align-content: start; min-height: 8.4rem; padding: 0.4rem; border-radius: 8px; background: #0c1224; }
 .chain .conversation { gap: 0.3rem; padding-inline: 0.3rem; font-size: 0.85rem; }
 
 .conversation { display: grid; gap: 0.5rem; outline: none; }
