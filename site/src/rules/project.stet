@@ -70,6 +70,10 @@ pub type Project {
     }
   }
 
+  // Only an order that's paid for mends a fault, and only a word with a manager changes their mind.
+  claim every method except [order_repair] { identical(@faults, old @faults) }
+  claim every method except [react] { identical(@minds, old @minds) }
+
   // A memo that has been sent is never rewritten.
   claim every method {
     every i, bulletin in old @archive { i < @archive.size and identical(@archive[i], bulletin) }
@@ -85,7 +89,7 @@ pub fn Project.new(seed: u32, launch_week: LaunchWeek) -> Project {
   Project.with_faults(faults, minds, launch_week)
 }
 
-pub fn Project.with_faults(faults: Faults, minds: Minds, launch_week: LaunchWeek) -> Project {
+fn Project.with_faults(faults: Faults, minds: Minds, launch_week: LaunchWeek) -> Project {
   Project {
     booked_week: launch_week,
     launch_week,
@@ -156,6 +160,9 @@ pub fn Project.has_seen_fault(self, mirror: Mirror) -> Bool {
 // The best that the director knows of a mirror. A fault that has been seen in person is known for
 // good, but one that a memo admitted can be taken back by the next.
 pub fn Project.belief(self, mirror: Mirror) -> Condition {
+  // An unseen fault is known only by what the memo says of it.
+  claim if not @has_seen_fault(mirror) and result is :faulty(_) { result == @memo(mirror) }
+
   truth = condition_of(mirror, @faults, @week)
   if truth is :faulty(_) and not @has_seen_fault(mirror) { @memo(mirror) } else { truth }
 }
@@ -241,8 +248,6 @@ pub fn Project.react(edit self, manager: Manager, reaction: Reaction) {
   claim every other: Manager {
     other == manager or identical(@mind(other), old @mind(other))
   }
-
-  claim identical(@faults, old @faults)
 
   if @has_launched { fail Refusal.has_launched }
   words = @this_weeks_words()
