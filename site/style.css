@@ -30,7 +30,7 @@ body { min-height: 100dvh; background: radial-gradient(90rem 50rem at 70% -10%, 
   --popover: light-dark(var(--paper), var(--panel));
   --muted: light-dark(#f6f0e1, #1a2440);
   --secondary: light-dark(#fffcf3, #222d4d);
-  --accent: light-dark(#fffcf3, #28355a);
+  --accent: light-dark(#fffcf3, #252f52);
   --border: light-dark(#d6ccb3, var(--line));
 }
 

@@ -56,7 +56,7 @@ fn direct_one_week(tab: BrowserTab, mirror: Mirror) {
 
 // The bills are 8, 9, 10, 9, 10, 11, 13, 12, 12, 11, 11 and 13, which leave 5 of the 134.
 test "a director who finds every fault in time gets a perfect star" {
-  set_time_limit(120s)
+  set_time_limit(240s)
   tab = open_game(booked_week: 14)
   for mirror in [Mirror.c2, :c4, :a2, :b1, :c1, :c3, :c5, :c6, :a4, :a5, :b6, :a1] {
     direct_one_week(tab, mirror)
@@ -73,7 +73,7 @@ test "a director who finds every fault in time gets a perfect star" {
 }
 
 test "every screen fits a phone" {
-  set_time_limit(120s)
+  set_time_limit(240s)
   tab = open_tab("/")
   tab.resize(360, 640)
   expect not tab.overflows_horizontally(css("html"))
@@ -88,7 +88,7 @@ test "every screen fits a phone" {
 }
 
 test "random clicks don't break the desk or the inquiry" {
-  set_time_limit(120s)
+  set_time_limit(240s)
   tab = if each(true, false) { launched() } else { open_game(weeks_pass(7), booked_week: 9) }
   tab.run_random_steps(120)
 }

@@ -11,7 +11,7 @@ fn scatter(count: Size) -> List<Galaxy> {
   var rng = random.new(18)
   List.filled_by(count, i => Galaxy {
     at: Point { x: F64(rng.between(-395, 395)), y: F64(rng.between(-395, 395)) },
-    size: 1.3 + 70.0 / F64(i + 7),
+    size: 2.4 + 110.0 / F64(i + 9),
     flatness: 0.3 + 0.6 * rng.float(),
     angle: rng.below(180),
     hue: if rng.chance(0.6) { rng.between(5, 45) } else { rng.between(195, 235) },
