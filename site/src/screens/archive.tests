@@ -8,7 +8,9 @@ with test_tabs
 test "each week's bars add up that week's notes and memos, and the worst week is open" {
   tab = launched()
   expect tab.texts(css("#week-1 small")) == ["148", "0"]
-  expect tab.texts(css("#week-10 .written small")) == ["563"]
+  expect tab.texts(css("#week-10 small")) == ["563", "139"]
+  expect tab.attribute(css("#week-10 .told"), "style") == "height: 23%;"
+  expect tab.has_text(css(".summary"), "notes, 14% reached your desk")
   expect tab.attribute(css("#week-9"), "aria-pressed") == "true"
   expect tab.attribute(css("#week-9 .written"), "style") == "height: 100%;"
   expect tab.attribute(css("#week-1 .written"), "style") == "height: 25%;"
@@ -18,6 +20,10 @@ test "the climb shows a mirror's news at each level, and each manager's fear" {
   tab = launched()
   tab.click(css("#week-10"))
   expect tab.texts(css("#climb-b1 text")) == ["62", "42", "30", "16", "B1"]
+  heights = ["critical", "serious", "minor", "ready"].map(
+    stamp => tab.attribute(css("#climb-b1 .is-{stamp}"), "transform") else ""
+  )
+  expect heights == ["translate(0 290)", "translate(0 212)", "translate(0 134)", "translate(0 56)"]
   expect tab.texts(css("#climb-b2 text")) == ["B2"]
   expect tab.count(css("#climb-c2 .is-repaired")) == 4
     and tab.count(css("#climb-c4 .is-in_repair")) == 4

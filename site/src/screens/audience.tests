@@ -32,6 +32,7 @@ test "blaming the messenger pays three million, and the bad news goes away" {
   expect tab.count(css(".pips .lit")) == 10
   tab.click("Close")
   expect tab.texts(css(".figures dd"))[1] == "$145M"
+  expect tab.count(css("#person-tomas .sweat")) == 2 and tab.count(css("#person-suki .sweat")) == 0
   expect tab.texts(css("#person-tomas small")) == ["Bay 2 · Beaming"]
   tab.click("End the week")
   tab.click("End it anyway")

@@ -16,6 +16,7 @@ test "a fault that was seen is repaired at the price that was offered" {
   expect tab.texts(css(".figures dd"))[1] == "$142M"
   tab.click("End the week")
   expect tab.texts(css("#line-c2 .stamp")) == ["In repair"]
+  expect tab.texts(css(".cover h2")) == ["17 of 18 mirrors reported ready."]
 }
 
 test "a fault that was seen and left costs more the next week" {

@@ -11,6 +11,7 @@ test "a flaw's cheerful memo unfolds, a level at a time, into the worried note" 
   for _ in 0..3 { tab.click("Unfold") }
   expect tab.texts(css(".gauge small"))
     == ["Severity 16", "Severity 30", "Severity 42", "Severity 62"]
+  expect tab.attribute(css(".note .track i"), "style") == "width: 62%;"
   expect tab.texts(css(".gauge .stamp")) == ["Ready", "Minor", "Serious", "Critical"]
   expect tab.texts(css(".fold .nameplate b"))
     == ["Conrad Fairweather", "Ingrid Solberg", "Odile Marsh"]

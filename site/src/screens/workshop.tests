@@ -1,4 +1,4 @@
-import test_tabs { css }
+import test_tabs { BrowserTab, css }
 import ../helpers { open_game, weeks_pass }
 
 with test_tabs
@@ -12,6 +12,19 @@ test "a visit shows the fault that the memo called ready" {
   expect tab.texts(css(".finding > *")) == ["Wrong curve, severity 55", "Serious"]
   expect tab.has_text(css("blockquote"), "polishing it beautifully, to the wrong shape")
   expect tab.attribute(css(".room"), "aria-label") == "The test bands on the mirror are bent"
+}
+
+fn middle_band_is_straight(tab: BrowserTab) -> Bool {
+  points = tab.attribute(css(".fringe:nth-of-type(10)"), "points") else panic("no band")
+  points.split(' ').list().all(point => point.ends_with(",0.0"))
+}
+
+test "the mirror is drawn as it is, though the memo leaves its fault out" {
+  (mirror, is_sound) = each(("c2", false), ("b2", true))
+  tab = open_game()
+  tab.click(css("#line-{mirror}"))
+  tab.click("Visit the workshop")
+  expect middle_band_is_straight(tab) == is_sound
 }
 
 test "a visit before a fault appears finds nothing, and is remembered" {

@@ -2,6 +2,7 @@
 import ../rules/bulletin { Inbox }
 import ../rules/chart { Manager, Mirror, deputy }
 import ../rules/news { Fear }
+import ./terms { stamp_of }
 
 pub table Mood | label: Str {
   frank        | "Frank"
@@ -18,9 +19,7 @@ pub table mood_of(fear: Fear) -> Mood {
 }
 
 pub fn headline(inbox: Inbox) -> Text {
-  ready = Mirror.all.count(
-    mirror => inbox.says(mirror) is not (:in_repair(_)) and not inbox.says(mirror).admits_trouble()
-  )
+  ready = Mirror.all.count(mirror => stamp_of(inbox.says(mirror)) is :ready | :repaired)
   if ready == Mirror.all.size {
     "All mirrors reported ready."
   } else {
