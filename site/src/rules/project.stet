@@ -74,6 +74,9 @@ pub type Project {
   claim every method except [order_repair] { identical(@faults, old @faults) }
   claim every method except [react] { identical(@minds, old @minds) }
 
+  // Nothing gives back a visit that has been made.
+  claim every method except [visit] { identical(@visits, old @visits) }
+
   // A memo that has been sent is never rewritten.
   claim every method {
     every i, bulletin in old @archive { i < @archive.size and identical(@archive[i], bulletin) }
@@ -100,7 +103,11 @@ fn Project.with_faults(faults: Faults, minds: Minds, launch_week: LaunchWeek) ->
   }
 }
 
-pub fn Project.inbox(self) -> Inbox { @archive[@week - 1].inbox() }
+pub fn Project.inbox(self) -> Inbox {
+  claim every mirror: Mirror { result.says(mirror) == @memo(mirror) }
+
+  @archive[@week - 1].inbox()
+}
 
 // What this week's memo says of a mirror.
 pub fn Project.memo(self, mirror: Mirror) -> Condition { @archive[@week - 1].trail(mirror).memo }
