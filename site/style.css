@@ -21,7 +21,11 @@
 }
 
 html { background: var(--night); }
-body { min-height: 100dvh; background: radial-gradient(90rem 50rem at 70% -10%, #18244a, transparent) no-repeat var(--night); }
+
+body {
+  min-height: 100dvh;
+  background: radial-gradient(90rem 50rem at 70% -10%, #18244a, transparent) no-repeat var(--night);
+}
 
 /* Stet's own controls take their dark colors from the sky. */
 :root, .dark {

@@ -6,7 +6,13 @@
   background: #c8d3dc;
 }
 
-.brows, .glasses, .mouth { stroke: #33251e; stroke-width: 1.2; stroke-linecap: round; stroke-linejoin: round; }
+.brows, .glasses, .mouth {
+  stroke: #33251e;
+  stroke-width: 1.2;
+  stroke-linecap: round;
+  stroke-linejoin: round;
+}
+
 .brows, .glasses { fill: none; }
 .glasses { stroke-width: 0.9; }
 .mouth { fill: white; stroke: #6b2a24; }

@@ -1,4 +1,10 @@
-.post { display: grid; grid-template-columns: repeat(3, minmax(0, 1fr)); gap: 0.75rem; align-content: start; }
+.post {
+  display: grid;
+  grid-template-columns: repeat(3, minmax(0, 1fr));
+  gap: 0.75rem;
+  align-content: start;
+}
+
 .post > article { animation: land 0.45s ease-out backwards; }
 .post > :nth-child(2) { animation-delay: 80ms; }
 .post > :nth-child(3) { animation-delay: 160ms; }
@@ -20,8 +26,22 @@
 .cover h2 { font: 500 1.75rem / 1.15 var(--font-heading); }
 .covering-line, .opening { color: var(--faint-ink); font: italic 1rem / 1.3 var(--font-heading); }
 
-.memo { display: grid; grid-row: span 3; grid-template-rows: subgrid; gap: 0; padding: 0.7rem 0.55rem 0.4rem; }
-.memo header { display: grid; gap: 0.25rem; align-content: start; padding-bottom: 0.45rem; border-bottom: 3px double #b9ad90; }
+.memo {
+  display: grid;
+  grid-row: span 3;
+  grid-template-rows: subgrid;
+  gap: 0;
+  padding: 0.7rem 0.55rem 0.4rem;
+}
+
+.memo header {
+  display: grid;
+  gap: 0.25rem;
+  align-content: start;
+  padding-bottom: 0.45rem;
+  border-bottom: 3px double #b9ad90;
+}
+
 .memo h3, .opening { padding-inline: 0.4rem; }
 .memo h3 { color: var(--faint-ink); }
 

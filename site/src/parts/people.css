@@ -1,9 +1,24 @@
-.nameplate { display: flex; gap: 0.55rem; align-items: center; padding: 0.2rem 0.4rem; text-align: start; }
+.nameplate {
+  display: flex;
+  gap: 0.55rem;
+  align-items: center;
+  padding: 0.2rem 0.4rem;
+  text-align: start;
+}
+
 .nameplate > span { display: grid; line-height: 1.25; }
 .nameplate b { font-weight: 600; }
 .nameplate small { color: var(--muted-foreground); font-size: 0.78rem; }
 
 .fear { display: flex; flex-wrap: wrap; gap: 0 0.6rem; align-items: center; font-weight: 600; }
 .pips { display: flex; gap: 2px; }
-.pips i { width: 0.6rem; height: 0.9rem; border-radius: 2px; background: var(--line); transition: background 0.5s; }
+
+.pips i {
+  width: 0.6rem;
+  height: 0.9rem;
+  border-radius: 2px;
+  background: var(--line);
+  transition: background 0.5s;
+}
+
 .pips .lit { background: #7ccbf5; }

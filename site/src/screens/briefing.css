@@ -28,7 +28,13 @@ h1 em { color: var(--gold); }
   background: var(--panel);
 }
 
-.terms { display: flex; flex-wrap: wrap; justify-content: space-between; font: 1.35rem var(--font-heading); }
+.terms {
+  display: flex;
+  flex-wrap: wrap;
+  justify-content: space-between;
+  font: 1.35rem var(--font-heading);
+}
+
 .terms output:last-child { color: var(--gold); }
 .booking small { color: var(--dim); }
 .booking input { width: 100%; }

@@ -1,4 +1,11 @@
-.bar { grid-column: 1 / -1; display: flex; flex-wrap: wrap; gap: 0.6rem 1.5rem; align-items: center; }
+.bar {
+  grid-column: 1 / -1;
+  display: flex;
+  flex-wrap: wrap;
+  gap: 0.6rem 1.5rem;
+  align-items: center;
+}
+
 h1 { min-width: 7rem; font: 500 2rem / 1 var(--font-heading); white-space: nowrap; }
 
 .timeline { flex: 1 1 18rem; display: flex; gap: 3px; margin: 0; padding: 0; }

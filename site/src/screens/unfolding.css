@@ -16,7 +16,11 @@
   transform-origin: top;
 }
 
-.fold + .fold { background: linear-gradient(#0003, transparent 1.1rem), #ece3cc; animation: unfold 0.6s ease-out; }
+.fold + .fold {
+  background: linear-gradient(#0003, transparent 1.1rem), #ece3cc;
+  animation: unfold 0.6s ease-out;
+}
+
 .fold:nth-child(3) { background-color: #e1d6bb; }
 
 @keyframes unfold { from { transform: rotateX(-90deg); filter: brightness(0.4); } }
@@ -31,13 +35,33 @@
 .note .said { color: #1b3a8a; font: italic 1.35rem / 1.3 var(--font-hand); }
 
 /* The gauges line up down the letter, so that their lengths can be compared. */
-.gauge { display: grid; grid-template-columns: minmax(0, 1fr) 4.6rem 4.4rem; gap: 0.5rem; align-items: center; justify-items: start; }
+.gauge {
+  display: grid;
+  grid-template-columns: minmax(0, 1fr) 4.6rem 4.4rem;
+  gap: 0.5rem;
+  align-items: center;
+  justify-items: start;
+}
+
 .note .gauge { margin-left: 14.5rem; }
 .gauge small { color: inherit; font-size: 0.78rem; white-space: nowrap; }
 .track { width: 100%; height: 0.45rem; border-radius: 1rem; background: #0002; }
-.track i { display: block; height: 100%; border-radius: inherit; background: var(--stamp-ink); transition: width 0.3s; }
 
-.flap { justify-self: center; min-width: 11rem; height: 2.5rem; margin-top: -0.8rem; border-radius: 0 0 1.25rem 1.25rem; }
+.track i {
+  display: block;
+  height: 100%;
+  border-radius: inherit;
+  background: var(--stamp-ink);
+  transition: width 0.3s;
+}
+
+.flap {
+  justify-self: center;
+  min-width: 11rem;
+  height: 2.5rem;
+  margin-top: -0.8rem;
+  border-radius: 0 0 1.25rem 1.25rem;
+}
 
 @media (width < 40rem) {
   .fold { grid-template-columns: minmax(0, 1fr); }
