@@ -37,6 +37,22 @@ test "a saved game that can't be read gives a fresh start" {
   expect tab.texts(css("h1")) == ["Week 1"]
 }
 
+// When this was saved, forgiving Tomas took his fear to 4, and so week 6's memo admitted A2.
+test "an earlier save is replayed by today's rules, without the moves that they refuse" {
+  tab = open_game()
+  moves = """
+    "end_week", "end_week", "end_week",
+    \{"visit": "c2"}, \{"react": ["tomas", "forgive"]}, \{"react": ["conrad", "forgive"]},
+    "end_week", "end_week", \{"order_repair": "a2"}, "end_week"
+    """
+  tab.store(:local, "all-mirrors", `{"game": {"seed": 7, "booked_week": 12, "moves": [` + moves + "]}}")
+  tab.reload()
+  expect tab.texts(css("h1")) == ["Week 7"] and tab.texts(css(".figures dd"))[1] == "$142M"
+  tab.click(css("#person-tomas"))
+  expect tab.texts(css(".memories li")) == ["Forgiven for bad news in week 4"]
+  expect tab.count(css(".pips .lit")) == 6
+}
+
 test "on a phone, the desk opens at its top" {
   tab = open_tab("/")
   tab.resize(360, 640)

@@ -1,5 +1,6 @@
-import test_tabs { css }
+import test_tabs { BrowserTab, css }
 import ../helpers { open_game, weeks_pass }
+import ../rules/fault { Week }
 
 with test_tabs
 
@@ -48,4 +49,107 @@ test "praise for good news teaches a manager to hide more, and can't be given tw
   tab.click("Close")
   tab.click(css("#line-a5"))
   expect tab.is_visible("Praise Pilar") and not tab.is_visible("Praise Suki")
+}
+
+const only_good_news = "Only good news has reached you."
+
+// Opens a mirror's file in that week of a game in which nothing else has been done.
+fn open_file(mirror: Mirror, week: Week) -> BrowserTab {
+  tab = open_game(weeks_pass(week - 1), booked_week: 12)
+  tab.click(css("#line-{mirror.name}"))
+  tab
+}
+
+fn visit(mirror: Mirror, week: Week) -> BrowserTab {
+  tab = open_file(mirror, week)
+  tab.click("Visit the workshop")
+  tab
+}
+
+// What a mirror's file says of its supervisor, its head and the deputy.
+fn occasions(tab: BrowserTab) -> List<Text> { tab.texts(css(".occasion")) }
+
+fn memories_of(manager: Manager, tab: BrowserTab) -> List<Text> {
+  tab.click("Close")
+  tab.click(css("#person-{manager.name}"))
+  tab.texts(css(".memories li"))
+}
+
+// C2 is 47 in the note, 30 in the bay's report, 20 in the wing's summary and 8 in the memo.
+test "a visit catches only the manager who passed the fault as ready, even after its repair" {
+  tab = visit(:c2, 4)
+  expected: List<Text> = [
+    "Sent bad news about C2.",
+    "Sent bad news about C2.",
+    "Caught passing C2 as ready.",
+  ]
+  expect occasions(tab) == expected
+  tab.click("Order the repair")
+  expect tab.texts(css(".figures dd"))[1] == "$131M"
+  expect occasions(tab) == expected
+}
+
+test "a word follows from the manager's own paper, and the visit counts only in its week" {
+  tab = visit(:c2, 4)
+  tab.click("Praise Tomas")
+  tab.click("Forgive Conrad")
+  expect tab.texts(css(".reply"))
+    == ["“Oh. I had my resignation all typed.”", "“I will. What a weight off.”"]
+  expect tab.texts(css(".effect")) == ["Fear falls from 7 to 5.", "Fear falls from 7 to 4."]
+  expect memories_of(:tomas, tab) == ["Thanked for bad news in week 4"]
+  expect memories_of(:conrad, tab) == ["Forgiven for hiding a fault in week 4"]
+  tab.click("Close")
+  tab.click("End the week")
+
+  // C2 is now 51, 38, 27 and 19.
+  tab.click(css("#line-c2"))
+  expect occasions(tab) == List.filled(3, Text(only_good_news))
+}
+
+// C2 is 35, 20, 11 and 0.
+test "a manager who drops a hint is caught, and the one who spoke up is blamed for bad news" {
+  tab = visit(:c2, 1)
+  expect occasions(tab)
+    == ["Sent bad news about C2.", "Caught passing C2 as ready.", "Caught passing C2 as ready."]
+  expect tab.texts(css(".figures dd"))[1] == "$142M"
+  tab.click("Blame Tomas")
+  expect tab.texts(css(".effect")) == ["Fear rises from 7 to 10. You dock $3M."]
+  expect tab.texts(css(".figures dd"))[1] == "$145M"
+  expect memories_of(:tomas, tab) == ["Blamed for bad news in week 1"]
+}
+
+// B1 is 26, 13, 0 and 0.
+test "a manager who was told nothing isn't caught, and has nothing to be docked for" {
+  tab = visit(:b1, 1)
+  expect occasions(tab)
+    == ["Caught passing B1 as ready.", "Caught passing B1 as ready.", only_good_news]
+  expect tab.count(css(".choices small")) == 2
+  tab.click("Blame Conrad")
+  expect tab.texts(css(".effect")) == ["Fear rises from 7 to 9."]
+  expect tab.texts(css(".figures dd"))[1] == "$142M"
+}
+
+// The memos admit A2, C2, C4 and C5. B1 and C1 are both 62, 42, 30 and 16.
+test "the visited mirror joins the memos' bad news, and no other paper is given away" {
+  tab = open_file(:c1, 10)
+  expect occasions(tab)[0] == only_good_news
+  tab.click("Visit the workshop")
+  expect occasions(tab) == [
+    "Sent bad news about C1.",
+    "Sent bad news about C1, A2 and C2.",
+    "Caught passing C1 as ready.",
+  ]
+}
+
+// C2 is 71, 49, 36 and 21.
+test "a visit to a fault that the memo admits catches nobody, and names the mirror once" {
+  expect occasions(visit(:c2, 10)) == [
+    "Sent bad news about A2 and C2.",
+    "Sent bad news about A2 and C2.",
+    "Sent bad news about A2, C2, C4 and C5.",
+  ]
+}
+
+test "a visit to a sound mirror says nothing of the fault next door" {
+  expect occasions(visit(:b2, 4)) == List.filled(3, Text(only_good_news))
 }
