@@ -45,7 +45,11 @@ test "an earlier save is replayed by today's rules, without the moves that they 
     \{"visit": "c2"}, \{"react": ["tomas", "forgive"]}, \{"react": ["conrad", "forgive"]},
     "end_week", "end_week", \{"order_repair": "a2"}, "end_week"
     """
-  tab.store(:local, "all-mirrors", `{"game": {"seed": 7, "booked_week": 12, "moves": [` + moves + "]}}")
+  tab.store(
+    :local,
+    "all-mirrors",
+    `{"game": {"seed": 7, "booked_week": 12, "moves": [` + moves + "]}}",
+  )
   tab.reload()
   expect tab.texts(css("h1")) == ["Week 7"] and tab.texts(css(".figures dd"))[1] == "$142M"
   tab.click(css("#person-tomas"))

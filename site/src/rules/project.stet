@@ -82,7 +82,57 @@ pub type Project {
     every i, bulletin in old @archive { i < @archive.size and identical(@archive[i], bulletin) }
   }
 
+  // Nobody remembers hiding a fault, or is spoken to as if they had, unless the archive shows it.
+  claim every manager: Manager {
+    every memory in @minds[Int(manager)].memories { is_borne_out(memory, manager, @archive) }
+  }
+
+  claim every word in @words { is_borne_out(word.memory, word.manager, @archive) }
+
+  // Any fault that a visit can find this week, or has found, is in its team's note for the week.
+  claim every mirror: Mirror {
+    if condition_of(mirror, @faults, @week) is :faulty(_) {
+      @archive[@week - 1].trail(mirror).note is :faulty(_)
+    }
+  }
+
+  claim every week, visit in @visits {
+    week <= @week
+      and if visit.found is :faulty(_) { @archive[week - 1].trail(visit.mirror).note is :faulty(_) }
+  }
+
 spec fn as_built(record: Fault?) -> Fault? { Fault { ..try record, repair_ordered: none } }
+
+// The paper that this manager was given about a mirror and the one that they wrote, if its news
+// passes through them.
+spec fn papers_of(manager: Manager, mirror: Mirror, bulletin: Bulletin) -> (Condition, Condition)? {
+  trail = bulletin.trail(mirror)
+  if manager == mirror.supervisor { return (trail.note, trail.bay_report) }
+  if manager == mirror.head { return (trail.bay_report, trail.wing_summary) }
+  if manager == :conrad { (trail.wing_summary, trail.memo) } else { none }
+}
+
+spec fn is_stamped_ready(paper: Condition) -> Bool {
+  paper is :sound | :faulty(_) and paper.severity() < 20
+}
+
+// They were told of the fault, if only by a hint, and stamped the mirror Ready.
+spec fn hid(manager: Manager, mirror: Mirror, bulletin: Bulletin) -> Bool {
+  (given, written) = papers_of(manager, mirror, bulletin) else return false
+  given is :faulty(_) and is_stamped_ready(written)
+}
+
+// They stamped the mirror Minor or worse.
+spec fn reported(manager: Manager, mirror: Mirror, bulletin: Bulletin) -> Bool {
+  (_, written) = papers_of(manager, mirror, bulletin) else return false
+  written.severity() >= 20
+}
+
+spec fn is_borne_out(memory: Memory, manager: Manager, archive: [Bulletin]) -> Bool {
+  if memory.occasion != :caught { return true }
+  1 <= memory.week <= archive.size
+    and any mirror: Mirror { hid(manager, mirror, archive[memory.week - 1]) }
+}
 
 // The same seed gives the same faults and the same temperaments, whatever the director does.
 pub fn Project.new(seed: u32, launch_week: LaunchWeek) -> Project {
@@ -93,6 +143,8 @@ pub fn Project.new(seed: u32, launch_week: LaunchWeek) -> Project {
 }
 
 fn Project.with_faults(faults: Faults, minds: Minds, launch_week: LaunchWeek) -> Project {
+  proved require every mind in minds { mind.memories.is_empty() }
+
   Project {
     booked_week: launch_week,
     launch_week,
@@ -221,8 +273,16 @@ pub fn Project.this_weeks_words(self) -> List<Word> {
   @words.filter(word => word.memory.week == @week)
 }
 
+spec fn Project.found_fault_in(self, mirror: Mirror) -> Bool {
+  @visits.get(@week) is some(visit) and visit.mirror == mirror and visit.found is :faulty(_)
+}
+
 // The mirror that this week's visit showed this manager to have wrongly passed as ready.
 pub fn Project.caught_over(self, manager: Manager) -> Mirror? {
+  claim every mirror: Mirror {
+    (result == mirror) == (@found_fault_in(mirror) and hid(manager, mirror, @archive[@week - 1]))
+  }
+
   visit = try @this_weeks_visit()
   was_hidden = visit.found is :faulty(_) and not visit.memo_said.admits_trouble()
   if was_hidden and manager.answers_for(visit.mirror) { visit.mirror } else { none }
@@ -230,12 +290,42 @@ pub fn Project.caught_over(self, manager: Manager) -> Mirror? {
 
 // The mirrors of this manager's that this week's memos admit to be in trouble.
 pub fn Project.admitted_by(self, manager: Manager) -> List<Mirror> {
+  // Nobody is credited with bad news that they didn't send, or denied any that the director has
+  // seen.
+  claim every mirror: Mirror {
+    result.has(mirror)
+      == (reported(manager, mirror, @archive[@week - 1])
+        and (@found_fault_in(mirror) or @memo(mirror).admits_trouble()))
+  }
+
   manager.mirrors().filter(mirror => @memo(mirror).admits_trouble())
 }
 
 pub fn Project.occasion(self, manager: Manager) -> Occasion {
+  claim (result == :caught) == (@caught_over(manager) is not none)
+
   if @caught_over(manager) is not none { return :caught }
   if @admitted_by(manager).is_empty() { :good_news } else { :bad_news }
+}
+
+pub proof fn a_hidden_fault_catches_somebody(project: Project, mirror: Mirror) {
+  require project.found_fault_in(mirror) and is_stamped_ready(project.memo(mirror))
+  claim any manager: Manager { project.occasion(manager) == :caught }
+}
+
+// Two projects may differ in anything but this week's memos, its visit and the visited mirror's
+// papers, and the director is told the same of every manager.
+pub proof fn occasions_give_nothing_away(one: Project, other: Project, manager: Manager) {
+  require every mirror: Mirror { one.memo(mirror) == other.memo(mirror) }
+  require one.this_weeks_visit() == other.this_weeks_visit()
+  require if one.this_weeks_visit() is some(visit) {
+    one.archive[one.week - 1].trail(visit.mirror)
+      == other.archive[other.week - 1].trail(visit.mirror)
+  }
+
+  claim one.occasion(manager) == other.occasion(manager)
+  claim one.caught_over(manager) == other.caught_over(manager)
+  claim one.admitted_by(manager) == other.admitted_by(manager)
 }
 
 pub fn Project.react(edit self, manager: Manager, reaction: Reaction) {

@@ -1,6 +1,8 @@
 import test_tabs { BrowserTab, css }
 import ../helpers { open_game, weeks_pass }
+import ../rules/bulletin { Bulletin }
 import ../rules/fault { Week }
+import ../words/terms { stamp_of }
 
 with test_tabs
 
@@ -152,4 +154,48 @@ test "a visit to a fault that the memo admits catches nobody, and names the mirr
 
 test "a visit to a sound mirror says nothing of the fault next door" {
   expect occasions(visit(:b2, 4)) == List.filled(3, Text(only_good_news))
+}
+
+// What should have been said of a manager, going by the stamps that the archive shows.
+fn occasion_by_the_archive(manager: Manager, visited: Mirror?, bulletin: Bulletin) -> Text {
+  var bad_news = List<Str>()
+  for mirror in Mirror.all {
+    level = [mirror.supervisor, mirror.head, :conrad].find(manager) else continue
+    trail = bulletin.trail(mirror)
+    papers = [trail.note, trail.bay_report, trail.wing_summary, trail.memo]
+    is_exposed = visited == mirror and papers[level] is :faulty(_)
+    stamp = stamp_of(if is_exposed { papers[level + 1] } else { trail.memo })
+    if is_exposed and stamp == :ready { return "Caught passing {mirror.label} as ready." }
+    if stamp is :minor | :serious | :critical { bad_news.push(mirror.label) }
+  }
+
+  if bad_news.is_empty() { only_good_news } else { "Sent bad news about {listed(bad_news)}." }
+}
+
+data Turn { visited: Mirror?, repairs: Bool, spoken_to: Rank, reaction: Reaction }
+
+test "whatever is said of a manager in any week, the archive bears it out" (
+  seed: u32,
+  turns: [Turn; 12],
+) {
+  var project = Project(seed, 12), said = List<List<Text>>()
+  for turn in turns {
+    if turn.visited is some(mirror) {
+      project.visit(mirror)
+      project.react(mirror.manager(turn.spoken_to), turn.reaction)
+      if turn.repairs {
+        project.order_repair(mirror) catch _ {}
+      }
+    }
+
+    said.push(Manager.all.map(manager => occasion_text(project, manager)))
+    if project.week < 12 { project.end_week() } else { project.launch() }
+  }
+
+  debrief = project.debrief() else panic("it didn't launch")
+  for i, bulletin in debrief.archive {
+    for manager in Manager.all {
+      expect said[i][Int(manager)] == occasion_by_the_archive(manager, turns[i].visited, bulletin)
+    }
+  }
 }

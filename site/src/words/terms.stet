@@ -43,6 +43,7 @@ pub table Stamp | label: Str {
 
 pub fn stamp_of(condition: Condition) -> Stamp {
   claim (result is :minor | :serious | :critical) == condition.admits_trouble()
+  claim (result == :ready) == (condition is :sound | :faulty(_) and condition.severity() < 20)
 
   match condition {
     :sound => :ready
