@@ -27,6 +27,14 @@ tried in Chromium.
   Praise for bad news lowers it, and so does forgiving bad news or a hidden fault. Fear stops at 0
   and 10.
 - **A visit shows the true state of that mirror,** and there's one a week.
+- **Only a manager who hid a fault is caught.** When this week's visit finds a fault, each of that
+  mirror's managers is judged by their own paper for the week. They're caught if they were told of
+  it, even by a hint, and stamped it Ready, whatever other bad news they sent. They sent bad news
+  about it if they stamped it Minor or worse. Every other mirror is judged by the memos alone.
+  Nobody remembers hiding a fault unless that week's papers in the archive show that they hid one.
+- **A visit that finds a fault that the memo stamped Ready catches at least one manager.**
+- **A manager's occasion (good news, bad news or caught) gives nothing else away.** It depends only
+  on this week's memos, this week's visit and the visited mirror's papers.
 - **A fault costs more each week** until its repair is ordered, and the bill is for the fault as it
   really is. The reserve is never overdrawn, and always equals the budget, less the schedule and the
   repairs, plus what was docked.
@@ -40,8 +48,10 @@ tried in Chromium.
 - That the page draws what the rules give it: the flaws, the visit, the memos, the unfolding, the
   charts and the fault record. Page tests read these back from one telescope whose numbers were
   worked out separately.
-- The wording, the sizes of the changes in fear, the score, and which occasion a manager is in (good
-  news, bad news, or caught hiding a fault).
+- The wording, the sizes of the changes in fear, and the score.
+- That a manager who isn't caught is treated as bringing bad news just when there's a mirror to
+  name, and that those are named once each, in the memos' order. What's said of every manager in
+  every week is compared with the archive's stamps, over randomly drawn games.
 - Dealing out the faults, saving and reloading, two tabs at once, double clicks, and fitting a phone.
 - That the game teaches its lesson. Over 20 telescopes, a director who listens scores more on
   average than one who blames, flatters, says nothing or never visits.
@@ -55,6 +65,10 @@ The animations and the colors have only been looked at, in still pictures.
 - A telescope has 10 to 13 faults, at most one to a mirror, and none appears after week 8.
 - You can repair a fault that you've seen, or that this week's memo admits. It takes one to three
   weeks, and a mirror that isn't back by the launch flies with its fault.
+- A visit to a mirror whose repair has been ordered, even earlier that week, finds it in repair and
+  catches nobody. Ordering the repair after the visit changes nobody's occasion.
+- A save is its moves, and is replayed by today's rules. A move that they refuse is passed over, such
+  as a repair from a memo that no longer admits the fault.
 - The launch is in weeks 8 to 16. It can be put off at a price, but not brought forward.
 - Blame is tempting because it returns $3M, if the manager has a fault to answer for.
 - The score is sharpness squared, times the months of observing that your reserve leaves.

@@ -3,8 +3,8 @@ import ./news { Fear, most_fear }
 
 pub type Reaction = praise | forgive | blame
 
-// What the manager had just done. If they were `caught`, a visit found a fault that they had passed
-// as ready.
+// What the manager had just done. If they were `caught`, a visit found a fault that they had been
+// told of, and had passed as ready.
 pub type Occasion = good_news | bad_news | caught
 
 pub data Memory { week: Int, reaction: Reaction, occasion: Occasion }

@@ -2,7 +2,7 @@
 // can learn of one only from a memo, a visit or the debrief.
 import random
 import ./budget { LaunchWeek, cost_of_a_delay, docked_for, reserve_after_booking }
-import ./bulletin { Bulletin, Inbox, Minds }
+import ./bulletin { Bulletin, Inbox, Minds, Trail }
 import ./chart { Manager, Mirror }
 import ./debrief { Debrief }
 import ./fault {
@@ -25,7 +25,7 @@ pub type Refusal =
   | too_early
   | has_launched
 
-pub data Visit { mirror: Mirror, memo_said: Condition, found: Condition }
+pub data Visit { mirror: Mirror, found: Condition }
 
 // The `estimate` came from what the director knew, and the `bill` from the truth.
 pub data Order { mirror: Mirror, week: Week, estimate: Int, bill: Int, back_in_week: Int }
@@ -161,8 +161,11 @@ pub fn Project.inbox(self) -> Inbox {
   @archive[@week - 1].inbox()
 }
 
+// This week's papers on a mirror, as they were written on Monday.
+fn Project.trail(self, mirror: Mirror) -> Trail { @archive[@week - 1].trail(mirror) }
+
 // What this week's memo says of a mirror.
-pub fn Project.memo(self, mirror: Mirror) -> Condition { @archive[@week - 1].trail(mirror).memo }
+pub fn Project.memo(self, mirror: Mirror) -> Condition { @trail(mirror).memo }
 
 pub fn Project.mind(self, manager: Manager) -> read Mind { @minds[Int(manager)] }
 
@@ -192,7 +195,7 @@ pub fn Project.visit(edit self, mirror: Mirror) {
   if @has_launched { fail Refusal.has_launched }
   if @visits.has(@week) { fail Refusal.visit_used }
   found = condition_of(mirror, @faults, @week)
-  @visits[@week] = Visit { mirror, memo_said: @memo(mirror), found }
+  @visits[@week] = Visit { mirror, found }
 }
 
 spec fn is_true_of(condition: Condition, record: Fault?, week: Week) -> Bool {
@@ -277,28 +280,50 @@ spec fn Project.found_fault_in(self, mirror: Mirror) -> Bool {
   @visits.get(@week) is some(visit) and visit.mirror == mirror and visit.found is :faulty(_)
 }
 
-// The mirror that this week's visit showed this manager to have wrongly passed as ready.
+// The mirror in which this week's visit found a fault. Its managers are judged by their own papers.
+fn Project.exposed(self) -> Mirror? {
+  visit = try @this_weeks_visit()
+  if visit.found is :faulty(_) { visit.mirror } else { none }
+}
+
+// The exposed mirror, if this manager was told of its fault and still passed it as ready.
 pub fn Project.caught_over(self, manager: Manager) -> Mirror? {
   claim every mirror: Mirror {
     (result == mirror) == (@found_fault_in(mirror) and hid(manager, mirror, @archive[@week - 1]))
   }
 
-  visit = try @this_weeks_visit()
-  was_hidden = visit.found is :faulty(_) and not visit.memo_said.admits_trouble()
-  if was_hidden and manager.answers_for(visit.mirror) { visit.mirror } else { none }
+  mirror = try @exposed()
+  trail = @trail(mirror)
+  was_told = manager.answers_for(mirror) and trail.heard_by(manager.rank) is :faulty(_)
+  if was_told and not trail.said_by(manager.rank).admits_trouble() { mirror } else { none }
 }
 
-// The mirrors of this manager's that this week's memos admit to be in trouble.
+// For a mirror that this manager answers for, the paper that they're judged by.
+fn Project.paper_judged(self, manager: Manager, mirror: Mirror) -> Condition {
+  claim if manager.answers_for(mirror) {
+    result.admits_trouble()
+      == (reported(manager, mirror, @archive[@week - 1])
+        and (@found_fault_in(mirror) or @memo(mirror).admits_trouble()))
+  }
+
+  if @exposed() == mirror { @trail(mirror).said_by(manager.rank) } else { @memo(mirror) }
+}
+
+// The mirrors that this manager is known to have sent bad news about, in the memos' order.
 pub fn Project.admitted_by(self, manager: Manager) -> List<Mirror> {
-  // Nobody is credited with bad news that they didn't send, or denied any that the director has
-  // seen.
+  // That's all that they did report, of the faults that the visit or the memos brought to light.
   claim every mirror: Mirror {
     result.has(mirror)
       == (reported(manager, mirror, @archive[@week - 1])
         and (@found_fault_in(mirror) or @memo(mirror).admits_trouble()))
   }
 
-  manager.mirrors().filter(mirror => @memo(mirror).admits_trouble())
+  prove every mirror: Mirror { manager.mirrors().has(mirror) == manager.answers_for(mirror) }
+  prove every mirror: Mirror {
+    manager.answers_for(mirror) or not reported(manager, mirror, @archive[@week - 1])
+  }
+
+  manager.mirrors().filter(mirror => @paper_judged(manager, mirror).admits_trouble())
 }
 
 pub fn Project.occasion(self, manager: Manager) -> Occasion {
@@ -326,6 +351,16 @@ pub proof fn occasions_give_nothing_away(one: Project, other: Project, manager: 
   claim one.occasion(manager) == other.occasion(manager)
   claim one.caught_over(manager) == other.caught_over(manager)
   claim one.admitted_by(manager) == other.admitted_by(manager)
+
+  prove every mirror: Mirror {
+    one.paper_judged(manager, mirror) == other.paper_judged(manager, mirror)
+  }
+
+  filter_same(
+    manager.mirrors(),
+    mirror => one.paper_judged(manager, mirror).admits_trouble(),
+    mirror => other.paper_judged(manager, mirror).admits_trouble(),
+  )
 }
 
 pub fn Project.react(edit self, manager: Manager, reaction: Reaction) {

@@ -19,7 +19,8 @@ test "a visit shows a fault that the memo left out" {
   var project = sample(8)
   project.skip_to(2)
   project.visit(:b3)
-  expect project.this_weeks_visit() == Visit { mirror: :b3, memo_said: :sound, found: hazy(44) }
+  expect project.this_weeks_visit() == Visit { mirror: :b3, found: hazy(44) }
+  expect project.memo(:b3) == :sound
 }
 
 test "there's time for one visit a week" {
@@ -86,11 +87,23 @@ test "the launch can be put off, at a price, until week 16" {
   expect project.delay_launch() fails Refusal.no_later_date
 }
 
-test "a visit that finds a hidden fault catches the three managers above it, for that week" {
+// B3's 40 becomes 22 in the bay's report, 9 in the wing's summary and nothing in the memo.
+test "a visit that finds a hidden fault catches those who passed it as ready, for that week" {
   var project = sample(8)
   project.visit(:b3)
-  expect Manager.all.filter(it => project.occasion(it) == :caught) == [:nkechi, :desmond, :conrad]
+  expect Manager.all.filter(it => project.occasion(it) == :caught) == [:desmond, :conrad]
+  expect Manager.all.filter(it => project.occasion(it) == :bad_news) == [:nkechi]
   project.end_week()
+  expect Manager.all.all(it => project.occasion(it) == :good_news)
+}
+
+test "a visit that finds a repair already ordered catches nobody" {
+  var project = sample(8)
+  project.visit(:b3)
+  project.end_week()
+  project.order_repair(:b3)
+  project.visit(:b3)
+  expect project.this_weeks_visit()?.found == :in_repair(4)
   expect Manager.all.all(it => project.occasion(it) == :good_news)
 }
 
@@ -114,8 +127,8 @@ test "a reaction changes next week's memo, and not this week's" {
   forgiving.end_week()
   blaming.end_week()
 
-  // From 44, it goes by 38 and 33 to 23, or by 26 and 12 to nothing.
-  expect forgiving.memo(:b3) == hazy(23) and blaming.memo(:b3) == :sound
+  // From 44, it goes by 34 and 29 to 19, or by 23 and 9 to nothing.
+  expect forgiving.memo(:b3) == hazy(19) and blaming.memo(:b3) == :sound
 }
 
 test "there's time for a word with two different managers each week" {

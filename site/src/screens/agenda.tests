@@ -8,7 +8,7 @@ test "the agenda follows the week, and starts afresh in the next" {
   expect tab.texts(css(".agenda b"))
     == ["Visited C2", "Forgave Tomas", "Have another", "Repair C2?"]
   expect tab.texts(css(".agenda .done small"))
-    == ["Wrong curve, severity 35.", "Fear falls from 7 to 4."]
+    == ["Wrong curve, severity 35.", "Fear falls from 7 to 6."]
   tab.click("End the week")
   expect tab.texts(css(".agenda b"))
     == ["Visit a workshop", "Have a word", "Have another", "Repair C2?"]

@@ -8,9 +8,9 @@ with test_tabs
 test "each week's bars add up that week's notes and memos, and the worst week is open" {
   tab = launched()
   expect tab.texts(css("#week-1 small")) == ["148", "0"]
-  expect tab.texts(css("#week-10 small")) == ["563", "139"]
-  expect tab.attribute(css("#week-10 .told"), "style") == "height: 23%;"
-  expect tab.has_text(css(".summary"), "notes, 14% reached your desk")
+  expect tab.texts(css("#week-10 small")) == ["563", "135"]
+  expect tab.attribute(css("#week-10 .told"), "style") == "height: 22%;"
+  expect tab.has_text(css(".summary"), "notes, 13% reached your desk")
   expect tab.attribute(css("#week-9"), "aria-pressed") == "true"
   expect tab.attribute(css("#week-9 .written"), "style") == "height: 100%;"
   expect tab.attribute(css("#week-1 .written"), "style") == "height: 25%;"
@@ -27,7 +27,7 @@ test "the climb shows a mirror's news at each level, and each manager's fear" {
   expect tab.texts(css("#climb-b2 text")) == ["B2"]
   expect tab.count(css("#climb-c2 .is-repaired")) == 4
     and tab.count(css("#climb-c4 .is-in_repair")) == 4
-  expect tab.texts(css(".occupant"))[..2] == ["Odile, fear 7", "Tomas, fear 4"]
+  expect tab.texts(css(".occupant"))[..2] == ["Odile, fear 7", "Tomas, fear 6"]
 }
 
 test "any week's memos can be read again, corrected, and unfolded" {

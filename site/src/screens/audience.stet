@@ -77,7 +77,7 @@ fn occasion_text(project: Project, manager: Manager) -> Text {
 
   admitted = project.admitted_by(manager).map(mirror => mirror.label)
   if admitted.is_empty() {
-    "Sent only good news."
+    "Only good news has reached you."
   } else {
     "Sent bad news about {listed(admitted)}."
   }

@@ -6,22 +6,23 @@ import ../words/terms { stamp_of }
 
 with test_tabs
 
-test "forgiving the managers who were caught brings more truth the next week" {
-  tab = open_game(weeks_pass(3) + [:visit(:c2)])
+test "forgiving the managers over a fault brings more truth the next week" {
+  tab = open_game(weeks_pass(4) + [:visit(:c2)])
   tab.click(css("#line-c2"))
-  expect tab.texts(css(".occasion")) == List.filled(3, Text("Caught passing C2 as ready."))
+  expect tab.texts(css(".occasion"))
+    == ["Sent bad news about C2.", "Sent bad news about C2.", "Caught passing C2 as ready."]
   tab.click("Forgive Tomas")
   tab.click("Forgive Conrad")
-  expect tab.texts(css(".effect")) == ["Fear falls from 7 to 4.", "Fear falls from 7 to 4."]
+  expect tab.texts(css(".effect")) == ["Fear falls from 7 to 6.", "Fear falls from 7 to 4."]
   expect tab.is_visible("You've had this week's two words.")
     and not tab.is_visible("Forgive Ingrid")
   tab.click("Close")
   expect tab.texts(css("#line-a2 .stamp")) == ["Ready"]
   tab.click("End the week")
 
-  // A2 is 49, which becomes 38, 27 and 19. C2 is 51, which becomes 40, 28 and 20.
+  // A2 is 53, which becomes 37, 26 and 18. C2 is 55, which becomes 39, 28 and 20.
   expect tab.texts(css(".line:has(.is-minor) .label")) == ["C2"]
-  expect tab.texts(css("#line-a2 .sentence")) == ["Looking well, with an independent focus."]
+  expect tab.texts(css("#line-a2 .sentence")) == ["Signed off with an independent focus."]
 }
 
 test "blaming the messenger pays three million, and the bad news goes away" {

@@ -19,9 +19,9 @@ test "the record has every fault, with its prices and its fate" {
     "In the picture at severity 67, repair unfinished",
   ]
 
-  // In week 7 it was 57, which became 45, 33 and 19. A week later it was 61, 49, 36 and 21.
+  // In week 8 it was 61, which became 44, 32 and 18. A week later it was 65, 47, 34 and 20.
   expect cells[35..42]
-    == ["A2", "Wrong curve", "Week 2", "Week 8", "$9M", "Nothing", "In the picture at severity 69"]
+    == ["A2", "Wrong curve", "Week 2", "Week 9", "$9M", "Nothing", "In the picture at severity 69"]
 }
 
 test "a repaired fault can be traced too" {

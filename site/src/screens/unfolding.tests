@@ -31,7 +31,7 @@ test "each week's papers show their authors as they were that Monday" {
   tab.press_in(css("#flaw-a2"), "enter")
   expect tab.is_disabled("Week after")
   for _ in 0..3 { tab.click("Unfold") }
-  expect tab.texts(css(".memory"))[2] == "Fear 4. Forgiven for hiding a fault in week 1."
+  expect tab.texts(css(".memory"))[2] == "Fear 6. Forgiven for bad news in week 1."
   for _ in 0..9 { tab.click("Week before") }
   expect tab.texts(css(".memory"))[2] == "Fear 7. You hadn't yet spoken."
   expect tab.texts(css(".gauge small"))[3] == "Severity 0" and tab.is_disabled("Week before")
