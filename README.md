@@ -67,8 +67,8 @@ The animations and the colors have only been looked at, in still pictures.
   weeks, and a mirror that isn't back by the launch flies with its fault.
 - A visit to a mirror whose repair has been ordered, even earlier that week, finds it in repair and
   catches nobody. Ordering the repair after the visit changes nobody's occasion.
-- A save is its moves, and is replayed by today's rules. A move that they refuse is passed over, such
-  as a repair from a memo that no longer admits the fault.
+- A save is its moves, and is replayed by today's rules. A move that they refuse is passed over,
+  such as a repair from a memo that no longer admits the fault.
 - The launch is in weeks 8 to 16. It can be put off at a price, but not brought forward.
 - Blame is tempting because it returns $3M, if the manager has a fault to answer for.
 - The score is sharpness squared, times the months of observing that your reserve leaves.
