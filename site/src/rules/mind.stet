@@ -34,6 +34,7 @@ spec fn fear_from(temperament: Fear, memories: [Memory]) -> Fear {
 pub type Mind { temperament: Fear, pub readonly fear: Fear, pub readonly memories: List<Memory> }
   // Nothing but their own memories moves a manager's fear from where it began.
   claim @fear == fear_from(@temperament, @memories)
+  claim every method { @temperament == old @temperament }
 
 pub fn Mind.new(temperament: Fear) -> Mind {
   claim result.fear == temperament and result.memories.is_empty()
@@ -41,13 +42,18 @@ pub fn Mind.new(temperament: Fear) -> Mind {
   Mind { temperament, fear: temperament, memories: [] }
 }
 
+// Which way each treatment moves a manager's fear.
+pub spec fn moves_fear(memory: Memory, before: Fear, after: Fear) -> Bool {
+  match (memory.reaction, memory.occasion) {
+    (:forgive, :good_news) => after == before
+    (:forgive, _) | (:praise, :bad_news) => after < before or after == 0
+    (:blame, _) | (:praise, _) => after > before or after == most_fear
+  }
+}
+
 pub fn Mind.remember(edit self, memory: Memory) {
   claim @memories == old @memories + [memory]
-  claim match (memory.reaction, memory.occasion) {
-    (:forgive, :good_news) => @fear == old @fear
-    (:forgive, _) | (:praise, :bad_news) => @fear < old @fear or @fear == 0
-    (:blame, _) | (:praise, _) => @fear > old @fear or @fear == most_fear
-  }
+  claim moves_fear(memory, old @fear, @fear)
 
   @fear = fear_after(@fear, memory)
   @memories.push(memory)

@@ -8,7 +8,7 @@ import ./debrief { Debrief }
 import ./fault {
   Fault, Faults, Week, bill_for, condition_of, draw_faults, last_week, weeks_to_repair,
 }
-import ./mind { Memory, Mind, Occasion, Reaction }
+import ./mind { Memory, Mind, Occasion, Reaction, moves_fear }
 import ./news { Condition, Fear }
 import ./picture { flaws_at_launch }
 
@@ -72,7 +72,9 @@ pub type Project {
 
   // Only an order that's paid for mends a fault, and only a word with a manager changes their mind.
   claim every method except [order_repair] { identical(@faults, old @faults) }
-  claim every method except [react] { identical(@minds, old @minds) }
+  claim every method except [react] {
+    identical(@minds, old @minds) and identical(@words, old @words)
+  }
 
   // Nothing gives back a visit that has been made.
   claim every method except [visit] { identical(@visits, old @visits) }
@@ -88,6 +90,25 @@ pub type Project {
   }
 
   claim every word in @words { is_borne_out(word.memory, word.manager, @archive) }
+
+  // A manager remembers just the words that were had with them, in their order.
+  claim every manager: Manager {
+    @minds[Int(manager)].memories
+      == @words.filter(word => word.manager == manager).map(word => word.memory)
+  }
+
+  // No week has more than two words, or two with one manager.
+  claim every week: Week { @words.count(word => word.memory.week == week) <= 2 }
+  claim every later, word in @words {
+    every earlier in @words[..later] {
+      earlier.manager != word.manager or earlier.memory.week != word.memory.week
+    }
+  }
+
+  // No word costs the director anything, and none pays unless a fault was admitted or found.
+  claim every word in @words {
+    word.docked >= 0 and (word.docked == 0 or word.memory.occasion != :good_news)
+  }
 
   // Any fault that a visit can find this week, or has found, is in its team's note for the week.
   claim every mirror: Mirror {
@@ -280,6 +301,12 @@ spec fn Project.found_fault_in(self, mirror: Mirror) -> Bool {
   @visits.get(@week) is some(visit) and visit.mirror == mirror and visit.found is :faulty(_)
 }
 
+// They reported this mirror's fault, and the visit or the memo has brought it to light.
+spec fn Project.is_known_to_have_reported(self, manager: Manager, mirror: Mirror) -> Bool {
+  reported(manager, mirror, @archive[@week - 1])
+    and (@found_fault_in(mirror) or @memo(mirror).admits_trouble())
+}
+
 // The mirror in which this week's visit found a fault. Its managers are judged by their own papers.
 fn Project.exposed(self) -> Mirror? {
   visit = try @this_weeks_visit()
@@ -301,9 +328,7 @@ pub fn Project.caught_over(self, manager: Manager) -> Mirror? {
 // For a mirror that this manager answers for, the paper that they're judged by.
 fn Project.paper_judged(self, manager: Manager, mirror: Mirror) -> Condition {
   claim if manager.answers_for(mirror) {
-    result.admits_trouble()
-      == (reported(manager, mirror, @archive[@week - 1])
-        and (@found_fault_in(mirror) or @memo(mirror).admits_trouble()))
+    result.admits_trouble() == @is_known_to_have_reported(manager, mirror)
   }
 
   if @exposed() == mirror { @trail(mirror).said_by(manager.rank) } else { @memo(mirror) }
@@ -311,23 +336,27 @@ fn Project.paper_judged(self, manager: Manager, mirror: Mirror) -> Condition {
 
 // The mirrors that this manager is known to have sent bad news about, in the memos' order.
 pub fn Project.admitted_by(self, manager: Manager) -> List<Mirror> {
-  // That's all that they did report, of the faults that the visit or the memos brought to light.
   claim every mirror: Mirror {
-    result.has(mirror)
-      == (reported(manager, mirror, @archive[@week - 1])
-        and (@found_fault_in(mirror) or @memo(mirror).admits_trouble()))
+    result.has(mirror) == @is_known_to_have_reported(manager, mirror)
   }
 
-  prove every mirror: Mirror { manager.mirrors().has(mirror) == manager.answers_for(mirror) }
+  claim result == Mirror.all.filter(mirror => @is_known_to_have_reported(manager, mirror))
+
   prove every mirror: Mirror {
     manager.answers_for(mirror) or not reported(manager, mirror, @archive[@week - 1])
   }
 
-  manager.mirrors().filter(mirror => @paper_judged(manager, mirror).admits_trouble())
+  Mirror.all.filter(
+    mirror => manager.answers_for(mirror) and @paper_judged(manager, mirror).admits_trouble()
+  )
 }
 
 pub fn Project.occasion(self, manager: Manager) -> Occasion {
   claim (result == :caught) == (@caught_over(manager) is not none)
+
+  claim if result != :caught {
+    (result == :bad_news) == any mirror: Mirror { @is_known_to_have_reported(manager, mirror) }
+  }
 
   if @caught_over(manager) is not none { return :caught }
   if @admitted_by(manager).is_empty() { :good_news } else { :bad_news }
@@ -353,13 +382,14 @@ pub proof fn occasions_give_nothing_away(one: Project, other: Project, manager: 
   claim one.admitted_by(manager) == other.admitted_by(manager)
 
   prove every mirror: Mirror {
-    one.paper_judged(manager, mirror) == other.paper_judged(manager, mirror)
+    one.is_known_to_have_reported(manager, mirror)
+      == other.is_known_to_have_reported(manager, mirror)
   }
 
   filter_same(
-    manager.mirrors(),
-    mirror => one.paper_judged(manager, mirror).admits_trouble(),
-    mirror => other.paper_judged(manager, mirror).admits_trouble(),
+    Mirror.all,
+    mirror => one.is_known_to_have_reported(manager, mirror),
+    mirror => other.is_known_to_have_reported(manager, mirror),
   )
 }
 
@@ -380,6 +410,30 @@ pub fn Project.react(edit self, manager: Manager, reaction: Reaction) {
   claim every other: Manager {
     other == manager or identical(@mind(other), old @mind(other))
   }
+
+  // Blame docks $3M from a manager with a fault to answer for, and no other word docks anything.
+  spec docked_now = if reaction == :blame and memory.occasion != :good_news { 3 } else { 0 }
+  claim if succeeds { @reserve == old @reserve + docked_now }
+
+  // It's recorded after the earlier words, with that manager's fear as it was and as it now is.
+  claim if succeeds {
+    @words
+      == old @words + [
+        Word {
+          manager,
+          memory,
+          fear_before: old @mind(manager).fear,
+          fear_after: @mind(manager).fear,
+          docked: docked_now,
+        },
+      ]
+  }
+
+  claim if succeeds {
+    moves_fear(memory, old @mind(manager).fear, @mind(manager).fear)
+  }
+
+  claim identical(self, Project { ..old self, minds: @minds, words: @words, reserve: @reserve })
 
   if @has_launched { fail Refusal.has_launched }
   words = @this_weeks_words()
