@@ -74,6 +74,8 @@ pub fn condition_of(mirror: Mirror, faults: Faults, week: Week) -> Condition {
 // The number of faults varies, so that the director can't tell when the last has been found. Five
 // are there from the start, so that an early visit has a fair chance of finding one.
 pub fn draw_faults(edit rng: random.Rng) -> Faults {
+  claim every _, fault in result { fault.repair_ordered is none }
+
   count = rng.between(10, 13)
   var faults = Faults(), kinds = Kind.all.list()
   rng.shuffle(edit kinds)

@@ -49,6 +49,11 @@ pub type Project {
   claim @week <= @launch_week and @archive.size == @week
   claim every i, bulletin in @archive { bulletin.week == i + 1 }
 
+  // No repair is ordered before its fault begins, or ahead of the calendar.
+  claim every _, fault in @faults {
+    if fault.repair_ordered is some(ordered) { fault.began <= ordered <= @week }
+  }
+
   // The reserve is never overdrawn, and every million is accounted for.
   claim @reserve >= 0
   claim @reserve
@@ -78,6 +83,17 @@ pub type Project {
 
   // Nothing gives back a visit that has been made.
   claim every method except [visit] { identical(@visits, old @visits) }
+  claim every method {
+    every week, visit in old @visits { @visits.get(week) == visit }
+  }
+
+  // The visits are listed in the order in which they were made.
+  claim every later, week in @visits.keys() {
+    every earlier in @visits.keys()[..later] { earlier < week }
+  }
+
+  // Every visit on record, however long ago, found that mirror as it really was.
+  claim every week, visit in @visits { was_true(visit, @faults.get(visit.mirror), week) }
 
   // A memo that has been sent is never rewritten.
   claim every method {
@@ -124,6 +140,15 @@ pub type Project {
 
 spec fn as_built(record: Fault?) -> Fault? { Fault { ..try record, repair_ordered: none } }
 
+// A record as it stood when that week began, without a repair that was ordered then or later.
+spec fn as_of_monday(record: Fault?, week: Int) -> Fault? {
+  if record?.repair_ordered is some(ordered) and ordered >= week {
+    as_built(record)
+  } else {
+    record
+  }
+}
+
 // The paper that this manager was given about a mirror and the one that they wrote, if its news
 // passes through them.
 spec fn papers_of(manager: Manager, mirror: Mirror, bulletin: Bulletin) -> (Condition, Condition)? {
@@ -165,6 +190,7 @@ pub fn Project.new(seed: u32, launch_week: LaunchWeek) -> Project {
 
 fn Project.with_faults(faults: Faults, minds: Minds, launch_week: LaunchWeek) -> Project {
   proved require every mind in minds { mind.memories.is_empty() }
+  proved require every _, fault in faults { fault.repair_ordered is none }
 
   Project {
     booked_week: launch_week,
@@ -193,6 +219,13 @@ pub fn Project.mind(self, manager: Manager) -> read Mind { @minds[Int(manager)] 
 pub fn Project.this_weeks_visit(self) -> Visit? { @visits.get(@week) }
 
 pub fn Project.last_visit_to(self, mirror: Mirror) -> (Week, Visit)? {
+  claim match result {
+    some((week, visit)) => @visits.get(week) == visit
+      and visit.mirror == mirror
+      and every other, made in @visits { made.mirror != mirror or other <= week }
+    none => every _, made in @visits { made.mirror != mirror }
+  }
+
   var last: (Week, Visit)? = none
   for week, visit in @visits {
     if visit.mirror == mirror { last = (week, visit) }
@@ -205,6 +238,9 @@ pub fn Project.visit(edit self, mirror: Mirror) {
   claim succeeds == (not @has_launched and not (old @visits).has(@week))
   claim if fails { identical(self, old self) }
   claim identical(self, Project { ..old self, visits: @visits })
+  claim every week: Week {
+    week == @week or @visits.get(week) == (old @visits).get(week)
+  }
 
   // A visit shows the truth. That's spelled out here from the fault's record.
   claim if succeeds {
@@ -230,6 +266,12 @@ spec fn is_true_of(condition: Condition, record: Fault?, week: Week) -> Bool {
     :in_repair(back) => fault.back_in_week() == back and week < back
     :repaired => fault.is_repaired_by(week)
   }
+}
+
+// A repair that was ordered in the week of a visit may have come before it or after it.
+spec fn was_true(visit: Visit, record: Fault?, week: Week) -> Bool {
+  is_true_of(visit.found, as_of_monday(record, week), week)
+    or is_true_of(visit.found, as_of_monday(record, week + 1), week)
 }
 
 pub fn Project.order_for(self, mirror: Mirror) -> Order? {
