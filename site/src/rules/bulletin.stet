@@ -71,6 +71,8 @@ pub type Inbox { pub readonly week: Week, lines: List<Condition>, fears: List<Fe
 
 pub fn Bulletin.inbox(self) -> Inbox {
   claim every mirror: Mirror { result.says(mirror) == @trail(mirror).memo }
+  claim every manager: Manager { result.fear(manager) == @mind(manager).fear }
+  claim result.week == @week
 
   lines = Mirror.all.map(mirror => @trail(mirror).memo)
   Inbox { week: @week, lines, fears: @minds.map(mind => mind.fear) }

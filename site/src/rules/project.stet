@@ -62,6 +62,19 @@ pub type Project {
       - @orders.sum(order => order.bill)
       + @words.sum(word => word.docked)
 
+  // Each repair on record was paid for once, and its receipt is for the fault as it really was.
+  claim every order in @orders { is_receipt_for(order, @faults.get(order.mirror)) }
+  claim every mirror: Mirror {
+    @orders.count(order => order.mirror == mirror)
+      == if @faults.get(mirror)?.repair_ordered is none { 0 } else { 1 }
+  }
+
+  // Only a delay moves the launch, and only the end of a week moves the calendar.
+  claim every method { @booked_week == old @booked_week }
+  claim every method except [delay_launch] { @launch_week == old @launch_week }
+  claim every method except [end_week] { @week == old @week }
+  claim every method except [launch] { @has_launched == old @has_launched }
+
   // It goes on its date, and nothing can be done about it afterward.
   claim if @has_launched { @week == @launch_week }
   claim every method {
@@ -76,7 +89,10 @@ pub type Project {
   }
 
   // Only an order that's paid for mends a fault, and only a word with a manager changes their mind.
-  claim every method except [order_repair] { identical(@faults, old @faults) }
+  claim every method except [order_repair] {
+    identical(@faults, old @faults) and identical(@orders, old @orders)
+  }
+
   claim every method except [react] {
     identical(@minds, old @minds) and identical(@words, old @words)
   }
@@ -94,6 +110,13 @@ pub type Project {
 
   // Every visit on record, however long ago, found that mirror as it really was.
   claim every week, visit in @visits { was_true(visit, @faults.get(visit.mirror), week) }
+
+  // Each week's papers were written from the real faults, as they stood that Monday.
+  claim every bulletin in @archive {
+    every mirror: Mirror {
+      bulletin.faults.get(mirror) == as_of_monday(@faults.get(mirror), bulletin.week)
+    }
+  }
 
   // A memo that has been sent is never rewritten.
   claim every method {
@@ -147,6 +170,14 @@ spec fn as_of_monday(record: Fault?, week: Int) -> Fault? {
   } else {
     record
   }
+}
+
+spec fn is_receipt_for(order: Order, record: Fault?) -> Bool {
+  fault = record else return false
+  fault.repair_ordered == order.week
+    and fault.paid() == order.bill
+    and fault.back_in_week() == order.back_in_week
+    and order.estimate <= order.bill
 }
 
 // The paper that this manager was given about a mirror and the one that they wrote, if its news
@@ -288,6 +319,10 @@ pub fn Project.belief(self, mirror: Mirror) -> Condition {
   // An unseen fault is known only by what the memo says of it.
   claim if not @has_seen_fault(mirror) and result is :faulty(_) { result == @memo(mirror) }
 
+  // A fault that has been seen is known as it is now, and no fault is thought worse than it is.
+  claim if @has_seen_fault(mirror) { is_true_of(result, @faults.get(mirror), @week) }
+  claim result.severity() <= condition_of(mirror, @faults, @week).severity()
+
   truth = condition_of(mirror, @faults, @week)
   if truth is :faulty(_) and not @has_seen_fault(mirror) { @memo(mirror) } else { truth }
 }
@@ -320,6 +355,16 @@ pub fn Project.order_repair(edit self, mirror: Mirror) {
   claim every other: Mirror {
     other == mirror or @faults.get(other) == (old @faults).get(other)
   }
+
+  // The receipt joins the earlier ones, and its estimate is the price that was offered.
+  claim if succeeds {
+    @orders.last() is some(order)
+      and @orders == old @orders + [order]
+      and order.mirror == mirror
+      and order.estimate == bill_for(old @belief(mirror).severity())
+  }
+
+  claim never panics
 
   if @has_launched { fail Refusal.has_launched }
   believed = @belief(mirror)
