@@ -16,7 +16,12 @@ pub fn Debrief.sharpness(self) -> Int { picture.sharpness(@flaws) }
 
 pub fn Debrief.months(self) -> Int { picture.months_of_observing(@reserve) }
 
-pub fn Debrief.galaxies(self) -> Int { picture.galaxies_found(@sharpness(), @months()) }
+pub fn Debrief.galaxies(self) -> Int {
+  spec sharpness = 40_000 / (400 + @flaws.sum(flaw => Int(flaw.severity)))
+  claim result == sharpness * sharpness * (60 + @reserve / 2) / 100
+
+  picture.galaxies_found(@sharpness(), @months())
+}
 
 pub fn Debrief.bulletin(self, week: Week) -> read Bulletin { @archive[week - 1] }
 
@@ -40,6 +45,9 @@ pub fn Debrief.faults_admitted(self) -> Int {
 
 // The last week in which this mirror's team wrote about a fault.
 pub fn Debrief.last_worry(self, mirror: Mirror) -> Week? {
+  claim (result is none)
+    == every bulletin in @archive { bulletin.trail(mirror).note is not :faulty(_) }
+
   @archive.last_where(bulletin => bulletin.trail(mirror).note is :faulty(_))?.week
 }
 

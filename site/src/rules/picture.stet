@@ -56,3 +56,16 @@ pub fn months_of_observing(reserve: Int) -> Int { 60 + reserve / 2 }
 pub fn galaxies_found(sharpness_percent: Int, months: Int) -> Int {
   sharpness_percent * sharpness_percent * months / 100
 }
+
+// A worse picture never raises the score, and nor does a smaller reserve.
+pub proof fn worse_never_scores_more(worse: [Flaw], better: [Flaw], less: u32, more: u32) {
+  require worse.sum(flaw => Int(flaw.severity)) >= better.sum(flaw => Int(flaw.severity))
+  require less <= more
+  claim galaxies_found(sharpness(worse), months_of_observing(less))
+    <= galaxies_found(sharpness(better), months_of_observing(more))
+
+  (blurred, sharp) = (sharpness(worse), sharpness(better))
+  prove blurred <= sharp
+  prove blurred * blurred <= sharp * sharp
+  prove blurred * blurred * months_of_observing(less) <= sharp * sharp * months_of_observing(more)
+}

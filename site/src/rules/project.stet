@@ -10,7 +10,7 @@ import ./fault {
 }
 import ./mind { Memory, Mind, Occasion, Reaction, moves_fear }
 import ./news { Condition, Fear }
-import ./picture { flaws_at_launch }
+import ./picture { Flaw, flaws_at_launch }
 
 pub const words_a_week = 2
 
@@ -581,7 +581,28 @@ pub fn Project.debrief(self) -> Debrief? {
       and identical(it.archive, @archive)
   }
 
+  // The score rests on the reserve that the project really had left.
+  claim if result is some(it) { it.launch_week == @launch_week and it.reserve == @reserve }
+
+  // Going by the receipts, a mirror that was promised back in time has no flaw. Any other fault is
+  // as bad as it had grown by the launch, or by the order for its repair.
+  claim if result is some(it) {
+    every mirror: Mirror {
+      every flaw in it.flaws { flaw.mirror != mirror or flaw == @flaw_to_expect(mirror) }
+        and (@flaw_to_expect(mirror) is none or it.flaws.any(flaw => flaw.mirror == mirror))
+    }
+  }
+
+  // Every fault, and so every flaw, has a worried note to unfold.
+  claim if result is some(it) {
+    every mirror, _ in @faults { it.last_worry(mirror) is not none }
+  }
+
   if not @has_launched { return none }
+  prove every mirror, fault in @faults {
+    @archive[fault.began - 1].trail(mirror).note is :faulty(_)
+  }
+
   flaws = flaws_at_launch(@faults, @launch_week)
   Debrief {
     launch_week: @launch_week,
@@ -590,4 +611,12 @@ pub fn Project.debrief(self) -> Debrief? {
     flaws,
     archive: @archive,
   }
+}
+
+spec fn Project.flaw_to_expect(self, mirror: Mirror) -> Flaw? {
+  fault = try @faults.get(mirror)
+  receipt = @order_for(mirror)
+  if receipt is some(order) and order.back_in_week <= @launch_week { return none }
+  grew_until = receipt?.week else @launch_week
+  Flaw { mirror, kind: fault.kind, severity: fault.first_severity + 4 * (grew_until - fault.began) }
 }
