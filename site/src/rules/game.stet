@@ -18,6 +18,8 @@ pub data Game { seed: u32, booked_week: LaunchWeek, moves: List<Move> = [] }
 pub Game is Json
 
 fn make(move: Move, edit project: Project) {
+  claim if fails { identical(project, old project) }
+
   match move {
     :visit(mirror) => project.visit(mirror)
     :order_repair(mirror) => project.order_repair(mirror)
@@ -28,8 +30,26 @@ fn make(move: Move, edit project: Project) {
   }
 }
 
+// The project as a move would leave it, or the refusal of that move.
+fn after(move: Move, take project: Project) -> Project {
+  make(move, edit project)
+  project
+}
+
+spec fn outcome(start: Project, moves: [Move]) -> Project {
+  latest = moves.last() else return start
+  before = outcome(start, moves[..moves.size - 1])
+  after(latest, before) catch _ { before }
+}
+
 // A move that the rules refuse changes nothing, and is passed over.
 pub fn Game.replay(self) -> Project {
+  claim identical(result, outcome(Project(@seed, @booked_week), @moves))
+
+  // No save, however it was edited, can crash the rules.
+  claim never panics
+  claim terminates
+
   var project = Project(@seed, @booked_week)
   for move in @moves {
     make(move, edit project) catch _ { continue }
@@ -40,6 +60,14 @@ pub fn Game.replay(self) -> Project {
 
 // Only a move that the rules allow is recorded.
 pub fn Game.play(edit self, move: Move) {
+  spec before = old @replay()
+  claim succeeds == (after(move, before) succeeds)
+  claim if fails { identical(self, old self) }
+  claim if succeeds { self == Game { ..old self, moves: old @moves + [move] } }
+
+  // Replaying the save gives just the project that making the move did.
+  claim if succeeds { identical(@replay(), after(move, before)) }
+
   var project = @replay()
   make(move, edit project)
   @moves.push(move)

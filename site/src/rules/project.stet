@@ -56,6 +56,7 @@ pub type Project {
 
   // The reserve is never overdrawn, and every million is accounted for.
   claim @reserve >= 0
+  claim @reserve <= reserve_after_booking(@booked_week) + 3 * @words.size
   claim @reserve
     == reserve_after_booking(@booked_week)
       - cost_of_a_delay * (@launch_week - @booked_week)

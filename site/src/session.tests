@@ -1,0 +1,51 @@
+import test_tabs { BrowserTab, css, open_tab }
+import ./helpers { open_game }
+
+with test_tabs
+
+fn saved_in(tab: BrowserTab) -> Saved {
+  json.decode<Saved>(tab.stored(:local, "all-mirrors") else panic("nothing is saved"))
+}
+
+fn seventh(moves: [Move]) -> Saved { Saved { game: Game { seed: 7, booked_week: 10, moves } } }
+
+// Another tab saves this while the page is frozen, so the page goes on showing what it had.
+fn save_unheard(tab: BrowserTab, newer: Saved) {
+  tab.store(:local, "all-mirrors", json.encode(newer), is_heard: false)
+}
+
+test "each move is saved as it's made, and a reload shows the same desk" {
+  tab = open_game()
+  tab.click(css("#line-c2"))
+  tab.click("Visit the workshop")
+  tab.click("Blame Tomas")
+  tab.click("Order the repair")
+  tab.click("Close")
+  tab.click("Delay")
+  tab.click("Pay $7M")
+  tab.click("End the week")
+  expect saved_in(tab)
+    == seventh([:visit(:c2), :react(:tomas, :blame), :order_repair(:c2), :delay_launch, :end_week])
+  shown = tab.screen()
+  tab.reload()
+  expect tab.screen() == shown
+}
+
+test "a tab that missed another's visit is refused a second, and saves nothing" {
+  tab = open_game()
+  tab.click(css("#line-c2"))
+  save_unheard(tab, seventh([:visit(:a1)]))
+  tab.click("Visit the workshop")
+  expect tab.is_visible("You've made this week's visit.")
+  expect tab.count(css(".finding")) == 0
+  expect saved_in(tab) == seventh([:visit(:a1)])
+  expect tab.is_visible("This week's visit went to A1.")
+}
+
+test "a tab that missed another's move adds its own after it" {
+  tab = open_game()
+  tab.click(css("#person-suki"))
+  save_unheard(tab, seventh([:visit(:a1)]))
+  tab.click("Praise Suki")
+  expect saved_in(tab) == seventh([:visit(:a1), :react(:suki, :praise)])
+}
