@@ -1,6 +1,7 @@
 // The game that's being played, which is saved in the browser after every move.
 import json { Json }
 import storage
+import widgets/dialog
 import widgets/toasts
 import ./rules/budget { LaunchWeek }
 import ./rules/game { Game, Move }
@@ -17,9 +18,12 @@ pub live project = @saved.value.game?.replay()
 // The most galaxies that any earlier telescope found, or 0 if none has been launched.
 pub live best_score = @saved.value.best_score
 
+// If another tab has started a game meanwhile, this one joins it.
 pub fn start(booked_week: LaunchWeek) {
   seed = u32(Random.below(1_000_000_000))
-  @saved.change(it => it.game = Game { seed, booked_week })
+  @saved.change(it => {
+    if it.game is none { it.game = Game { seed, booked_week } }
+  })
 }
 
 // The move is tried on the newest saved game, in case another tab has played meanwhile.
@@ -31,7 +35,24 @@ pub fn play(move: Move) {
   }
 }
 
-pub fn leave() {
-  score = @project?.debrief()?.galaxies() else 0
-  @saved.change(it => it = Saved { game: none, best_score: max(it.best_score, score) })
+pub fn ask_to_leave(question: Str, detail: Str, accept: Str, is_destructive: Bool = false) {
+  seed = @saved.value.game?.seed else return
+  if await dialog.confirm(
+    question,
+    detail: detail,
+    accept: accept,
+    is_destructive: is_destructive,
+  ) {
+    leave(seed)
+  }
+}
+
+// Another tab may have launched this telescope meanwhile, or started on a new one.
+fn leave(seed: u32) {
+  @saved.change(it => {
+    if it.game is some(current) and current.seed == seed {
+      score = current.replay().debrief()?.galaxies() else 0
+      it = Saved { game: none, best_score: max(it.best_score, score) }
+    }
+  })
 }

@@ -1,5 +1,5 @@
 import test_tabs { BrowserTab, css, open_tab }
-import ./helpers { open_game }
+import ./helpers { launched, open_game, weeks_pass }
 
 with test_tabs
 
@@ -48,4 +48,33 @@ test "a tab that missed another's move adds its own after it" {
   save_unheard(tab, seventh([:visit(:a1)]))
   tab.click("Praise Suki")
   expect saved_in(tab) == seventh([:visit(:a1), :react(:suki, :praise)])
+}
+
+test "a tab that missed another's new game doesn't book over it" {
+  tab = open_tab("/")
+  save_unheard(tab, seventh([:visit(:a1), :end_week]))
+  tab.click("Book the rocket")
+  expect saved_in(tab) == seventh([:visit(:a1), :end_week])
+  expect tab.texts(css("h1")) == ["Week 2"]
+}
+
+// Left alone until week 10, the twelve flaws come to 705, and $150M is left.
+test "a tab that missed another's launch keeps its score on resigning" {
+  tab = open_game(weeks_pass(9))
+  tab.click("Help")
+  tab.click("Resign and start over")
+  save_unheard(tab, seventh(weeks_pass(9) + [:launch]))
+  tab.click("Resign")
+  expect saved_in(tab) == Saved { best_score: 1_749 }
+}
+
+test "a yes puts away only the game that was asked about" {
+  is_heard = each(true, false)
+  tab = launched()
+  tab.click("Build a new telescope")
+  newer = Saved { game: Game { seed: 8, booked_week: 12, moves: [:end_week] }, best_score: 1_776 }
+  tab.store(:local, "all-mirrors", json.encode(newer), is_heard: is_heard)
+  tab.click("Start again")
+  expect saved_in(tab) == newer
+  expect tab.texts(css("h1")) == ["Week 2"]
 }

@@ -93,14 +93,7 @@ action ask_to_resign() {
   skip if running
 
   detail = "This project will be lost, and you'll start on a new telescope."
-  if await dialog.confirm(
-    "Resign as director?",
-    detail: detail,
-    accept: "Resign",
-    is_destructive: true,
-  ) {
-    session.leave()
-  }
+  await session.ask_to_leave("Resign as director?", detail, accept: "Resign", is_destructive: true)
 }
 
 view Help(on.close) {

@@ -1,6 +1,5 @@
 // After the launch: the first picture, the score, and everything that was kept from the director.
 import extra/zoomable { Zoomable }
-import widgets/dialog
 import ../drawings/first_light { FirstLight }
 import ../rules/chart { Mirror }
 import ../rules/debrief { Debrief }
@@ -64,9 +63,7 @@ action ask_to_start_again() {
   skip if running
 
   detail = "This picture and its archive will be put away for good. Your best score is kept."
-  if await dialog.confirm("Build a new telescope?", detail: detail, accept: "Start again") {
-    session.leave()
-  }
+  await session.ask_to_leave("Build a new telescope?", detail, accept: "Start again")
 }
 
 view Score(debrief: Debrief) {
