@@ -8,6 +8,14 @@ import ./screens/inquiry { Inquiry }
 import ./screens/liftoff { Liftoff }
 import ./session
 
+// Nothing launches the telescope, pays for a delay or puts a game away until the player says yes.
+claim before session.play(move) {
+  if move is :launch | :delay_launch { dialog.confirm returned true }
+}
+
+claim before session.leave(_) { dialog.confirm returned true }
+claim never uses Storage.set except [session.start, session.play, session.leave]
+
 // On a phone, each new screen would otherwise open part of the way down.
 task start_at_the_top {
   restart on session.project?.has_launched
