@@ -12,6 +12,8 @@ import ./mind { Memory, Mind, Occasion, Reaction, moves_fear }
 import ./news { Condition, Fear }
 import ./picture { Flaw, flaws_at_launch }
 
+part secrecy
+
 pub const words_a_week = 2
 
 pub type Refusal =
@@ -324,6 +326,21 @@ pub fn Project.belief(self, mirror: Mirror) -> Condition {
   claim if @has_seen_fault(mirror) { is_true_of(result, @faults.get(mirror), @week) }
   claim result.severity() <= condition_of(mirror, @faults, @week).severity()
 
+  // It could all be worked out from the receipts, the visits and the memo.
+  claim match @order_for(mirror) {
+    some(order) if order.back_in_week <= @week => result == :repaired
+    some(order) => result == :in_repair(order.back_in_week)
+    none => @has_seen_fault(mirror) or result == @memo(mirror)
+  }
+
+  claim every week, visit in @visits {
+    if visit.mirror == mirror and visit.found is :faulty(seen) and @order_for(mirror) is none {
+      result is :faulty(now)
+        and now.kind == seen.kind
+        and now.severity == seen.severity + 4 * (@week - week)
+    }
+  }
+
   truth = condition_of(mirror, @faults, @week)
   if truth is :faulty(_) and not @has_seen_fault(mirror) { @memo(mirror) } else { truth }
 }
@@ -453,32 +470,6 @@ pub fn Project.occasion(self, manager: Manager) -> Occasion {
 pub proof fn a_hidden_fault_catches_somebody(project: Project, mirror: Mirror) {
   require project.found_fault_in(mirror) and is_stamped_ready(project.memo(mirror))
   claim any manager: Manager { project.occasion(manager) == :caught }
-}
-
-// Two projects may differ in anything but this week's memos, its visit and the visited mirror's
-// papers, and the director is told the same of every manager.
-pub proof fn occasions_give_nothing_away(one: Project, other: Project, manager: Manager) {
-  require every mirror: Mirror { one.memo(mirror) == other.memo(mirror) }
-  require one.this_weeks_visit() == other.this_weeks_visit()
-  require if one.this_weeks_visit() is some(visit) {
-    one.archive[one.week - 1].trail(visit.mirror)
-      == other.archive[other.week - 1].trail(visit.mirror)
-  }
-
-  claim one.occasion(manager) == other.occasion(manager)
-  claim one.caught_over(manager) == other.caught_over(manager)
-  claim one.admitted_by(manager) == other.admitted_by(manager)
-
-  prove every mirror: Mirror {
-    one.is_known_to_have_reported(manager, mirror)
-      == other.is_known_to_have_reported(manager, mirror)
-  }
-
-  filter_same(
-    Mirror.all,
-    mirror => one.is_known_to_have_reported(manager, mirror),
-    mirror => other.is_known_to_have_reported(manager, mirror),
-  )
 }
 
 pub fn Project.react(edit self, manager: Manager, reaction: Reaction) {

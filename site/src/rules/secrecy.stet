@@ -1,0 +1,90 @@
+// That the desk gives away no hidden fault. Each rule here compares two projects.
+part of project
+
+// The director has done the same in both, found the same on each visit, and has the same memos from
+// the same managers. This says nothing of their faults.
+pub spec fn look_alike(one: Project, other: Project) -> Bool {
+  one.week == other.week
+    and one.booked_week == other.booked_week
+    and one.launch_week == other.launch_week
+    and one.has_launched == other.has_launched
+    and one.reserve == other.reserve
+    and identical(one.orders, other.orders)
+    and identical(one.visits, other.visits)
+    and identical(one.words, other.words)
+    and identical(one.minds, other.minds)
+    and identical(one.archive[one.week - 1].minds, other.archive[other.week - 1].minds)
+    and every mirror: Mirror { one.memo(mirror) == other.memo(mirror) }
+}
+
+// The map, the margins and the estimate for a repair are drawn from these.
+pub proof fn mirrors_give_nothing_away(one: Project, other: Project, mirror: Mirror) {
+  require look_alike(one, other)
+  claim one.belief(mirror) == other.belief(mirror)
+  claim one.has_seen_fault(mirror) == other.has_seen_fault(mirror)
+  claim one.last_visit_to(mirror) == other.last_visit_to(mirror)
+  claim one.order_for(mirror) == other.order_for(mirror)
+  claim one.inbox().says(mirror) == other.inbox().says(mirror)
+}
+
+// The agenda and the question before the launch are drawn from these.
+pub proof fn lists_give_nothing_away(one: Project, other: Project) {
+  require look_alike(one, other)
+  claim one.this_weeks_visit() == other.this_weeks_visit()
+  claim one.this_weeks_words() == other.this_weeks_words()
+  claim one.awaiting_repair() == other.awaiting_repair()
+  claim one.known_faults() == other.known_faults()
+
+  prove every mirror: Mirror { one.belief(mirror) == other.belief(mirror) } by {
+    mirrors_give_nothing_away(one, other, mirror)
+  }
+
+  filter_same(
+    Mirror.all,
+    it => one.belief(it).admits_trouble(),
+    it => other.belief(it).admits_trouble(),
+  )
+  filter_same(
+    Mirror.all,
+    it => one.belief(it).admits_trouble() or one.belief(it) is :in_repair(_),
+    it => other.belief(it).admits_trouble() or other.belief(it) is :in_repair(_),
+  )
+}
+
+// Two projects may differ in anything but this week's memos, its visit and the papers of a fault
+// that it found, and the director is told the same of every manager.
+pub proof fn occasions_give_nothing_away(one: Project, other: Project, manager: Manager) {
+  require every mirror: Mirror { one.memo(mirror) == other.memo(mirror) }
+  require one.this_weeks_visit() == other.this_weeks_visit()
+  require if one.this_weeks_visit() is some(visit) and visit.found is :faulty(_) {
+    one.archive[one.week - 1].trail(visit.mirror)
+      == other.archive[other.week - 1].trail(visit.mirror)
+  }
+
+  claim one.occasion(manager) == other.occasion(manager)
+  claim one.caught_over(manager) == other.caught_over(manager)
+  claim one.admitted_by(manager) == other.admitted_by(manager)
+
+  prove every mirror: Mirror {
+    one.is_known_to_have_reported(manager, mirror)
+      == other.is_known_to_have_reported(manager, mirror)
+  }
+
+  filter_same(
+    Mirror.all,
+    mirror => one.is_known_to_have_reported(manager, mirror),
+    mirror => other.is_known_to_have_reported(manager, mirror),
+  )
+}
+
+// A manager's file, and the tone of their memo, are drawn from these.
+pub proof fn managers_give_nothing_away(one: Project, other: Project, manager: Manager) {
+  require look_alike(one, other)
+  claim identical(one.mind(manager), other.mind(manager))
+  claim one.inbox().fear(manager) == other.inbox().fear(manager)
+  claim one.occasion(manager) == other.occasion(manager)
+  claim one.caught_over(manager) == other.caught_over(manager)
+  claim one.admitted_by(manager) == other.admitted_by(manager)
+
+  occasions_give_nothing_away(one, other, manager)
+}
