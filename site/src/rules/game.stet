@@ -4,7 +4,10 @@ import json { Json }
 import ./budget { LaunchWeek }
 import ./chart { Manager, Mirror }
 import ./mind { Reaction }
-import ./project { Project }
+import ./project {
+  Project, Refusal, differ_only_in_hidden_faults, look_alike, managers_give_nothing_away,
+  mirrors_give_nothing_away,
+}
 
 pub type Move =
   | visit(mirror: Mirror)
@@ -71,4 +74,40 @@ pub fn Game.play(edit self, move: Move) {
   var project = @replay()
   make(move, edit project)
   @moves.push(move)
+}
+
+fn refusal_of(move: Move, project: Project) -> Refusal? {
+  _ = after(move, project) catch refusal { return refusal }
+  none
+}
+
+// No move is refused for a different reason, or with a different bill, because of a hidden fault.
+pub proof fn refusals_give_nothing_away(one: Project, other: Project, move: Move) {
+  require differ_only_in_hidden_faults(one, other)
+  claim refusal_of(move, one) == refusal_of(move, other)
+}
+
+// Until the launch, only what a visit finds or a new memo says can tell the two apart. So a hidden
+// fault doesn't show in a bill, in what's docked, or in a manager's fear.
+pub proof fn moves_give_nothing_away(one: Project, other: Project, move: Move) {
+  require differ_only_in_hidden_faults(one, other)
+  require after(move, one) returns _ and after(move, other) returns _
+
+  spec this = after(move, one)
+  spec that = after(move, other)
+  claim if move is :visit(_) and this.this_weeks_visit() == that.this_weeks_visit() {
+    look_alike(this, that)
+  }
+
+  claim if move is :end_week and every mirror: Mirror { this.memo(mirror) == that.memo(mirror) } {
+    look_alike(this, that)
+  }
+
+  claim if move is not :visit(_) | :end_week { look_alike(this, that) }
+
+  match move {
+    :order_repair(mirror) => mirrors_give_nothing_away(one, other, mirror)
+    :react(manager, _) => managers_give_nothing_away(one, other, manager)
+    else => {}
+  }
 }

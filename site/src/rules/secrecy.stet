@@ -17,6 +17,13 @@ pub spec fn look_alike(one: Project, other: Project) -> Bool {
     and every mirror: Mirror { one.memo(mirror) == other.memo(mirror) }
 }
 
+// Any fault that this week's memo admits is really the same in both, so the rest are still hidden.
+pub spec fn differ_only_in_hidden_faults(one: Project, other: Project) -> Bool {
+  look_alike(one, other) and every mirror: Mirror {
+    if one.memo(mirror).admits_trouble() { one.faults.get(mirror) == other.faults.get(mirror) }
+  }
+}
+
 // The map, the margins and the estimate for a repair are drawn from these.
 pub proof fn mirrors_give_nothing_away(one: Project, other: Project, mirror: Mirror) {
   require look_alike(one, other)
