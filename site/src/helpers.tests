@@ -1,4 +1,4 @@
-// The page tests all play telescope number 7, and their answers were worked out from this.
+// Most page tests play telescope number 7, and their answers were worked out from this.
 //
 //   Fault            B1  C1  C2  C3  C4  A2  C6  C5  A4  A5  B6  A1
 //   Began in week     1   1   1   1   1   2   2   3   4   5   6   8
@@ -11,11 +11,11 @@ import ./rules/budget { LaunchWeek }
 import ./rules/game { Game, Move }
 import ./session { Saved }
 
-pub fn open_game(moves: [Move] = [], booked_week: LaunchWeek = 10) -> BrowserTab {
+pub fn open_game(moves: [Move] = [], booked_week: LaunchWeek = 10, seed: u32 = 7) -> BrowserTab {
   tab = open_blank_tab()
   tab.visit("/")
   tab.store(:local, "all-mirrors", json.encode(Saved {
-    game: Game { seed: 7, booked_week, moves },
+    game: Game { seed, booked_week, moves },
   }))
 
   tab.reload()

@@ -1,0 +1,99 @@
+// These play the same moves on two telescopes that have the same managers and different faults.
+// A search found pairs of seeds whose memos stay the same, so any difference on the page is a leak.
+import test_tabs { BrowserTab, css }
+import ../helpers { open_game }
+import ../rules/game { Move }
+
+with test_tabs
+
+// A color or a tooltip could leak as well as a word, so this lists every element under `path`.
+fn markup(tab: BrowserTab, path: Str) -> List<Text> {
+  values = ["class", "style", "fill", "title"].filter_map(name => tab.attribute(css(path), name))
+  var lines: List<Text> = ["{path}: {values.join(", ")}"]
+  for i in 1..=tab.count(css("{path} > *")) {
+    lines.append(markup(tab, "{path} > :nth-child({i})"))
+  }
+
+  lines
+}
+
+// The words of the desk and of every file, with the markup of the desk and of one mirror's file.
+fn all_that_shows(tab: BrowserTab, examined: Mirror) -> List<Text> {
+  var shown = markup(tab, ".desk") + [tab.screen()]
+  for mirror in Mirror.all {
+    tab.click(css("#line-{mirror.name}"))
+    shown.push(tab.screen())
+    if mirror == examined { shown.append(markup(tab, ".desk dialog .contents")) }
+    tab.click("Close")
+  }
+
+  for manager in Manager.all {
+    tab.click(css("#person-{manager.name}"))
+    shown.push(tab.screen())
+    tab.click("Close")
+  }
+
+  shown
+}
+
+// Each pair of managers is blamed in a week of their own, so that the memos hide all that they can.
+fn weeks_of_blame(pairs: [(Manager, Manager)]) -> List<Move> {
+  pairs.flat_map(((one, other)) => [Move.react(one, :blame), :react(other, :blame), :end_week])
+}
+
+// B3 has the same fault in both, and A1 is sound in week 2. Only the first has a fault in A6.
+const twins: [u32; 2] = [10013, 23463]
+
+fn twins_moves() -> List<Move> {
+  [Move.visit(:b3)]
+    + weeks_of_blame([(:conrad, :desmond)])
+    + [:visit(:a1)]
+    + weeks_of_blame([(:ingrid, :pilar)])
+    + [:order_repair(:b3)]
+    + weeks_of_blame([(:ingrid, :pilar), (:odile, :tomas), (:suki, :rafiq), (:nkechi, :walt)])
+    + [:end_week]
+}
+
+test "two telescopes whose hidden faults differ show the same desk" {
+  set_time_limit(240s)
+
+  // That's with a manager caught, with a seen fault left waiting, and with its repair under way.
+  moves = twins_moves()[..each(2, 5, 12)]
+  desks = twins.map(seed => all_that_shows(open_game(moves, booked_week: 8, seed: seed), :a6))
+  expect desks[0] == desks[1]
+}
+
+test "they ask the same question before the launch, and only the picture tells them apart" {
+  var questions = List<Text>(), pictures = List<List<Text>>()
+  for seed in twins {
+    tab = open_game(twins_moves(), booked_week: 8, seed: seed)
+    tab.click(css("button", text: "Launch"))
+    questions.push(tab.screen())
+    tab.click("Go")
+    tab.click("Skip to first light")
+    pictures.push(tab.texts(css(".flaw text")))
+  }
+
+  expect questions[0] == questions[1] and questions[0].contains("You know of nothing wrong")
+  expect pictures[0] != pictures[1]
+}
+
+// In week 7, B1's warp is 59 in one and 62 in the other, and both memos make it 23.
+test "an estimate goes by the memo alone, although the real bills differ" {
+  set_time_limit(240s)
+  blamed: List<(Manager, Manager)> = [
+    (:desmond, :pilar), (:desmond, :pilar), (:nkechi, :walt), (:suki, :rafiq), (:nkechi, :walt),
+    (:suki, :rafiq),
+  ]
+  var desks = List<List<Text>>()
+  for (seed, bill) in [(u32(1_877_035), "$14M"), (4_426_329, "$15M")] {
+    tab = open_game(weeks_of_blame(blamed), seed: seed)
+    desks.push(all_that_shows(tab, :b1))
+    tab.click(css("#line-b1"))
+    expect tab.texts(css(".repair b")) == ["$5M and 1 week"]
+    tab.click("Order the repair")
+    expect tab.texts(css(".repair b")) == [bill]
+  }
+
+  expect desks[0] == desks[1]
+}
