@@ -1,5 +1,9 @@
+import random
 import test_tabs { css, wait }
-import ../helpers { launched }
+import ../helpers { launched, open_game }
+import ../rules/fault { draw_faults }
+import ../rules/game { Game, Move }
+import ../rules/mind { Reaction }
 
 with test_tabs
 
@@ -47,4 +51,43 @@ test "a flaw that was being repaired opens at its team's last worried note" {
   tab.pointer_down()
   tab.pointer_up()
   expect tab.texts(css(".stepper b")) == ["Week 9, 3 March"]
+}
+
+// The rule for softening, written out apart from the code.
+fn passed_on(heard: Int, fear: Int) -> Int {
+  left = heard - (1 + fear) - heard * (1 + fear) / 40
+  if left >= 8 { left } else { 0 }
+}
+
+// In each of the first seven weeks, the director has a word with one of a faulty mirror's managers.
+test "a line unfolds from the memo that was read, by the fears that its authors had that week" {
+  set_time_limit(240s)
+  seed = u32(each(0..16))
+  var rng = random.new(seed)
+  mirror = draw_faults(edit rng).keys()[seed % 10]
+  var moves = List<Move>()
+  for _ in 0..7 {
+    manager = mirror.manager(Rank.all[rng.below(3)])
+    moves.extend([:react(manager, Reaction.all[rng.below(3)]), :end_week])
+  }
+
+  week = rng.between(4, 8)
+  that_monday = Game { seed, booked_week: 8, moves: moves[..2 * (week - 1)] }
+  desk = open_game(that_monday.moves, booked_week: 8, seed: seed)
+  read_then = desk.texts(css("#line-{mirror.name} .sentence"))
+  desk.close()
+
+  var project = that_monday.replay()
+  project.visit(mirror)
+  var severities: List<Int> = [project.this_weeks_visit()?.found.severity() else panic("no visit")]
+  for rank in Rank.all {
+    severities.insert(0, passed_on(severities[0], project.mind(mirror.manager(rank)).fear))
+  }
+
+  tab = open_game(moves + [:launch], booked_week: 8, seed: seed)
+  tab.click(css("#week-{week}"))
+  tab.click(css("#line-{mirror.name}"))
+  expect tab.texts(css(".said")) == read_then
+  for _ in 0..3 { tab.click("Unfold") }
+  expect tab.texts(css(".gauge small")) == severities.map(severity => "Severity {severity}")
 }

@@ -1,5 +1,8 @@
+import random
 import test_tabs { BrowserTab, css }
 import ../helpers { open_game, weeks_pass }
+import ../rules/fault { Week, draw_faults }
+import ../words/terms { name_of }
 
 with test_tabs
 
@@ -25,6 +28,32 @@ test "the mirror is drawn as it is, though the memo leaves its fault out" {
   tab.click(css("#line-{mirror}"))
   tab.click("Visit the workshop")
   expect middle_band_is_straight(tab) == is_sound
+}
+
+// A warp twists the mirror about its middle band, so this looks at the next one.
+fn is_drawn_bent(tab: BrowserTab) -> Bool {
+  points = tab.attribute(css(".fringe:nth-of-type(11)"), "points") else panic("no band")
+  points.split(' ').list().any(point => not point.ends_with(",12.3"))
+}
+
+test "a visit to any mirror of any telescope shows it as the record has it" (
+  seed: u32,
+  week: Week,
+  mirror: Mirror,
+) {
+  set_time_limit(240s)
+  var rng = random.new(seed)
+  faults = draw_faults(edit rng)
+  tab = open_game(weeks_pass(week - 1), booked_week: 16, seed: seed)
+  tab.click(css("#line-{mirror.name}"))
+  tab.click("Visit the workshop")
+  if faults.get(mirror) is some(fault) and fault.began <= week {
+    severity = fault.first_severity + 4 * (week - fault.began)
+    expect tab.texts(css(".finding b")) == ["{name_of(fault.kind)}, severity {severity}"]
+    expect is_drawn_bent(tab)
+  } else {
+    expect tab.texts(css(".finding b")) == ["Nothing wrong"] and not is_drawn_bent(tab)
+  }
 }
 
 test "a visit before a fault appears finds nothing, and is remembered" {
