@@ -14,9 +14,7 @@ import ./session { Saved }
 pub fn open_game(moves: [Move] = [], booked_week: LaunchWeek = 10, seed: u32 = 7) -> BrowserTab {
   tab = open_blank_tab()
   tab.visit("/")
-  tab.store(:local, "all-mirrors", json.encode(Saved {
-    game: Game { seed, booked_week, moves },
-  }))
+  tab.store(:local, "all-mirrors", json.encode(Saved { game: Game { seed, booked_week, moves } }))
 
   tab.reload()
   tab

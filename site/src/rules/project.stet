@@ -216,6 +216,10 @@ spec fn is_borne_out(memory: Memory, manager: Manager, archive: [Bulletin]) -> B
 
 // The same seed gives the same faults and the same temperaments, whatever the director does.
 pub fn Project.new(seed: u32, launch_week: LaunchWeek) -> Project {
+  claim result.week == 1 and result.booked_week == launch_week and result.launch_week == launch_week
+  claim result.orders.is_empty() and result.visits.is_empty() and result.words.is_empty()
+  claim identical(result.archive[0].minds, result.minds)
+
   var rng = random.new(seed)
   faults = draw_faults(edit rng)
   minds = List.filled_by(Manager.all.size, _ => Mind(rng.between(5, 7)))
