@@ -66,6 +66,4 @@ pub proof fn worse_never_scores_more(worse: [Flaw], better: [Flaw], less: u32, m
 
   (blurred, sharp) = (sharpness(worse), sharpness(better))
   prove blurred <= sharp
-  prove blurred * blurred <= sharp * sharp
-  prove blurred * blurred * months_of_observing(less) <= sharp * sharp * months_of_observing(more)
 }

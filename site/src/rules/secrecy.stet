@@ -42,6 +42,7 @@ pub proof fn lists_give_nothing_away(one: Project, other: Project) {
   claim one.awaiting_repair() == other.awaiting_repair()
   claim one.known_faults() == other.known_faults()
 
+  // Both lists go by what the director believes of each mirror.
   prove every mirror: Mirror { one.belief(mirror) == other.belief(mirror) } by {
     mirrors_give_nothing_away(one, other, mirror)
   }
