@@ -26,37 +26,74 @@ tried in Chromium.
   manager changes nobody else. Blame raises fear, and so does praise for anything but bad news.
   Praise for bad news lowers it, and so does forgiving bad news or a hidden fault. Fear stops at 0
   and 10.
-- **A visit shows the true state of that mirror,** and there's one a week.
+- **A word is recorded as it happened,** with that manager's fear before and after it. Blame docks
+  $3M from one who was caught or sent bad news, and no other word docks anything. A week has two
+  words at most, with different managers, and each remembers just the words that they were given.
+- **A visit shows the true state of that mirror,** and there's one a week. Every earlier visit stays
+  as it was, and the one that's given as a mirror's last is its latest.
 - **Only a manager who hid a fault is caught.** When this week's visit finds a fault, each of that
   mirror's managers is judged by their own paper for the week. They're caught if they were told of
   it, even by a hint, and stamped it Ready, whatever other bad news they sent. They sent bad news
   about it if they stamped it Minor or worse. Every other mirror is judged by the memos alone.
-  Nobody remembers hiding a fault unless that week's papers in the archive show that they hid one.
+  Anyone who isn't caught has brought bad news just when there's a mirror to name, and those are
+  named once each, in order. Nobody remembers hiding a fault unless that week's papers in the
+  archive show that they hid one.
 - **A visit that finds a fault that the memo stamped Ready catches at least one manager.**
 - **A manager's occasion (good news, bad news or caught) gives nothing else away.** It depends only
   on this week's memos, this week's visit and the visited mirror's papers.
+- **Nor does anything else that the rules tell the desk.** Take two projects with the same managers,
+  decisions, visits and memos. Whatever their faults, the map, the margins, the agenda, the
+  estimates, the managers' files and the question before the launch get the same answers. If the
+  faults that the memos admit are the same too, so is every refusal, and only a visit, a new memo or
+  the debrief can tell the two apart.
 - **A fault costs more each week** until its repair is ordered, and the bill is for the fault as it
-  really is. The reserve is never overdrawn, and always equals the budget, less the schedule and the
-  repairs, plus what was docked.
+  really is. Each repair has one receipt, whose estimate is never more than its bill. The reserve is
+  never overdrawn, and always equals the budget, less the schedule and the receipts, plus what was
+  docked.
 - **Every flaw in the picture's list matches one recorded, unrepaired fault,** in its mirror, kind
-  and severity, and every such fault is listed exactly once.
-- **The record isn't rewritten.** A fault changes only when its repair is ordered, a past week's
-  papers never change, and no move changes anything after the launch.
+  and severity, and every such fault is listed exactly once. A mirror whose receipt promised it back
+  by the launch has no flaw. Every fault has a worried note in the archive to unfold.
+- **The score follows from those flaws and the project's own reserve.** The debrief has the real
+  launch week too. A worse picture or a smaller reserve never scores more.
+- **The record isn't rewritten.** A fault changes only when its repair is ordered. Each week's
+  papers are written from the real faults of that Monday, and never change. Only a delay moves the
+  launch, and no move changes anything after it.
+- **Replaying a game gives the project that its moves made.** A move that's allowed is added to the
+  game, and one that's refused leaves the game as it was. No list of moves can crash the replay.
+- **No button launches, pays for a delay or puts a game away until a question has had a yes.** This
+  one rests on Stet's experimental model of a page, and doesn't say what the question was.
+
+### Where the proofs stop
+
+- They're about what the rules give the views, and not about what a view draws.
+- The proofs about hidden faults, in rules/secrecy.stet, name each question that the desk asks of a
+  project today. A new one needs a line there.
+- They take the sizes of things from the code: the budget, the prices of weeks and repairs, how long
+  a repair takes, how much is softened and how far a word moves fear.
+- The proofs about a game stop short of its JSON, the browser's storage and other tabs.
+- Apart from replaying a game and ordering a repair, they don't rule out a panic. The other indexes
+  and sums are checked as the page runs, where the compiler couldn't show them safe.
 
 ## What's only tested
 
-- That the page draws what the rules give it: the flaws, the visit, the memos, the unfolding, the
-  charts and the fault record. Page tests read these back from one telescope whose numbers were
-  worked out separately.
-- The wording, the sizes of the changes in fear, and the score.
-- That a manager who isn't caught is treated as bringing bad news just when there's a mirror to
-  name, and that those are named once each, in the memos' order. What's said of every manager in
+- That the picture draws its list. Over randomly drawn games, each flaw's place, shape and size is
+  compared with the record, and no other flaw may be drawn. In Chromium, a flaw in each of the 18
+  mirrors is measured where it lands.
+- That the page shows the visit and the unfolding that the rules give it, over many telescopes. The
+  memos, the charts and the fault record are read back from one, whose numbers were worked out
+  separately.
+- That the views give no hidden fault away. Two pairs of telescopes with different faults have to
+  show the same words on the desk and in every file. The desk and one mirror's file have to have the
+  same classes and styles too.
+- The wording, and the sizes that the proofs take from the code. What's said of every manager in
   every week is compared with the archive's stamps, over randomly drawn games.
-- Dealing out the faults, saving and reloading, two tabs at once, double clicks, and fitting a phone.
+- Dealing out the faults, saving and reloading, the best score, two tabs at once, a tab that has
+  missed another's save, double clicks, and fitting a phone.
 - That the game teaches its lesson. Over 20 telescopes, a director who listens scores more on
   average than one who blames, flatters, says nothing or never visits.
 
-The animations and the colors have only been looked at, in still pictures.
+The animations and the colors have only been looked at, in still pictures. No test reads a pixel, so
+none would notice a flaw that had been made transparent.
 
 ## Decisions where the brief is silent
 
@@ -65,10 +102,14 @@ The animations and the colors have only been looked at, in still pictures.
 - A telescope has 10 to 13 faults, at most one to a mirror, and none appears after week 8.
 - You can repair a fault that you've seen, or that this week's memo admits. It takes one to three
   weeks, and a mirror that isn't back by the launch flies with its fault.
+- A fault that the memo admits is no longer hidden. So if the reserve can't cover its repair, the
+  refusal names the real bill, even though the director has never seen that mirror.
 - A visit to a mirror whose repair has been ordered, even earlier that week, finds it in repair and
   catches nobody. Ordering the repair after the visit changes nobody's occasion.
 - A save is its moves, and is replayed by today's rules. A move that they refuse is passed over,
   such as a repair from a memo that no longer admits the fault.
+- Tabs share one game. Booking a rocket joins a game that another tab has started meanwhile, and a
+  yes to starting over puts away only the telescope that was asked about.
 - The launch is in weeks 8 to 16. It can be put off at a price, but not brought forward.
 - Blame is tempting because it returns $3M, if the manager has a fault to answer for.
 - The score is sharpness squared, times the months of observing that your reserve leaves.
