@@ -78,3 +78,22 @@ test "a yes puts away only the game that was asked about" {
   expect saved_in(tab) == newer
   expect tab.texts(css("h1")) == ["Week 2"]
 }
+
+test "a yes to a delay doesn't pay for one on a telescope that another tab has begun since" {
+  first = open_game()
+  second = open_tab("/")
+  first.click("Delay")
+  for button in ["Help", "Resign and start over", "Resign", "Book the rocket"] {
+    second.click(button)
+  }
+
+  first.click("Pay $7M")
+  expect first.texts(css(".figures dd")) == ["21 March, week 11", "$146M"]
+}
+
+test "a tab that missed the end of a week doesn't throw the next week away unasked" {
+  tab = open_game([:visit(:a1)])
+  save_unheard(tab, seventh([:visit(:a1), :end_week]))
+  tab.click("End the week")
+  expect tab.texts(css("h1")) == ["Week 2"]
+}
