@@ -97,3 +97,48 @@ test "a tab that missed the end of a week doesn't throw the next week away unask
   tab.click("End the week")
   expect tab.texts(css("h1")) == ["Week 2"]
 }
+
+// Every way to make a move. The last of its buttons makes it, after the `earlier` moves of week 7.
+data Decision { move: Move, buttons: List<Text>, earlier: List<Move> = [], is_asked: Bool = false }
+
+fn decisions() -> List<Decision> {
+  [
+    Decision { move: :visit(:b1), buttons: [css("#line-b1"), "Visit the workshop"] },
+    Decision { move: :order_repair(:c2), buttons: [css("#line-c2"), "Order the repair"] },
+    Decision { move: :react(:tomas, :praise), buttons: [css("#person-tomas"), "Praise Tomas"] },
+    Decision { move: :end_week, buttons: ["End the week"], earlier: [:visit(:a1)] },
+    Decision { move: :end_week, buttons: ["End the week", "End it anyway"], is_asked: true },
+    Decision { move: :delay_launch, buttons: ["Delay", "Pay $7M"], is_asked: true },
+    Decision {
+      move: :launch,
+      buttons: [css("button", text: "Launch"), "Go"],
+      earlier: [:end_week],
+      is_asked: true,
+    },
+  ]
+}
+
+// Just before the last button, another tab may play on, or take another telescope as far.
+test "a move is made in the game that it was decided in, and in no other" {
+  set_time_limit(240s)
+  decision = each(decisions())
+  moves = [Move.visit(:c2)] + weeks_pass(6) + decision.earlier
+  seen = Game { seed: 7, booked_week: 8, moves }
+  newest = each(
+    seen,
+    Game { ..seen, seed: 8 },
+    Game { ..seen, moves: moves + [:delay_launch] },
+    Game { ..seen, moves: moves + [:delay_launch, :end_week] },
+    Game { ..seen, moves: moves + [:react(:suki, :blame)] },
+  )
+
+  // A tab that hears of it shows the new game, but an open question still speaks of the old one.
+  is_heard = decision.is_asked and each(true, false)
+  tab = open_game(moves, booked_week: 8)
+  last = decision.buttons.size - 1
+  for button in decision.buttons[..last] { tab.click(button) }
+  tab.store(:local, "all-mirrors", json.encode(Saved { game: newest }), is_heard: is_heard)
+  tab.click(decision.buttons[last])
+  expect saved_in(tab).game
+    == if newest == seen { Game { ..seen, moves: moves + [decision.move] } } else { newest }
+}
