@@ -58,8 +58,9 @@ tried in Chromium.
 - **The record isn't rewritten.** A fault changes only when its repair is ordered. Each week's
   papers are written from the real faults of that Monday, and never change. Only a delay moves the
   launch, and no move changes anything after it.
-- **Replaying a game gives the project that its moves made.** A move that's allowed is added to the
-  game, and one that's refused leaves the game as it was. No list of moves can crash the replay.
+- **Replaying a game gives the project that its moves made.** A move is added if the rules allow it
+  and the game is still the one that it was chosen in. Otherwise the game is left as it was. No list
+  of moves can crash the replay.
 - **No button launches, pays for a delay or puts a game away until a question has had a yes.** This
   one rests on Stet's experimental model of a page, and doesn't say what the question was.
 
@@ -108,8 +109,9 @@ none would notice a flaw that had been made transparent.
   catches nobody. Ordering the repair after the visit changes nobody's occasion.
 - A save is its moves, and is replayed by today's rules. A move that they refuse is passed over,
   such as a repair from a memo that no longer admits the fault.
-- Tabs share one game. Booking a rocket joins a game that another tab has started meanwhile, and a
-  yes to starting over puts away only the telescope that was asked about.
+- Tabs share one game. A move, or a yes to one, does nothing if another tab has changed the game
+  since it was offered, and the page says so. Booking a rocket joins a game that another tab has
+  started meanwhile, and a yes to starting over puts away only the telescope that was asked about.
 - The launch is in weeks 8 to 16. It can be put off at a price, but not brought forward.
 - Blame is tempting because it returns $3M, if the manager has a fault to answer for.
 - The score is sharpness squared, times the months of observing that your reserve leaves.

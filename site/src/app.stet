@@ -9,12 +9,15 @@ import ./screens/liftoff { Liftoff }
 import ./session
 
 // Nothing launches the telescope, pays for a delay or puts a game away until the player says yes.
-claim before session.play(move) {
+claim before session.save_move(move, _) {
   if move is :launch | :delay_launch { dialog.confirm returned true }
 }
 
 claim before session.leave(_) { dialog.confirm returned true }
-claim never uses Storage.set except [session.start, session.play, session.leave]
+claim never uses Storage.set except [session.start, session.save_move, session.leave]
+
+// The game can change while a question is open. Only these ask one, as they note what it's about.
+claim never uses dialog.confirm except [session.ask_to_play, session.ask_to_leave]
 
 // On a phone, each new screen would otherwise open part of the way down.
 task start_at_the_top {

@@ -5,6 +5,7 @@ import widgets/dialog
 import widgets/toasts
 import ./rules/budget { LaunchWeek }
 import ./rules/game { Game, Move }
+import ./rules/project { Refusal }
 import ./words/terms { explain }
 
 pub data Saved { game: Game? = none, best_score: Int = 0 }
@@ -26,13 +27,37 @@ pub fn start(booked_week: LaunchWeek) {
   })
 }
 
-// The move is tried on the newest saved game, in case another tab has played meanwhile.
 pub fn play(move: Move) {
+  if @saved.value.game is some(seen) { _ = save_move(move, seen) }
+}
+
+// A yes is for the game as it was when the question was put. Returns whether the move was made.
+pub fn ask_to_play(
+  move: Move,
+  question: Str,
+  detail: Str,
+  accept: Str,
+  decline: Str? = none,
+) -> Bool {
+  seen = @saved.value.game else return false
+  await dialog.confirm(question, detail: detail, accept: accept, decline: decline)
+    and save_move(move, seen)
+}
+
+// The move is tried on the newest saved game, in case another tab has played meanwhile.
+fn save_move(move: Move, seen: Game) -> Bool {
   @saved.change(it => {
-    if edit it.game is some(current) { current.play(move) }
+    if edit it.game is some(current) {
+      current.play(move, seen)
+    } else {
+      fail Refusal.game_has_changed
+    }
   }) catch refusal {
     toasts.show(explain(refusal), kind: :warning)
+    return false
   }
+
+  true
 }
 
 pub fn ask_to_leave(question: Str, detail: Str, accept: Str, is_destructive: Bool = false) {

@@ -42,12 +42,35 @@ test "a tab that missed another's visit is refused a second, and saves nothing" 
   expect tab.is_visible("This week's visit went to A1.")
 }
 
-test "a tab that missed another's move adds its own after it" {
+test "a tab that missed another's move catches up first, and then adds its own after it" {
   tab = open_game()
   tab.click(css("#person-suki"))
   save_unheard(tab, seventh([:visit(:a1)]))
   tab.click("Praise Suki")
+  expect tab.is_visible("The game has changed in another tab, so nothing was done.")
+  expect saved_in(tab) == seventh([:visit(:a1)])
+  tab.click("Praise Suki")
   expect saved_in(tab) == seventh([:visit(:a1), :react(:suki, :praise)])
+}
+
+test "a tab that missed another's resignation says so, and saves nothing" {
+  tab = open_game([:visit(:a1)])
+  save_unheard(tab, Saved {})
+  tab.click("End the week")
+  expect tab.is_visible("The game has changed in another tab, so nothing was done.")
+  expect saved_in(tab) == Saved {} and tab.is_visible("Book the rocket")
+}
+
+test "moves that couldn't be saved still count, and are saved once there's room" {
+  tab = open_game()
+  tab.set_storage_full(true)
+  tab.click(css("#line-c2"))
+  tab.click("Visit the workshop")
+  tab.click("Order the repair")
+  expect tab.is_visible("Your changes couldn't be saved on this device.")
+  tab.set_storage_full(false)
+  tab.click("Forgive Tomas")
+  expect saved_in(tab) == seventh([:visit(:c2), :order_repair(:c2), :react(:tomas, :forgive)])
 }
 
 test "a tab that missed another's new game doesn't book over it" {

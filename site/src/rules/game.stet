@@ -61,10 +61,11 @@ pub fn Game.replay(self) -> Project {
   project
 }
 
-// Only a move that the rules allow is recorded.
-pub fn Game.play(edit self, move: Move) {
+// Only a move that the rules allow is recorded, and only in the game that the player had `seen`
+// when they chose it. In any other, it could cost or mean something else.
+pub fn Game.play(edit self, move: Move, seen: Game) {
   spec before = old @replay()
-  claim succeeds == (after(move, before) succeeds)
+  claim succeeds == (old self == seen and after(move, before) succeeds)
   claim if fails { identical(self, old self) }
   claim if succeeds { self == Game { ..old self, moves: old @moves + [move] } }
 
@@ -73,6 +74,7 @@ pub fn Game.play(edit self, move: Move) {
 
   var project = @replay()
   make(move, edit project)
+  if self != seen { fail Refusal.game_has_changed }
   @moves.push(move)
 }
 

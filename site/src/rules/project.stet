@@ -26,6 +26,7 @@ pub type Refusal =
   | already_spoken_to
   | too_early
   | has_launched
+  | game_has_changed
 
 pub data Visit { mirror: Mirror, found: Condition }
 

@@ -1,6 +1,5 @@
 // The bar above the desk: the date, the money, and the decisions that move the project on.
 import icons { Icon }
-import widgets/dialog
 import ../parts/folder { Folder }
 import ../rules/budget { cost_of_a_delay }
 import ../rules/fault { last_polishing_week, last_week }
@@ -65,28 +64,22 @@ view Timeline(project: Project) {
 action end_week(has_visited: Bool) {
   skip if running
 
-  detail = "You haven't been to a workshop, and the visit can't be saved for later."
-  if has_visited
-      or await dialog.confirm(
-        "End the week without a visit?",
-        detail: detail,
-        accept: "End it anyway",
-      ) {
+  if has_visited {
     session.play(:end_week)
+    return
   }
+
+  question = "End the week without a visit?"
+  detail = "You haven't been to a workshop, and the visit can't be saved for later."
+  _ = await session.ask_to_play(:end_week, question, detail, accept: "End it anyway")
 }
 
 action ask_to_delay(week: Int) {
   skip if running
 
   detail = "It would move to {friday_of(week)}, in week {week}, and can't be moved back."
-  if await dialog.confirm(
-    "Delay the launch by a week?",
-    detail: detail,
-    accept: "Pay {money(cost_of_a_delay)}",
-  ) {
-    session.play(:delay_launch)
-  }
+  accept = "Pay {money(cost_of_a_delay)}"
+  _ = await session.ask_to_play(:delay_launch, "Delay the launch by a week?", detail, accept)
 }
 
 action ask_to_resign() {

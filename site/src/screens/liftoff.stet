@@ -1,5 +1,4 @@
 // The decision to launch, and the few seconds that follow it.
-import widgets/dialog
 import ../rules/chart { Mirror }
 import ../session
 import ../words/terms { listed }
@@ -14,13 +13,13 @@ pub action ask_to_launch(known_faults: List<Mirror>) {
     "You know that {listed(known_faults.map(mirror => mirror.label))} will fly unrepaired."
   }
 
-  if await dialog.confirm(
+  if await session.ask_to_play(
+    :launch,
     "Go for launch?",
     detail: "{detail} Nothing can be fixed in space.",
     accept: "Go",
     decline: "Hold",
   ) {
-    session.play(:launch)
     climb()
   }
 }

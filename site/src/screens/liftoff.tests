@@ -23,7 +23,7 @@ test "the rocket climbs, and then the picture comes" {
   tab = open_game(weeks_pass(7), booked_week: 8)
   tab.click(css("button", text: "Launch"))
   expect tab.is_visible("You know of nothing wrong with any mirror. Nothing can be fixed in space.")
-  tab.click("Go")
+  always(() => tab.count(css(".flaw")) == 0, () => tab.click("Go"))
   expect tab.texts(css("h1")) == ["Liftoff."]
   wait(5s)
   expect tab.count(css(".flaw")) == 12

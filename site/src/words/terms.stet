@@ -87,5 +87,6 @@ pub fn explain(refusal: Refusal) -> Text {
     :already_spoken_to => "You've already spoken this week."
     :too_early => "The rocket isn't here yet."
     :has_launched => "The telescope has gone."
+    :game_has_changed => "The game has changed in another tab, so nothing was done."
   }
 }
