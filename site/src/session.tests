@@ -165,3 +165,11 @@ test "a move is made in the game that it was decided in, and in no other" {
   expect saved_in(tab).game
     == if newest == seen { Game { ..seen, moves: moves + [decision.move] } } else { newest }
 }
+
+// This is what Back does, if another telescope has been played to its launch since.
+test "an inquiry that's left open shows the archive of the next telescope, which launched sooner" {
+  tab = open_game(weeks_pass(15) + [:launch], booked_week: 16)
+  next = Game { seed: 8, booked_week: 8, moves: weeks_pass(7) + [:launch] }
+  tab.store(:local, "all-mirrors", json.encode(Saved { game: next }))
+  expect tab.is_visible("How week 8's news climbed")
+}
