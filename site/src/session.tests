@@ -173,3 +173,28 @@ test "an inquiry that's left open shows the archive of the next telescope, which
   tab.store(:local, "all-mirrors", json.encode(Saved { game: next }))
   expect tab.is_visible("How week 8's news climbed")
 }
+
+fn played_for(weeks: LaunchWeek, seed: u32, is_launched: Bool) -> Game {
+  ending: List<Move> = if is_launched { [:launch] } else { [] }
+  Game { seed, booked_week: weeks, moves: weeks_pass(weeks - 1) + ending }
+}
+
+// Whatever was picked, switched on or open, it was about the old telescope.
+test "a tab that finds another telescope in the save shows just what a reload would" {
+  set_time_limit(240s)
+  (is_launched, buttons): (Bool, List<Text>) = each(
+    (false, [css("#line-c2")]),
+    (false, [css("#person-tomas")]),
+    (false, ["Help"]),
+    (true, [css("#week-3")]),
+    (true, [css("#flaw-b1"), "Unfold"]),
+    (true, ["Outline the mirrors"]),
+  )
+  tab = open_game(played_for(12, 7, is_launched).moves, booked_week: 12)
+  for button in buttons { tab.click(button) }
+  next = played_for(each(8, 16), 8, each(true, false))
+  tab.store(:local, "all-mirrors", json.encode(Saved { game: next }))
+  shown = tab.screen()
+  tab.reload()
+  expect shown == tab.screen()
+}
