@@ -29,7 +29,8 @@ task start_at_the_top {
 view Page() {
   <div class="dark" id="top">
     <Gold/>
-    <Screen/>
+    // Another tab can swap the telescope, and then nothing that was picked or open still applies.
+    <Screen key={session.seed}/>
     <dialog.ConfirmDialog/>
     <toasts.ToastList/>
   </div>

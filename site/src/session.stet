@@ -16,14 +16,17 @@ live saved = storage.slot("all-mirrors", Saved {})
 // This is none until a launch date has been chosen.
 pub live project = @saved.value.game?.replay()
 
+// This tells one telescope from the next.
+pub live seed = @saved.value.game?.seed
+
 // The most galaxies that any earlier telescope found, or 0 if none has been launched.
 pub live best_score = @saved.value.best_score
 
 // If another tab has started a game meanwhile, this one joins it.
 pub fn start(booked_week: LaunchWeek) {
-  seed = u32(Random.below(1_000_000_000))
+  game = Game { seed: u32(Random.below(1_000_000_000)), booked_week }
   @saved.change(it => {
-    if it.game is none { it.game = Game { seed, booked_week } }
+    if it.game is none { it.game = game }
   })
 }
 
@@ -61,21 +64,21 @@ fn save_move(move: Move, seen: Game) -> Bool {
 }
 
 pub fn ask_to_leave(question: Str, detail: Str, accept: Str, is_destructive: Bool = false) {
-  seed = @saved.value.game?.seed else return
+  asked_about = @seed else return
   if await dialog.confirm(
     question,
     detail: detail,
     accept: accept,
     is_destructive: is_destructive,
   ) {
-    leave(seed)
+    leave(asked_about)
   }
 }
 
 // Another tab may have launched this telescope meanwhile, or started on a new one.
-fn leave(seed: u32) {
+fn leave(asked_about: u32) {
   @saved.change(it => {
-    if it.game is some(current) and current.seed == seed {
+    if it.game is some(current) and current.seed == asked_about {
       score = current.replay().debrief()?.galaxies() else 0
       it = Saved { game: none, best_score: max(it.best_score, score) }
     }
