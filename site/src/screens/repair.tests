@@ -56,3 +56,29 @@ test "a bill that's more than the reserve is refused, and nothing is spent" {
   expect tab.is_visible("The real bill would be $23M, which is more than your reserve.")
   expect tab.texts(css(".figures dd"))[1] == "$16M"
 }
+
+// In week 14, C2's repair takes until week 17.
+test "a repair that would end after the last launch date doesn't suggest a delay" {
+  tab = open_game(weeks_pass(13) + [:visit(:c2)], booked_week: 14)
+  tab.click(css("#line-c2"))
+  expect tab.texts(css(".repair strong"))
+    == ["It won't be back in time, even for the last launch date."]
+  tab.click("Order the repair")
+  expect tab.texts(css(".repair strong"))
+    == ["That's after the last launch date, so it will fly with its fault."]
+}
+
+// Five delays and five repairs leave $26M. C1 takes $18M of that, and needs three more delays.
+test "nor does one that would leave too little to pay for it" {
+  repairs = [Mirror.b1, :a2, :c2, :c4, :c5].map(mirror => Move.order_repair(mirror))
+  moves = List.filled(5, Move.delay_launch) + weeks_pass(12) + repairs + [:visit(:c1)]
+  tab = open_game(moves, booked_week: 8)
+  tab.click(css("#line-c1"))
+  expect tab.texts(css(".repair b")) == ["$18M and 3 weeks"]
+  expect tab.texts(css(".repair strong"))
+    == ["It won't be back in time, and you wouldn't have enough left for the delay."]
+  tab.click("Order the repair")
+  expect tab.texts(css(".figures dd"))[1] == "$8M"
+  expect tab.texts(css(".repair strong"))
+    == ["That's after the launch, and your reserve won't cover the delay."]
+}
