@@ -1,6 +1,6 @@
 import test_tabs { css }
 import ../helpers { open_game, weeks_pass }
-import ../rules/game { Move }
+import ../rules/game { Game, Move }
 
 with test_tabs
 
@@ -81,4 +81,33 @@ test "nor does one that would leave too little to pay for it" {
   expect tab.texts(css(".figures dd"))[1] == "$8M"
   expect tab.texts(css(".repair strong"))
     == ["That's after the launch, and your reserve won't cover the delay."]
+}
+
+// The advice is judged by taking it: order the repair, buy every delay there is, and see the
+// picture.
+test "the offer and the receipt suggest a delay just when one is needed and would save the mirror" {
+  set_time_limit(240s)
+  launch_week = each(11..=16)
+  week = launch_week - each(0..=3)
+  other_repairs = Mirror.all.filter(it => it != :c1)[..each(0, 17)]
+  moves = List.filled(launch_week - 8, Move.delay_launch)
+    + weeks_pass(week - 1)
+    + other_repairs.map(mirror => Move.order_repair(mirror))
+    + [:visit(:c1)]
+
+  ordered = moves + [:order_repair(:c1)]
+  is_saved_by_delay = flies_with_flaw(:c1, ordered)
+    and not flies_with_flaw(:c1, ordered + List.filled(8, Move.delay_launch))
+
+  tab = open_game(moves, booked_week: 8)
+  tab.click(css("#line-c1"))
+  expect tab.has_text(css(".repair p"), "unless you delay") == is_saved_by_delay
+  if tab.is_enabled("Order the repair") { tab.click("Order the repair") }
+  expect tab.has_text(css(".repair p"), "unless you delay") == is_saved_by_delay
+}
+
+fn flies_with_flaw(mirror: Mirror, moves: [Move]) -> Bool {
+  game = Game { seed: 7, booked_week: 8, moves: moves + weeks_pass(16) + [:launch] }
+  debrief = game.replay().debrief() else panic("it didn't launch")
+  debrief.flaws.any(flaw => flaw.mirror == mirror)
 }
