@@ -102,7 +102,9 @@ none would notice a flaw that had been made transparent.
   is, since you signed for it.
 - A telescope has 10 to 13 faults, at most one to a mirror, and none appears after week 8.
 - You can repair a fault that you've seen, or that this week's memo admits. It takes one to three
-  weeks, and a mirror that isn't back by the launch flies with its fault.
+  weeks, and a mirror that isn't back by the launch flies with its fault. The page suggests a delay
+  only if there's a date late enough and the reserve can pay for it. For a fault that you haven't
+  seen, that goes by the memo's estimate until the repair is ordered.
 - A fault that the memo admits is no longer hidden. So if the reserve can't cover its repair, the
   refusal names the real bill, even though the director has never seen that mirror.
 - A visit to a mirror whose repair has been ordered, even earlier that week, finds it in repair and

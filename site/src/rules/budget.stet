@@ -12,6 +12,16 @@ pub fn reserve_after_booking(launch_week: LaunchWeek) -> Int {
   budget - cost_of_a_booked_week * launch_week
 }
 
+// Whether a mirror that's being repaired will make the launch, or could be waited for.
+pub type Timing = in_time | needs_delay | delay_too_costly | after_last_date
+
+pub fn timing_of(back_in_week: Int, launch_week: LaunchWeek, reserve: Int) -> Timing {
+  if back_in_week <= launch_week { return :in_time }
+  if back_in_week > last_week { return :after_last_date }
+  cost = cost_of_a_delay * (back_in_week - launch_week)
+  if cost <= reserve { :needs_delay } else { :delay_too_costly }
+}
+
 // Blame pays at once: a manager with a fault to answer for has their budget docked.
 pub table docked_for(reaction: Reaction, occasion: Occasion) -> Int {
   :blame | :bad_news or :caught => 3

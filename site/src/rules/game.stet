@@ -1,7 +1,7 @@
 // A game is saved as its moves, and the project is rebuilt from them. So whatever has happened to
 // the saved text, the page only ever shows a project that the rules could have reached.
 import json { Json }
-import ./budget { LaunchWeek }
+import ./budget { LaunchWeek, timing_of }
 import ./chart { Manager, Mirror }
 import ./mind { Reaction }
 import ./project {
@@ -76,6 +76,20 @@ pub fn Game.play(edit self, move: Move, seen: Game) {
   make(move, edit project)
   if self != seen { fail Refusal.game_has_changed }
   @moves.push(move)
+}
+
+// Advice to delay can be followed, a week at a time, until the mirror is in time. Where a late
+// mirror doesn't get that advice, no number of delays would have saved it.
+pub proof fn advice_to_delay_is_sound(project: Project, back_in_week: Int) {
+  require not project.has_launched
+
+  spec timing = timing_of(back_in_week, project.launch_week, project.reserve)
+  claim (timing == :in_time) == (back_in_week <= project.launch_week)
+  claim if timing == :needs_delay { after(:delay_launch, project) succeeds }
+  claim if after(:delay_launch, project) returns delayed {
+    (timing_of(back_in_week, delayed.launch_week, delayed.reserve) is :in_time | :needs_delay)
+      == (timing is :in_time | :needs_delay)
+  }
 }
 
 fn refusal_of(move: Move, project: Project) -> Refusal? {

@@ -1,5 +1,6 @@
 // The offer to repair a mirror, or the receipt for it.
 import icons { Icon }
+import ../rules/budget { Timing, timing_of }
 import ../rules/chart { Mirror }
 import ../rules/fault { bill_for, weeks_to_repair }
 import ../rules/project { Order, Project }
@@ -24,17 +25,20 @@ view Offer(project: Project, mirror: Mirror) {
   live price = bill_for(@severity)
   live weeks = weeks_to_repair(@severity)
   live terms = "{money(@price)} and {@weeks.with_noun("week", "weeks")}"
+  live timing = timing_of(project.week + @weeks, project.launch_week, project.reserve - @price)
 
   <p>
     if project.has_seen_fault(mirror) {
       "A repair will take " <b>{@terms}</b> ". Each week that it waits adds $1M."
     } else {
-      "Going by the memo, a repair will take " <b>{@terms}</b> ". The real bill may be higher."
+      "Going by the memo, a repair will take "
+      <b>{@terms}</b>
+      ". It may really cost more, and take longer."
     }
     if @price > project.reserve {
       <strong>"That's more than your reserve."</strong>
-    } else if project.week + @weeks > project.launch_week {
-      <strong>"It won't be back in time unless you delay the launch."</strong>
+    } else if warning_on_offer(@timing) is some(warning) {
+      <strong>{warning}</strong>
     }
   </p>
   <button
@@ -46,7 +50,16 @@ view Offer(project: Project, mirror: Mirror) {
   </button>
 }
 
+table warning_on_offer(timing: Timing) -> Str? {
+  :in_time          => none
+  :needs_delay      => "It won't be back in time unless you delay the launch."
+  :delay_too_costly => "It won't be back in time, and you wouldn't have enough left for the delay."
+  :after_last_date  => "It won't be back in time, even for the last launch date."
+}
+
 view Receipt(order: Order, project: Project) {
+  live timing = timing_of(order.back_in_week, project.launch_week, project.reserve)
+
   <p>
     "The repair cost " <b>{money(order.bill)}</b>
     if order.estimate < order.bill { ", though the memo suggested {money(order.estimate)}" }
@@ -55,8 +68,13 @@ view Receipt(order: Order, project: Project) {
     } else {
       ". It came back in week {order.back_in_week}."
     }
-    if order.back_in_week > project.launch_week {
-      <strong>"That's after the launch, so it will fly with its fault unless you delay."</strong>
-    }
+    if warning_on_receipt(@timing) is some(warning) { <strong>{warning}</strong> }
   </p>
+}
+
+table warning_on_receipt(timing: Timing) -> Str? {
+  :in_time          => none
+  :needs_delay      => "That's after the launch, so it will fly with its fault unless you delay."
+  :delay_too_costly => "That's after the launch, and your reserve won't cover the delay."
+  :after_last_date  => "That's after the last launch date, so it will fly with its fault."
 }

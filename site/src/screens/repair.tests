@@ -29,6 +29,7 @@ test "a repair that's ordered from a memo costs more and takes longer than the m
   tab = open_game(weeks_pass(9), booked_week: 11)
   tab.click(css("#line-c2"))
   expect tab.texts(css(".repair b")) == ["$5M and 1 week"] and tab.count(css(".repair strong")) == 0
+  expect tab.has_text(css(".repair p"), "It may really cost more, and take longer.")
   tab.click("Order the repair")
   expect tab.has_text(
     css(".repair p"),
