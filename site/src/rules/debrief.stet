@@ -47,6 +47,13 @@ pub fn Debrief.faults_admitted(self) -> Int {
 pub fn Debrief.last_worry(self, mirror: Mirror) -> Week? {
   claim (result is none)
     == every bulletin in @archive { bulletin.trail(mirror).note is not :faulty(_) }
+  claim if result is some(week) {
+    any i, bulletin in @archive {
+      bulletin.week == week
+        and bulletin.trail(mirror).note is :faulty(_)
+        and every later in @archive[i + 1..] { later.trail(mirror).note is not :faulty(_) }
+    }
+  }
 
   @archive.last_where(bulletin => bulletin.trail(mirror).note is :faulty(_))?.week
 }

@@ -49,6 +49,9 @@ pub proof fn worse_news_is_trimmed_more(milder: Severity, worse: Severity, fear:
   require milder <= worse
   claim worse - soften(worse, fear) >= milder - soften(milder, fear)
   claim soften(worse, fear) >= soften(milder, fear)
+
+  // The severity always counts, so much worse news loses more.
+  claim if worse >= milder + 40 { worse - soften(worse, fear) > milder - soften(milder, fear) }
 }
 
 // What a manager says after hearing this from the level below. The director signs for each repair,

@@ -356,7 +356,25 @@ pub fn Project.awaiting_repair(self) -> List<Mirror> {
 
 // The mirrors that the director knows would be faulty if they were launched this week.
 pub fn Project.known_faults(self) -> List<Mirror> {
+  claim if @week == @launch_week {
+    every mirror: Mirror { result.has(mirror) == @is_known_to_be_flawed(mirror) }
+  }
+
+  prove every mirror: Mirror {
+    @week != @launch_week
+      or @is_known_to_be_flawed(mirror)
+        == (@belief(mirror).admits_trouble() or @belief(mirror) is :in_repair(_))
+  }
+
   Mirror.all.filter(mirror => @belief(mirror).admits_trouble() or @belief(mirror) is :in_repair(_))
+}
+
+// It will have a flaw in the picture, and its fault was seen, was paid for or is in the memo.
+spec fn Project.is_known_to_be_flawed(self, mirror: Mirror) -> Bool {
+  @flaw_to_expect(mirror) is not none
+    and (@has_seen_fault(mirror)
+      or @order_for(mirror) is not none
+      or @memo(mirror).admits_trouble())
 }
 
 pub fn Project.order_repair(edit self, mirror: Mirror) {
