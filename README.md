@@ -16,12 +16,26 @@ saved in the browser after every move.
 It's written in Stet, whose pages are experimental. It needs Node 22.15 or later, and has only been
 tried in Chromium.
 
+## Questions for the owner
+
+The brief doesn't settle these.
+
+- **Should a refusal name the real bill?** If a memo admits a fault and the reserve can't cover it,
+  the refusal does, although the director has never seen that mirror. It could just say no.
+- **Should a repair from a memo be confirmed at its real price?** One press on "$5M and 1 week" can
+  spend $17M on a mirror that misses the launch.
+- **Should blame pay in the launch week?** No memo follows it, so it's up to $6M at no risk.
+- **Should the launch question recall a fault that a memo took back?** It goes by this week's memo,
+  so it can say "You know of nothing wrong" a week after a mirror was stamped Minor.
+- **Should the player be told when a save can't be used as it was?** One that can't be read gives a
+  fresh start, without the best score. One from older rules can lose moves. Neither gets a notice.
+
 ## The rules, which are proved
 
 - **Each manager softens a report by its severity and their own fear.** A fault comes out milder at
-  every level, until it's left out. More fear never lets more through, and worse news is trimmed by
-  at least as much. Nobody invents a fault or changes its kind, and three fearless managers always
-  admit one.
+  every level, until it's left out. More fear never lets more through. Of two faults that are passed
+  on, the worse loses at least as much, and a much worse one loses more. Nobody invents a fault or
+  changes its kind, and three fearless managers always admit one.
 - **A manager's fear comes from their own memories,** and from where it began. A word with one
   manager changes nobody else. Blame raises fear, and so does praise for anything but bad news.
   Praise for bad news lowers it, and so does forgiving bad news or a hidden fault. Fear stops at 0
@@ -52,7 +66,11 @@ tried in Chromium.
   docked.
 - **Every flaw in the picture's list matches one recorded, unrepaired fault,** in its mirror, kind
   and severity, and every such fault is listed exactly once. A mirror whose receipt promised it back
-  by the launch has no flaw. Every fault has a worried note in the archive to unfold.
+  by the launch has no flaw. Every fault has a worried note in the archive, and the week that's
+  given to unfold is that of its last one.
+- **The warnings before the launch are true.** The launch question is given just the mirrors that
+  will have a flaw and whose fault was seen, was paid for or is in this week's memo. Given the week
+  that a mirror is due back, a delay is advised just when it's needed and enough can be bought.
 - **The score follows from those flaws and the project's own reserve.** The debrief has the real
   launch week too. A worse picture or a smaller reserve never scores more.
 - **The record isn't rewritten.** A fault changes only when its repair is ordered. Each week's
@@ -62,7 +80,8 @@ tried in Chromium.
   and the game is still the one that it was chosen in. Otherwise the game is left as it was. No list
   of moves can crash the replay.
 - **No button launches, pays for a delay or puts a game away until a question has had a yes.** This
-  one rests on Stet's experimental model of a page, and doesn't say what the question was.
+  one rests on Stet's experimental model of a page. What the question says, and that booking a
+  rocket leaves a game in progress alone, are only tested.
 
 ### Where the proofs stop
 
@@ -88,8 +107,11 @@ tried in Chromium.
   same classes and styles too.
 - The wording, and the sizes that the proofs take from the code. What's said of every manager in
   every week is compared with the archive's stamps, over randomly drawn games.
-- Dealing out the faults, saving and reloading, the best score, two tabs at once, a tab that has
-  missed another's save, double clicks, and fitting a phone.
+- That every button and question hands the rules the game that the player saw, and that no screen
+  carries anything over when another tab changes telescopes.
+- That the offer and the receipt for a repair show the right advice about a delay.
+- Dealing out the faults, saving and reloading, full storage, the best score, double clicks, and
+  fitting a phone.
 - That the game teaches its lesson. Over 20 telescopes, a director who listens scores more on
   average than one who blames, flatters, says nothing or never visits.
 
@@ -105,8 +127,6 @@ none would notice a flaw that had been made transparent.
   weeks, and a mirror that isn't back by the launch flies with its fault. The page suggests a delay
   only if there's a date late enough and the reserve can pay for it. For a fault that you haven't
   seen, that goes by the memo's estimate until the repair is ordered.
-- A fault that the memo admits is no longer hidden. So if the reserve can't cover its repair, the
-  refusal names the real bill, even though the director has never seen that mirror.
 - A visit to a mirror whose repair has been ordered, even earlier that week, finds it in repair and
   catches nobody. Ordering the repair after the visit changes nobody's occasion.
 - A save is its moves, and is replayed by today's rules. A move that they refuse is passed over,
