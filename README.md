@@ -16,20 +16,6 @@ saved in the browser after every move.
 It's written in Stet, whose pages are experimental. It needs Node 22.15 or later, and has only been
 tried in Chromium.
 
-## Questions for the owner
-
-The brief doesn't settle these.
-
-- **Should a refusal name the real bill?** If a memo admits a fault and the reserve can't cover it,
-  the refusal does, although the director has never seen that mirror. It could just say no.
-- **Should a repair from a memo be confirmed at its real price?** One press on "$5M and 1 week" can
-  spend $17M on a mirror that misses the launch.
-- **Should blame pay in the launch week?** No memo follows it, so it's up to $6M at no risk.
-- **Should the launch question recall a fault that a memo took back?** It goes by this week's memo,
-  so it can say "You know of nothing wrong" a week after a mirror was stamped Minor.
-- **Should the player be told when a save can't be used as it was?** One that can't be read gives a
-  fresh start, without the best score. One from older rules can lose moves. Neither gets a notice.
-
 ## The rules, which are proved
 
 - **Each manager softens a report by its severity and their own fear.** A fault comes out milder at
@@ -127,6 +113,9 @@ none would notice a flaw that had been made transparent.
   weeks, and a mirror that isn't back by the launch flies with its fault. The page suggests a delay
   only if there's a date late enough and the reserve can pay for it. For a fault that you haven't
   seen, that goes by the memo's estimate until the repair is ordered.
+- A refusal may name the real bill, since the memo has admitted that fault.
+- A repair from a memo isn't confirmed at its real price. The offer warns of that, and the surprise
+  is the cost of not visiting.
 - A visit to a mirror whose repair has been ordered, even earlier that week, finds it in repair and
   catches nobody. Ordering the repair after the visit changes nobody's occasion.
 - A save is its moves, and is replayed by today's rules. A move that they refuse is passed over,
@@ -135,7 +124,9 @@ none would notice a flaw that had been made transparent.
   since it was offered, and the page says so. Booking a rocket joins a game that another tab has
   started meanwhile, and a yes to starting over puts away only the telescope that was asked about.
 - The launch is in weeks 8 to 16. It can be put off at a price, but not brought forward.
-- Blame is tempting because it returns $3M, if the manager has a fault to answer for.
+- Blame is tempting because it returns $3M, if the manager has a fault to answer for. It docks
+  nothing in the week of the launch, going by the date as it stands when the word is had, and a later
+  delay doesn't dock it afterward. Fear moves as in any other week.
 - The score is sharpness squared, times the months of observing that your reserve leaves.
 
 ## The code
