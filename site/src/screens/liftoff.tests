@@ -1,6 +1,10 @@
 import test_tabs { css, wait }
 import ../helpers { open_game, weeks_pass }
-import ../rules/game { Move }
+import ../rules/budget { LaunchWeek }
+import ../rules/chart { Manager }
+import ../rules/game { Game, Move }
+import ../rules/mind { Reaction }
+import ../words/terms { stamp_of }
 
 with test_tabs
 
@@ -62,4 +66,46 @@ test "a mirror that's known to fly unrepaired isn't also recalled" {
   expect tab.is_visible(
     "You know that C4 and C5 will fly unrepaired. Trouble was reported earlier with A2 and C2, and no repair was ordered. Nothing can be fixed in space."
   )
+}
+
+data Turn { visited: Mirror?, repaired: Mirror, spoken_to: Manager, reaction: Reaction }
+
+// Conrad is forgiven and then blamed, so that the memos admit faults and then take them back.
+fn moves_until_launch(booked_week: LaunchWeek, turns: [Turn]) -> List<Move> {
+  var moves = List<Move>()
+  for i, turn in turns[..booked_week] {
+    if i > 0 { moves.push(:end_week) }
+    if turn.visited is some(mirror) { moves.push(:visit(mirror)) }
+    moves.extend([:order_repair(turn.repaired), :react(turn.spoken_to, turn.reaction)])
+    moves.push(:react(:conrad, if i < booked_week - 3 { :forgive } else { :blame }))
+  }
+
+  moves
+}
+
+test "the launch names each mirror that flies flawed and was ever seen or reported, and no other" (
+  seed: u32,
+  booked_week: LaunchWeek,
+  turns: [Turn; 16],
+) {
+  set_time_limit(240s)
+  moves = moves_until_launch(booked_week, turns)
+  project = Game { seed, booked_week, moves: moves + [:launch] }.replay()
+  debrief = project.debrief() else panic("it didn't launch")
+  expected = Mirror.all.filter(mirror => {
+    was_seen = project.visits.any((_, it) => it.mirror == mirror and it.found is :faulty(_))
+    was_stamped =
+      debrief.archive.any(it => stamp_of(it.trail(mirror).memo) is :minor | :serious | :critical)
+    debrief.flaws.any(flaw => flaw.mirror == mirror) and (was_seen or was_stamped)
+  })
+
+  tab = open_game(moves, booked_week: booked_week, seed: seed)
+  tab.click(css("button", text: "Launch"))
+  question = tab.texts(css("dialog")).join("")
+  for mirror in Mirror.all {
+    times_named = question.split_text(mirror.label).list().size - 1
+    expect times_named == if expected.has(mirror) { 1 } else { 0 }
+  }
+
+  expect question.contains("nothing wrong") == expected.is_empty()
 }
