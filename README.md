@@ -55,8 +55,10 @@ tried in Chromium.
   by the launch has no flaw. Every fault has a worried note in the archive, and the week that's
   given to unfold is that of its last one.
 - **The warnings before the launch are true.** The launch question is given just the mirrors that
-  will have a flaw and whose fault was seen, was paid for or is in this week's memo. Given the week
-  that a mirror is due back, a delay is advised just when it's needed and enough can be bought.
+  will have a flaw and were ever seen faulty or stamped Minor or worse by a memo. Those whose fault
+  was seen, was paid for or is in this week's memo are in one list, and the rest are in another.
+  Given the week that a mirror is due back, a delay is advised just when it's needed and enough can
+  be bought.
 - **The score follows from those flaws and the project's own reserve.** The debrief has the real
   launch week too. A worse picture or a smaller reserve never scores more.
 - **The record isn't rewritten.** A fault changes only when its repair is ordered. Each week's
@@ -95,6 +97,8 @@ tried in Chromium.
   every week is compared with the archive's stamps, over randomly drawn games.
 - That every button and question hands the rules the game that the player saw, and that no screen
   carries anything over when another tab changes telescopes.
+- That the launch question names the mirrors that it's given, once each, and gives the all-clear only
+  if there are none. It's compared with the archive and the picture, over randomly drawn games.
 - That the offer and the receipt for a repair show the right advice about a delay.
 - Dealing out the faults, saving and reloading, full storage, the best score, double clicks, and
   fitting a phone.
@@ -113,6 +117,8 @@ none would notice a flaw that had been made transparent.
   weeks, and a mirror that isn't back by the launch flies with its fault. The page suggests a delay
   only if there's a date late enough and the reserve can pay for it. For a fault that you haven't
   seen, that goes by the memo's estimate until the repair is ordered.
+- The launch question recalls a fault that a memo admitted and a later one took back, though that
+  doesn't let you repair it. A hint under a Ready stamp isn't recalled.
 - A refusal may name the real bill, since the memo has admitted that fault.
 - A repair from a memo isn't confirmed at its real price. The offer warns of that, and the surprise
   is the cost of not visiting.

@@ -73,6 +73,12 @@ pub type Project {
       == if @faults.get(mirror)?.repair_ordered is none { 0 } else { 1 }
   }
 
+  // Every repair was for a fault that had been seen, or that a memo had admitted.
+  claim every order in @orders {
+    @visits.any((_, visit) => visit.mirror == order.mirror and visit.found is :faulty(_))
+      or @archive[order.week - 1].trail(order.mirror).memo.admits_trouble()
+  }
+
   // Only a delay moves the launch, and only the end of a week moves the calendar.
   claim every method { @booked_week == old @booked_week }
   claim every method except [delay_launch] { @launch_week == old @launch_week }
@@ -375,6 +381,52 @@ spec fn Project.is_known_to_be_flawed(self, mirror: Mirror) -> Bool {
     and (@has_seen_fault(mirror)
       or @order_for(mirror) is not none
       or @memo(mirror).admits_trouble())
+}
+
+spec fn Project.was_ever_stamped(self, mirror: Mirror) -> Bool {
+  any bulletin in @archive { bulletin.trail(mirror).memo.severity() >= 20 }
+}
+
+// Whether any memo so far, this week's included, has admitted a fault in this mirror.
+fn Project.was_ever_admitted(self, mirror: Mirror) -> Bool {
+  claim result == @was_ever_stamped(mirror)
+
+  @archive.any(bulletin => bulletin.trail(mirror).memo.admits_trouble())
+}
+
+// The mirrors whose fault a memo admitted and a later one took back, with nothing done about it.
+pub fn Project.retracted_faults(self) -> List<Mirror> {
+  claim every mirror: Mirror {
+    result.has(mirror)
+      == (@was_ever_stamped(mirror)
+        and @order_for(mirror) is none
+        and not @known_faults().has(mirror))
+  }
+
+  // Between them, the two lists have each mirror that will fly flawed and was ever seen faulty or
+  // stamped Minor or worse, and no other.
+  claim if @week == @launch_week {
+    every mirror: Mirror {
+      (result.has(mirror) or @known_faults().has(mirror))
+        == (@flaw_to_expect(mirror) is not none
+          and (@has_seen_fault(mirror) or @was_ever_stamped(mirror)))
+    }
+  }
+
+  // No memo invents a fault, and this week's is in the archive too.
+  prove every mirror: Mirror { not @was_ever_stamped(mirror) or @faults.has(mirror) }
+  prove every mirror: Mirror {
+    not @memo(mirror).admits_trouble() or @was_ever_stamped(mirror)
+  }
+
+  prove every mirror: Mirror {
+    @order_for(mirror) is none or @has_seen_fault(mirror) or @was_ever_stamped(mirror)
+  }
+
+  known = @known_faults()
+  Mirror.all.filter(
+    mirror => @was_ever_admitted(mirror) and @order_for(mirror) is none and not known.has(mirror)
+  )
 }
 
 pub fn Project.order_repair(edit self, mirror: Mirror) {

@@ -59,6 +59,41 @@ pub proof fn lists_give_nothing_away(one: Project, other: Project) {
   )
 }
 
+// The question before the launch also recalls earlier memos, so here those are the same too.
+pub proof fn recollections_give_nothing_away(one: Project, other: Project) {
+  require look_alike(one, other)
+  require every i in 0..one.week {
+    every mirror: Mirror {
+      one.archive[i].trail(mirror).memo == other.archive[i].trail(mirror).memo
+    }
+  }
+
+  claim one.retracted_faults() == other.retracted_faults()
+
+  lists_give_nothing_away(one, other)
+  prove every mirror: Mirror {
+    one.was_ever_admitted(mirror) == other.was_ever_admitted(mirror)
+  } by {
+    if one.archive.find_where(it => it.trail(mirror).memo.admits_trouble()) is some(i) {
+      prove other.archive[i].trail(mirror).memo.admits_trouble()
+    }
+
+    if other.archive.find_where(it => it.trail(mirror).memo.admits_trouble()) is some(i) {
+      prove one.archive[i].trail(mirror).memo.admits_trouble()
+    }
+  }
+
+  filter_same(
+    Mirror.all,
+    it => one.was_ever_admitted(it)
+      and one.order_for(it) is none
+      and not one.known_faults().has(it),
+    it => other.was_ever_admitted(it)
+      and other.order_for(it) is none
+      and not other.known_faults().has(it),
+  )
+}
+
 // Two projects may differ in anything but this week's memos, its visit and the papers of a fault
 // that it found, and the director is told the same of every manager.
 pub proof fn occasions_give_nothing_away(one: Project, other: Project, manager: Manager) {

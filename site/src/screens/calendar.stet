@@ -33,7 +33,10 @@ pub view Calendar(project: Project) {
         "Delay"
       </button>
       if project.week == project.launch_week {
-        <button class="primary" on.click={liftoff.ask_to_launch(project.known_faults())}>
+        <button
+          class="primary"
+          on.click={liftoff.ask_to_launch(project.known_faults(), project.retracted_faults())}
+        >
           <Icon name={icons.rocket}/>"Launch"
         </button>
       } else {

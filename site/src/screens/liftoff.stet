@@ -4,25 +4,40 @@ import ../session
 import ../words/terms { listed }
 
 // There's no way back from a launch, so the director is told what they know they're launching with.
-pub action ask_to_launch(known_faults: List<Mirror>) {
+pub action ask_to_launch(known: List<Mirror>, retracted: List<Mirror>) {
   skip if running
-
-  detail = if known_faults.is_empty() {
-    "You know of nothing wrong with any mirror."
-  } else {
-    "You know that {listed(known_faults.map(mirror => mirror.label))} will fly unrepaired."
-  }
 
   if await session.ask_to_play(
     :launch,
     "Go for launch?",
-    detail: "{detail} Nothing can be fixed in space.",
+    detail: "{warnings(known, retracted)} Nothing can be fixed in space.",
     accept: "Go",
     decline: "Hold",
   ) {
     climb()
   }
 }
+
+fn warnings(known: [Mirror], retracted: [Mirror]) -> Text {
+  var sentences = List<Text>()
+  if not known.is_empty() {
+    sentences.push("You know that {labels(known)} will fly unrepaired.")
+  }
+
+  if not retracted.is_empty() {
+    sentences.push(
+      "Trouble was reported earlier with {labels(retracted)}, and no repair was ordered."
+    )
+  }
+
+  if sentences.is_empty() {
+    "You know of nothing wrong with any mirror."
+  } else {
+    sentences.join(" ")
+  }
+}
+
+fn labels(mirrors: [Mirror]) -> Text { listed(mirrors.map(mirror => mirror.label)) }
 
 pub action climb() {
   restart if running
