@@ -11,13 +11,16 @@ import ./rules/budget { LaunchWeek }
 import ./rules/game { Game, Move }
 import ./session { Saved }
 
-pub fn open_game(moves: [Move] = [], booked_week: LaunchWeek = 10, seed: u32 = 7) -> BrowserTab {
+pub fn open_save(text: Str) -> BrowserTab {
   tab = open_blank_tab()
   tab.visit("/")
-  tab.store(:local, "all-mirrors", json.encode(Saved { game: Game { seed, booked_week, moves } }))
-
+  tab.store(:local, "all-mirrors", text)
   tab.reload()
   tab
+}
+
+pub fn open_game(moves: [Move] = [], booked_week: LaunchWeek = 10, seed: u32 = 7) -> BrowserTab {
+  open_save(json.encode(Saved { game: Game { seed, booked_week, moves } }))
 }
 
 pub fn weeks_pass(count: Size) -> List<Move> { List.filled(count, Move.end_week) }

@@ -1,5 +1,5 @@
 import test_tabs { BrowserTab, css, open_tab }
-import ./helpers { launched, open_game, weeks_pass }
+import ./helpers { launched, open_game, open_save, weeks_pass }
 
 with test_tabs
 
@@ -197,4 +197,22 @@ test "a tab that finds another telescope in the save shows just what a reload wo
   shown = tab.screen()
   tab.reload()
   expect shown == tab.screen()
+}
+
+const fresh_start = "Your saved game couldn't be read, so this is a fresh start."
+const unreadable_game = `{"game":{"seed":7,"booked_week":10,"moves":["dance"]},"best_score":5000}`
+
+test "a game that can't be read is owned up to, and the best score is kept" {
+  tab = open_save(unreadable_game)
+  expect tab.is_visible(fresh_start) and tab.is_visible("Your best telescope found 5,000 galaxies.")
+  tab.click("Book the rocket")
+  expect saved_in(tab).best_score == 5_000 and not tab.is_visible(fresh_start)
+}
+
+test "a save that's cut short has the notice and no best score, and no save has no notice" {
+  tab = open_tab("/")
+  expect tab.is_visible("Book the rocket") and not tab.is_visible(fresh_start)
+  tab.store(:local, "all-mirrors", `{"game":{"seed":7,`)
+  tab.reload()
+  expect tab.is_visible(fresh_start) and not tab.screen().contains("Your best telescope")
 }
