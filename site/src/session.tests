@@ -216,3 +216,64 @@ test "a save that's cut short has the notice and no best score, and no save has 
   tab.reload()
   expect tab.is_visible(fresh_start) and not tab.screen().contains("Your best telescope")
 }
+
+// Each way to damage a save, with the best score that's still to be had from it.
+fn damaged_saves() -> List<(Text, Int)> {
+  games = [
+    `{"seed":7,"booked_week":10,"moves":["end_week",{"visit":"z9"}]}`,
+    `{"seed":7,"booked_week":99}`,
+    `{"booked_week":10}`,
+    `"gone"`,
+  ]
+  wrecks = ["", "[]", `{"best_score":5000,"game":{`, `{"best_score":"high"}`]
+  games.map(game => ("\{\"game\":{game},\"best_score\":5000}", 5_000))
+    + wrecks.map(text => (Text(text), 0))
+}
+
+fn resign(tab: BrowserTab) {
+  for button in ["Help", "Resign and start over", "Resign"] { tab.click(button) }
+}
+
+// How a tab comes upon a damaged save. In the last three, it hasn't heard of the damage.
+type Encounter = opening | hearing | moving | resigning | booking
+
+fn come_upon(damaged: Str, encounter: Encounter) -> BrowserTab {
+  if encounter == :opening { return open_save(damaged) }
+  tab = if encounter == :booking { open_tab("/") } else { open_game([:visit(:a1)]) }
+  tab.store(:local, "all-mirrors", damaged, is_heard: encounter == :hearing)
+  if encounter == :moving { tab.click("End the week") }
+  if encounter == :resigning { resign(tab) }
+  tab
+}
+
+test "any damaged save is owned up to until a booking, which keeps what can be kept of it" {
+  set_time_limit(240s)
+  (damaged, best) = each(damaged_saves())
+  encounter = each(Encounter.all)
+  tab = come_upon(damaged, encounter)
+  if encounter != :booking {
+    expect tab.is_visible(fresh_start)
+    expect tab.is_visible("Your best telescope found 5,000 galaxies.") == (best > 0)
+    tab.reload()
+    expect tab.is_visible(fresh_start)
+  }
+
+  tab.click("Book the rocket")
+  expect saved_in(tab).best_score == best
+  expect tab.stored(:local, "all-mirrors.unread") == damaged
+  resign(tab)
+  expect tab.is_visible("Book the rocket") and not tab.is_visible(fresh_start)
+  expect saved_in(tab) == Saved { best_score: best }
+}
+
+test "a booking ends the notice and keeps the best score, even if it can't be saved yet" {
+  tab = open_save(unreadable_game)
+  tab.set_storage_full(true)
+  tab.click("Book the rocket")
+  resign(tab)
+  expect tab.is_visible("Your best telescope found 5,000 galaxies.")
+    and not tab.is_visible(fresh_start)
+  tab.set_storage_full(false)
+  tab.click("Book the rocket")
+  expect saved_in(tab).best_score == 5_000
+}
