@@ -100,8 +100,8 @@ tried in Chromium.
 - That the launch question names the mirrors that it's given, once each, and gives the all-clear only
   if there are none. It's compared with the archive and the picture, over randomly drawn games.
 - That the offer and the receipt for a repair show the right advice about a delay.
-- Dealing out the faults, saving and reloading, full storage, the best score, double clicks, and
-  fitting a phone.
+- Dealing out the faults, saving and reloading, damaged saves, full storage, the best score, double
+  clicks, and fitting a phone.
 - That the game teaches its lesson. Over 20 telescopes, a director who listens scores more on
   average than one who blames, flatters, says nothing or never visits.
 
@@ -126,6 +126,9 @@ none would notice a flaw that had been made transparent.
   catches nobody. Ordering the repair after the visit changes nobody's occasion.
 - A save is its moves, and is replayed by today's rules. A move that they refuse is passed over,
   such as a repair from a memo that no longer admits the fault.
+- A save that can't be read gives a fresh start, and the first screen says so until a rocket is
+  booked. If only its game is damaged, the best score is kept. A tab that was already playing goes
+  on with the game that it has.
 - Tabs share one game. A move, or a yes to one, does nothing if another tab has changed the game
   since it was offered, and the page says so. Booking a rocket joins a game that another tab has
   started meanwhile, and a yes to starting over puts away only the telescope that was asked about.

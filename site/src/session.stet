@@ -11,7 +11,16 @@ import ./words/terms { explain }
 pub data Saved { game: Game? = none, best_score: Int = 0 }
 pub Saved is Json
 
-live saved = storage.slot("all-mirrors", Saved {})
+const save_key = "all-mirrors"
+
+live saved = storage.slot(save_key, Saved {})
+
+// The same text, read without its game, in case that's the only part that's damaged.
+data Score is Json { best_score: Int = 0 }
+live salvaged = storage.slot(save_key, Score {})
+
+// If the storage is full, the damaged text is still there after the booking that replaced it.
+pub live is_unreadable = @saved.is_unreadable and not @saved.has_failed
 
 // This is none until a launch date has been chosen.
 pub live project = @saved.value.game?.replay()
@@ -20,12 +29,22 @@ pub live project = @saved.value.game?.replay()
 pub live seed = @saved.value.game?.seed
 
 // The most galaxies that any earlier telescope found, or 0 if none has been launched.
-pub live best_score = @saved.value.best_score
+pub live best_score = max(@saved.value.best_score, @salvaged.value.best_score)
+
+// Any change may be written over a damaged save, so it takes that save's best score along.
+fn change_save<E>(make_change: pure fn(edit Saved) fails E) fails E {
+  @salvaged.read_again()
+  best = @salvaged.value.best_score
+  @saved.change(it => {
+    it.best_score = max(it.best_score, best)
+    make_change(edit it)
+  })
+}
 
 // If another tab has started a game meanwhile, this one joins it.
 pub fn start(booked_week: LaunchWeek) {
   game = Game { seed: u32(Random.below(1_000_000_000)), booked_week }
-  @saved.change(it => {
+  change_save(it => {
     if it.game is none { it.game = game }
   })
 }
@@ -49,7 +68,7 @@ pub fn ask_to_play(
 
 // The move is tried on the newest saved game, in case another tab has played meanwhile.
 fn save_move(move: Move, seen: Game) -> Bool {
-  @saved.change(it => {
+  change_save(it => {
     if edit it.game is some(current) {
       current.play(move, seen)
     } else {
@@ -77,7 +96,7 @@ pub fn ask_to_leave(question: Str, detail: Str, accept: Str, is_destructive: Boo
 
 // Another tab may have launched this telescope meanwhile, or started on a new one.
 fn leave(asked_about: u32) {
-  @saved.change(it => {
+  change_save(it => {
     if it.game is some(current) and current.seed == asked_about {
       score = current.replay().debrief()?.galaxies() else 0
       it = Saved { game: none, best_score: max(it.best_score, score) }

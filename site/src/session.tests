@@ -234,15 +234,13 @@ fn resign(tab: BrowserTab) {
   for button in ["Help", "Resign and start over", "Resign"] { tab.click(button) }
 }
 
-// How a tab comes upon a damaged save. In the last three, it hasn't heard of the damage.
-type Encounter = opening | hearing | moving | resigning | booking
+// How the first screen comes upon a damaged save. In the last, it hasn't heard of the damage.
+type Encounter = opening | hearing | booking
 
 fn come_upon(damaged: Str, encounter: Encounter) -> BrowserTab {
   if encounter == :opening { return open_save(damaged) }
-  tab = if encounter == :booking { open_tab("/") } else { open_game([:visit(:a1)]) }
+  tab = open_tab("/")
   tab.store(:local, "all-mirrors", damaged, is_heard: encounter == :hearing)
-  if encounter == :moving { tab.click("End the week") }
-  if encounter == :resigning { resign(tab) }
   tab
 }
 
@@ -264,6 +262,15 @@ test "any damaged save is owned up to until a booking, which keeps what can be k
   resign(tab)
   expect tab.is_visible("Book the rocket") and not tab.is_visible(fresh_start)
   expect saved_in(tab) == Saved { best_score: best }
+}
+
+test "a tab that still has its game plays on over a damaged save, and keeps the best score" {
+  tab = open_game([:visit(:a1)])
+  tab.store(:local, "all-mirrors", unreadable_game, is_heard: each(true, false))
+  is_resigning = each(true, false)
+  if is_resigning { resign(tab) } else { tab.click("End the week") }
+  game = if is_resigning { none } else { seventh([:visit(:a1), :end_week]).game }
+  expect saved_in(tab) == Saved { game, best_score: 5_000 }
 }
 
 test "a booking ends the notice and keeps the best score, even if it can't be saved yet" {

@@ -8,6 +8,9 @@ import ../words/terms { friday_of, money }
 pub view Briefing() {
   <main class="briefing">
     <div class="pitch">
+      if session.is_unreadable {
+        <p class="alert warning" role="status">"Your saved game couldn't be read, so this is a fresh start."</p>
+      }
       <p class="eyebrow">"You are the director of a space telescope"</p>
       <h1>"All Mirrors Reported " <em>"Ready"</em></h1>
       <p class="lead">
