@@ -284,3 +284,16 @@ test "a booking ends the notice and keeps the best score, even if it can't be sa
   tab.click("Book the rocket")
   expect saved_in(tab).best_score == 5_000
 }
+
+const two_left_out = "2 saved moves aren't allowed by today's rules, and were left out."
+const one_left_out = "1 saved move isn't allowed by today's rules, and was left out."
+
+// No memo admits C2's fault in week 1, and there's only one visit.
+const older_moves: List<Move> = [:order_repair(:c2), :visit(:c1), :visit(:c2), :end_week]
+
+test "the desk says how many saved moves were left out, if any were" {
+  tab = open_game(older_moves)
+  expect tab.texts(css("h1")) == ["Week 2"] and tab.texts(css(".figures dd"))[1] == "$150M"
+  expect tab.is_visible(two_left_out)
+  expect not open_game([:visit(:c1), :end_week]).screen().contains("left out")
+}
