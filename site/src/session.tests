@@ -297,3 +297,27 @@ test "the desk says how many saved moves were left out, if any were" {
   expect tab.is_visible(two_left_out)
   expect not open_game([:visit(:c1), :end_week]).screen().contains("left out")
 }
+
+// Every move that's made leaves one mark on the project, so the rest must have been left out.
+test "every saved move is either on the project's record or counted in the notice" (
+  game: Game,
+  is_launched: Bool,
+) {
+  set_time_limit(240s)
+  moves = if is_launched { game.moves + weeks_pass(15) + [:launch] } else { game.moves }
+  replayed = Game { ..game, moves }.replay()
+  marks = replayed.visits.size
+    + replayed.orders.size
+    + replayed.words.size
+    + (replayed.launch_week - replayed.booked_week)
+    + (replayed.week - 1)
+    + if replayed.has_launched { 1 } else { 0 }
+  expected: List<Text> = match moves.size - marks {
+    0 => []
+    1 => [one_left_out]
+    else => ["{moves.size - marks} saved moves aren't allowed by today's rules, and were left out."]
+  }
+
+  tab = open_game(moves, booked_week: game.booked_week, seed: game.seed)
+  expect tab.texts(css(".left-out p")) == expected
+}
