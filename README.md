@@ -65,8 +65,9 @@ tried in Chromium.
   papers are written from the real faults of that Monday, and never change. Only a delay moves the
   launch, and no move changes anything after it.
 - **Replaying a game gives the project that its moves made.** A move is added if the rules allow it
-  and the game is still the one that it was chosen in. Otherwise the game is left as it was. No list
-  of moves can crash the replay.
+  and the game is still the one that it was chosen in. Otherwise the game is left as it was. Every
+  saved move either shows in the project's record or is counted as left out. That the notice gives
+  this count is only tested. No list of moves can crash the replay.
 - **No button launches, pays for a delay or puts a game away until a question has had a yes.** This
   one rests on Stet's experimental model of a page. What the question says, and that booking a
   rocket leaves a game in progress alone, are only tested.
@@ -125,7 +126,9 @@ none would notice a flaw that had been made transparent.
 - A visit to a mirror whose repair has been ordered, even earlier that week, finds it in repair and
   catches nobody. Ordering the repair after the visit changes nobody's occasion.
 - A save is its moves, and is replayed by today's rules. A move that they refuse is passed over,
-  such as a repair from a memo that no longer admits the fault.
+  such as a repair from a memo that no longer admits the fault. A notice above the desk or the
+  inquiry counts those moves, until it's dismissed or that telescope is put away. They stay in the
+  save, so it's shown again each time the page is opened.
 - A save that can't be read gives a fresh start, and the first screen says so until a rocket is
   booked. If only its game is damaged, the best score is kept. A tab that was already playing goes
   on with the game that it has.
@@ -147,4 +150,5 @@ saves the moves.
 The page uses Stet's look, icons, dialogs, toasts, data table and zoomable frame. Three parts that
 might have fitted were left out. The unfolding isn't a diff_view, since each level rewrites the
 sentence and doesn't edit it. The managers aren't a tree_view, since the memos show all of them at
-once. The archive's weeks aren't tabs, since they're the bars of a chart.
+once. The archive's weeks aren't tabs, since they're the bars of a chart. The notices about a save
+are the look's alerts and not toasts, since a toast that stayed would cover buttons.

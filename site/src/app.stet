@@ -2,6 +2,7 @@
 import widgets/dialog
 import widgets/toasts
 import ./drawings/telescope { Gold }
+import ./parts/left_out { LeftOut }
 import ./screens/briefing { Briefing }
 import ./screens/desk { Desk }
 import ./screens/inquiry { Inquiry }
@@ -37,6 +38,11 @@ view Page() {
 }
 
 view Screen() {
+  var moves_dismissed = 0
+
+  if session.moves_left_out > @moves_dismissed and not liftoff.climb.running {
+    <LeftOut count={session.moves_left_out} on.dismiss={@moves_dismissed = session.moves_left_out}/>
+  }
   match session.project {
     none => <Briefing/>
     some(project) => match project.debrief() {

@@ -22,8 +22,13 @@ live salvaged = storage.slot(save_key, Score {})
 // If the storage is full, the damaged text is still there after the booking that replaced it.
 pub live is_unreadable = @saved.is_unreadable and not @saved.has_failed
 
+live outcome = @saved.value.game?.replay_and_count()
+
 // This is none until a launch date has been chosen.
-pub live project = @saved.value.game?.replay()
+pub live project = @outcome.map(it => it.0)
+
+// How many of the saved moves today's rules refuse.
+pub live moves_left_out = @outcome.map(it => it.1) else 0
 
 // This tells one telescope from the next.
 pub live seed = @saved.value.game?.seed

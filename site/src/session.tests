@@ -1,4 +1,4 @@
-import test_tabs { BrowserTab, css, open_tab }
+import test_tabs { BrowserTab, css, open_tab, wait }
 import ./helpers { launched, open_game, open_save, weeks_pass }
 
 with test_tabs
@@ -320,4 +320,47 @@ test "every saved move is either on the project's record or counted in the notic
 
   tab = open_game(moves, booked_week: game.booked_week, seed: game.seed)
   expect tab.texts(css(".left-out p")) == expected
+}
+
+test "the notice outlasts time, moves and the launch, and goes with its telescope" {
+  tab = open_game(older_moves + weeks_pass(8))
+  wait(1h)
+  tab.click(css("#person-suki"))
+  for button in ["Praise Suki", "Close"] { tab.click(button) }
+  expect tab.is_visible(two_left_out)
+  for button in [css("button", text: "Launch"), "Go", "Skip to first light"] { tab.click(button) }
+  expect tab.is_visible(two_left_out)
+  for button in ["Build a new telescope", "Start again"] { tab.click(button) }
+  expect not tab.is_visible(two_left_out)
+  tab.click("Book the rocket")
+  expect not tab.is_visible(two_left_out)
+}
+
+test "a dismissal lasts until more is left out, the telescope changes or the page is opened again" {
+  tab = open_game(older_moves[1..])
+  expect tab.is_visible(one_left_out)
+  tab.click("Dismiss")
+  for button in ["End the week", "End it anyway"] { tab.click(button) }
+  expect tab.count(css(".left-out")) == 0
+  tab.store(:local, "all-mirrors", json.encode(seventh(older_moves)))
+  expect tab.is_visible(two_left_out)
+  tab.click("Dismiss")
+  next = Game { seed: 8, booked_week: 10, moves: [:launch] }
+  tab.store(:local, "all-mirrors", json.encode(Saved { game: next }))
+  expect tab.is_visible(one_left_out)
+  tab.click("Dismiss")
+  tab.reload()
+  expect tab.is_visible(one_left_out)
+}
+
+test "the notice lies above the desk or the inquiry, and fits a phone" {
+  set_time_limit(240s)
+  (later, screen): (List<Move>, Str) = each(([], ".desk"), (weeks_pass(8) + [:launch], ".inquiry"))
+  tab = open_game(older_moves + later)
+  for width in [1280, 360] {
+    tab.resize(width, 640)
+    notice = tab.bounding_box(css(".left-out"))
+    expect 0.0 <= notice.y and notice.y + notice.height <= tab.bounding_box(css(screen)).y
+    expect not tab.overflows_horizontally(css("html"))
+  }
 }

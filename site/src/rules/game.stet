@@ -45,20 +45,40 @@ spec fn outcome(start: Project, moves: [Move]) -> Project {
   after(latest, before) catch _ { before }
 }
 
-// A move that the rules refuse changes nothing, and is passed over.
-pub fn Game.replay(self) -> Project {
-  claim identical(result, outcome(Project(@seed, @booked_week), @moves))
+// Each move that's made leaves one mark on the project's record.
+spec fn moves_on_record(project: Project) -> Int {
+  project.visits.size + project.orders.size + project.words.size
+    + (project.launch_week - project.booked_week)
+    + (project.week - 1)
+    + if project.has_launched { 1 } else { 0 }
+}
+
+// A move that the rules refuse changes nothing, and is passed over. This also counts those moves.
+pub fn Game.replay_and_count(self) -> (Project, Int) {
+  claim identical(result.0, outcome(Project(@seed, @booked_week), @moves))
+
+  // Every saved move either shows in the project or is counted as left out.
+  claim moves_on_record(result.0) + result.1 == @moves.size
 
   // No save, however it was edited, can crash the rules.
   claim never panics
   claim terminates
 
-  var project = Project(@seed, @booked_week)
-  for move in @moves {
-    make(move, edit project) catch _ { continue }
+  var project = Project(@seed, @booked_week), left_out = 0
+  for i, move in @moves {
+    invariant moves_on_record(project) + left_out == i
+    make(move, edit project) catch _ { left_out += 1 }
   }
 
-  project
+  (project, left_out)
+}
+
+pub fn Game.replay(self) -> Project {
+  claim identical(result, outcome(Project(@seed, @booked_week), @moves))
+  claim never panics
+  claim terminates
+
+  @replay_and_count().0
 }
 
 // Only a move that the rules allow is recorded, and only in the game that the player had `seen`
