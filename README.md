@@ -26,9 +26,10 @@ tried in Chromium.
   manager changes nobody else. Blame raises fear, and so does praise for anything but bad news.
   Praise for bad news lowers it, and so does forgiving bad news or a hidden fault. Fear stops at 0
   and 10.
-- **A word is recorded as it happened,** with that manager's fear before and after it. Blame docks
-  $3M from one who was caught or sent bad news, and no other word docks anything. A week has two
-  words at most, with different managers, and each remembers just the words that they were given.
+- **A word is recorded as it happened,** with that manager's fear before and after it. Before the
+  week of the launch, blame docks $3M from one who was caught or sent bad news. No other word docks
+  anything, so none changes the reserve in the launch week. A week has two words at most, with
+  different managers, and each remembers just the words that they were given.
 - **A visit shows the true state of that mirror,** and there's one a week. Every earlier visit stays
   as it was, and the one that's given as a mirror's last is its latest.
 - **Only a manager who hid a fault is caught.** When this week's visit finds a fault, each of that
@@ -100,6 +101,7 @@ tried in Chromium.
   carries anything over when another tab changes telescopes.
 - That the launch question names the mirrors that it's given, once each, and gives the all-clear only
   if there are none. It's compared with the archive and the picture, over randomly drawn games.
+- That no button, line of talk or Help promises money that isn't docked.
 - That the offer and the receipt for a repair show the right advice about a delay.
 - Dealing out the faults, saving and reloading, damaged saves, full storage, the best score, double
   clicks, and fitting a phone.

@@ -22,8 +22,9 @@ pub fn timing_of(back_in_week: Int, launch_week: LaunchWeek, reserve: Int) -> Ti
   if cost <= reserve { :needs_delay } else { :delay_too_costly }
 }
 
-// Blame pays at once: a manager with a fault to answer for has their budget docked.
-pub table docked_for(reaction: Reaction, occasion: Occasion) -> Int {
-  :blame | :bad_news or :caught => 3
-  _      | _                    => 0
+// Blame pays at once: a manager with a fault to answer for has their budget docked. In the week of
+// the launch it would be free money, since no memo follows it.
+pub table docked_for(reaction: Reaction, occasion: Occasion, is_launch_week: Bool) -> Int {
+  :blame | :bad_news or :caught | false => 3
+  _      | _                    | _     => 0
 }

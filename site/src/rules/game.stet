@@ -47,7 +47,9 @@ spec fn outcome(start: Project, moves: [Move]) -> Project {
 
 // Each move that's made leaves one mark on the project's record.
 spec fn moves_on_record(project: Project) -> Int {
-  project.visits.size + project.orders.size + project.words.size
+  project.visits.size
+    + project.orders.size
+    + project.words.size
     + (project.launch_week - project.booked_week)
     + (project.week - 1)
     + if project.has_launched { 1 } else { 0 }
@@ -67,6 +69,7 @@ pub fn Game.replay_and_count(self) -> (Project, Int) {
   var project = Project(@seed, @booked_week), left_out = 0
   for i, move in @moves {
     invariant moves_on_record(project) + left_out == i
+
     make(move, edit project) catch _ { left_out += 1 }
   }
 

@@ -159,6 +159,9 @@ pub type Project {
     word.docked >= 0 and (word.docked == 0 or word.memory.occasion != :good_news)
   }
 
+  // No word pays unless a memo is still to follow it.
+  claim every word in @words { word.docked == 0 or word.memory.week < @launch_week }
+
   // Any fault that a visit can find this week, or has found, is in its team's note for the week.
   claim every mirror: Mirror {
     if condition_of(mirror, @faults, @week) is :faulty(_) {
@@ -547,6 +550,11 @@ pub proof fn a_hidden_fault_catches_somebody(project: Project, mirror: Mirror) {
   claim any manager: Manager { project.occasion(manager) == :caught }
 }
 
+// What that word would dock, if it were had now.
+pub fn Project.would_dock(self, manager: Manager, reaction: Reaction) -> Int {
+  docked_for(reaction, @occasion(manager), @week == @launch_week)
+}
+
 pub fn Project.react(edit self, manager: Manager, reaction: Reaction) {
   spec spoken = old @this_weeks_words()
   spec memory = Memory { week: old @week, reaction, occasion: old @occasion(manager) }
@@ -565,9 +573,16 @@ pub fn Project.react(edit self, manager: Manager, reaction: Reaction) {
     other == manager or identical(@mind(other), old @mind(other))
   }
 
-  // Blame docks $3M from a manager with a fault to answer for, and no other word docks anything.
-  spec docked_now = if reaction == :blame and memory.occasion != :good_news { 3 } else { 0 }
+  // Before the week of the launch, blame docks $3M from a manager with a fault to answer for. No
+  // other word docks anything.
+  spec pays = reaction == :blame and memory.occasion != :good_news and old @week < old @launch_week
+  spec docked_now = if pays { 3 } else { 0 }
   claim if succeeds { @reserve == old @reserve + docked_now }
+  claim if succeeds {
+    @reserve == old @reserve + old @would_dock(manager, reaction)
+  }
+
+  claim if @week == @launch_week { @reserve == old @reserve }
 
   // It's recorded after the earlier words, with that manager's fear as it was and as it now is.
   claim if succeeds {
@@ -594,11 +609,11 @@ pub fn Project.react(edit self, manager: Manager, reaction: Reaction) {
   if words.any(word => word.manager == manager) { fail Refusal.already_spoken_to }
   if words.size >= words_a_week { fail Refusal.no_words_left }
   occasion = @occasion(manager)
+  docked = @would_dock(manager, reaction)
   remembered = Memory { week: @week, reaction, occasion }
   fear_before = @mind(manager).fear
   @minds[Int(manager)].remember(remembered)
   fear_after = @minds[Int(manager)].fear
-  docked = docked_for(reaction, occasion)
   @words.push(Word { manager, memory: remembered, fear_before, fear_after, docked })
   @reserve += docked
 }

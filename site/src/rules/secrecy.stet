@@ -128,6 +128,9 @@ pub proof fn managers_give_nothing_away(one: Project, other: Project, manager: M
   claim one.occasion(manager) == other.occasion(manager)
   claim one.caught_over(manager) == other.caught_over(manager)
   claim one.admitted_by(manager) == other.admitted_by(manager)
+  claim every reaction: Reaction {
+    one.would_dock(manager, reaction) == other.would_dock(manager, reaction)
+  }
 
   occasions_give_nothing_away(one, other, manager)
 }

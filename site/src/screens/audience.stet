@@ -2,7 +2,6 @@
 import ../drawings/portrait { Portrait }
 import ../parts/folder { Folder }
 import ../parts/people { FearMeter, Nameplate }
-import ../rules/budget { docked_for }
 import ../rules/chart { Manager, Mirror, Rank }
 import ../rules/mind { Reaction }
 import ../rules/project { Project, Word, words_a_week }
@@ -88,13 +87,13 @@ view Choices(project: Project, manager: Manager, is_spelled_out: Bool) {
 
   <div class="choices" class.spelled-out={is_spelled_out}>
     for reaction in Reaction.all {
-      docked = docked_for(reaction, @occasion)
+      docked = project.would_dock(manager, reaction)
       <button
         aria-label="{verb(reaction)} {manager.first_name}"
         on.click={session.play(:react(manager, reaction))}
       >
         <b>{verb(reaction)}</b>
-        if is_spelled_out { <q>{directors_line(reaction, @occasion)}</q> }
+        if is_spelled_out { <q>{directors_line(reaction, @occasion, docked > 0)}</q> }
         if docked > 0 { <small>"+{money(docked)}"</small> }
       </button>
     }
@@ -104,7 +103,9 @@ view Choices(project: Project, manager: Manager, is_spelled_out: Bool) {
 view Answer(word: Word) {
   live memory = word.memory
 
-  <p class="muted">"You: “{directors_line(@memory.reaction, @memory.occasion)}”"</p>
+  <p class="muted">
+    "You: “{directors_line(@memory.reaction, @memory.occasion, word.docked > 0)}”"
+  </p>
   <p class="reply">"“{reply(@memory.reaction, @memory.occasion)}”"</p>
   <p
     class="effect"

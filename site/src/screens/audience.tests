@@ -1,5 +1,5 @@
 import test_tabs { BrowserTab, css }
-import ../helpers { open_game, weeks_pass }
+import ../helpers { open_game, open_save, weeks_pass }
 import ../rules/bulletin { Bulletin }
 import ../rules/fault { Week }
 import ../words/terms { stamp_of }
@@ -52,6 +52,78 @@ test "praise for good news teaches a manager to hide more, and can't be given tw
   tab.click("Close")
   tab.click(css("#line-a5"))
   expect tab.is_visible("Praise Pilar") and not tab.is_visible("Praise Suki")
+}
+
+fn reserve(tab: BrowserTab) -> Text { tab.texts(css(".figures dd"))[1] }
+
+fn delay(tab: BrowserTab) {
+  for button in ["Delay", "Pay $7M"] { tab.click(button) }
+}
+
+fn blame_conrad(tab: BrowserTab) {
+  for button in [css("#person-conrad"), "Blame Conrad", "Close"] { tab.click(button) }
+}
+
+test "blame in the launch week frightens as much as ever, and docks nothing" {
+  tab = open_game(weeks_pass(9))
+  tab.click(css("#line-c2"))
+  expect tab.is_visible("Blame Tomas") and tab.count(css(".choices small")) == 0
+  tab.click("Blame Conrad")
+  tab.click("Blame Ingrid")
+  expect tab.texts(css(".effect")) == ["Fear rises from 5 to 9.", "Fear rises from 7 to 10."]
+  tab.click("Close")
+  expect reserve(tab) == "$150M"
+  for button in [css("button", text: "Launch"), "Go", "Skip to first light"] { tab.click(button) }
+  expect tab.texts(css(".score dd"))[0] == "1,749"
+}
+
+test "blame goes by the launch date as it stands when the word is had" {
+  tab = open_game(weeks_pass(9))
+  is_delayed_first = each(true, false)
+  if is_delayed_first { delay(tab) }
+  blame_conrad(tab)
+  if not is_delayed_first { delay(tab) }
+  expected = if is_delayed_first { "$146M" } else { "$143M" }
+  expect reserve(tab) == expected
+  tab.reload()
+  expect reserve(tab) == expected
+}
+
+// In week 10, a visit to C1 catches Conrad, Ingrid has sent bad news, and Rafiq only good.
+test "money is spoken of just when it's docked, before the word and after it" {
+  set_time_limit(240s)
+  booked_week = each(10, 11)
+  manager = each(Manager.conrad, Manager.ingrid, Manager.rafiq)
+  pays = booked_week == 11 and manager != :rafiq
+  tab = open_game(weeks_pass(9) + [:visit(:c1)], booked_week: booked_week)
+  for button in [css("#person-{manager.name}"), "Blame {manager.first_name}"] {
+    tab.click(button)
+    expect tab.has_text(css(".conversation"), "$3M") == pays
+    expect tab.has_text(css(".conversation"), "budget") == (pays and manager == :conrad)
+  }
+
+  // A delay doesn't change what was said.
+  said = tab.texts(css(".conversation"))
+  tab.click("Close")
+  delay(tab)
+  tab.click(css("#person-{manager.name}"))
+  expect tab.texts(css(".conversation")) == said
+}
+
+test "Help says that blame doesn't pay in the launch week" {
+  tab = open_game()
+  tab.click("Help")
+  expect tab.has_text(css(".help"), "wins back a little money, except in the week of the launch")
+}
+
+// When this was saved, the two words docked $6M and the telescope found 1,788 galaxies.
+test "an earlier save gets nothing for blame in its launch week, and its best score stays" {
+  moves = `"end_week",`.repeat(9) + `{"react":["conrad","blame"]},{"react":["ingrid","blame"]}`
+  tab = open_save(
+    `{"game":{"seed":7,"booked_week":10,"moves":[` + moves + `,"launch"]},"best_score":1788}`
+  )
+  expect tab.texts(css(".score dd")) == ["1,749", "36%", "135", "4 of 12", "1,788"]
+  expect tab.count(css(".left-out")) == 0
 }
 
 const only_good_news = "Only good news has reached you."

@@ -9,7 +9,9 @@ pub view Briefing() {
   <main class="briefing">
     <div class="pitch">
       if session.is_unreadable {
-        <p class="alert warning" role="status">"Your saved game couldn't be read, so this is a fresh start."</p>
+        <p class="alert warning" role="status">
+          "Your saved game couldn't be read, so this is a fresh start."
+        </p>
       }
       <p class="eyebrow">"You are the director of a space telescope"</p>
       <h1>"All Mirrors Reported " <em>"Ready"</em></h1>

@@ -101,7 +101,7 @@ view Help(on.close) {
   >
     <Duties/>
     <p>
-      "Managers do more of whatever you praise them for, so thank them for bad news. Forgive those you catch hiding a fault. Blame wins back a little money, and they don't forget it."
+      "Managers do more of whatever you praise them for, so thank them for bad news. Forgive those you catch hiding a fault. Blame for a fault wins back a little money, except in the week of the launch, and they don't forget it."
     </p>
     <p>
       "New faults can appear until week {last_polishing_week}, in the weeks that are underlined. Your score is the galaxies that the telescope finds, which needs a sharp picture above all, and some reserve left to run it."

@@ -14,16 +14,17 @@ pub table past_tense(reaction: Reaction) -> Str {
   :blame   => "Blamed"
 }
 
-pub table directors_line(reaction: Reaction, occasion: Occasion) -> Str {
-  :praise  | :good_news => "This is just what I like to read."
-  :praise  | :bad_news  => "Thank you for telling me."
-  :praise  | :caught    => "You've kept everyone so calm."
-  :forgive | :good_news => "Whatever it is, I forgive you."
-  :forgive | :bad_news  => "These things happen."
-  :forgive | :caught    => "I know why you did it. Next time, tell me."
-  :blame   | :good_news => "I don't believe a word of this."
-  :blame   | :bad_news  => "How could you let this happen?"
-  :blame   | :caught    => "This is coming out of your budget."
+pub table directors_line(reaction: Reaction, occasion: Occasion, docks: Bool) -> Str {
+  :praise  | :good_news | _     => "This is just what I like to read."
+  :praise  | :bad_news  | _     => "Thank you for telling me."
+  :praise  | :caught    | _     => "You've kept everyone so calm."
+  :forgive | :good_news | _     => "Whatever it is, I forgive you."
+  :forgive | :bad_news  | _     => "These things happen."
+  :forgive | :caught    | _     => "I know why you did it. Next time, tell me."
+  :blame   | :good_news | _     => "I don't believe a word of this."
+  :blame   | :bad_news  | _     => "How could you let this happen?"
+  :blame   | :caught    | true  => "This is coming out of your budget."
+  :blame   | :caught    | false => "You knew, and you stamped it Ready."
 }
 
 pub table reply(reaction: Reaction, occasion: Occasion) -> Str {
