@@ -93,8 +93,8 @@ tried in Chromium.
   memos, the charts and the fault record are read back from one, whose numbers were worked out
   separately.
 - That the views give no hidden fault away. Two pairs of telescopes with different faults have to
-  show the same words on the desk and in every file. The desk and one mirror's file have to have the
-  same classes and styles too.
+  show the same words on the desk, in every file, in every question and in Help. The desk, Help and
+  one mirror's file have to have the same classes and styles too.
 - The wording, and the sizes that the proofs take from the code. What's said of every manager in
   every week is compared with the archive's stamps, over randomly drawn games.
 - That every button and question hands the rules the game that the player saw, and that no screen

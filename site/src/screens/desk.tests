@@ -17,7 +17,26 @@ fn markup(tab: BrowserTab, path: Str) -> List<Text> {
   lines
 }
 
-// The words of the desk and of every file, with the markup of the desk and of one mirror's file.
+// Help, and the question that each of the bar's decisions asks. The game is left as it was.
+fn help_and_questions(tab: BrowserTab) -> List<Text> {
+  save = tab.stored(:local, "all-mirrors")
+  tab.click("Help")
+  var shown = tab.texts(css("dialog")) + markup(tab, ".help .contents")
+  tab.click("Resign and start over")
+  shown.append(tab.texts(css("dialog")))
+  for button in ["Cancel", "Close"] { tab.click(button) }
+  for i in 2..=tab.count(css(".decisions > button")) {
+    tab.click(css(".decisions > button:nth-child({i})"))
+    shown.append(tab.texts(css("dialog")))
+    tab.store(:local, "all-mirrors", save)
+    tab.reload()
+  }
+
+  shown
+}
+
+// The words of the desk and of every file and question, with the markup of the desk and of one
+// mirror's file.
 fn all_that_shows(tab: BrowserTab, examined: Mirror) -> List<Text> {
   var shown = markup(tab, ".desk") + [tab.screen()]
   for mirror in Mirror.all {
@@ -33,7 +52,7 @@ fn all_that_shows(tab: BrowserTab, examined: Mirror) -> List<Text> {
     tab.click("Close")
   }
 
-  shown
+  shown + help_and_questions(tab)
 }
 
 // Each pair of managers is blamed in a week of their own, so that the memos hide all that they can.
@@ -63,7 +82,29 @@ test "two telescopes whose hidden faults differ show the same desk" {
   expect desks[0] == desks[1]
 }
 
-test "they ask the same question before the launch, and only the picture tells them apart" {
+test "Help and every question read the same in both, in every week" {
+  set_time_limit(240s)
+
+  // These stop on each of the eight Mondays.
+  moves = twins_moves()[..each(0, 4, 8, 12, 15, 18, 21, 22)]
+  said = twins.map(seed => help_and_questions(open_game(moves, booked_week: 8, seed: seed)))
+  expect said[0] == said[1]
+  last = if moves == twins_moves() { "Go for launch?" } else { "End the week without a visit?" }
+  for title in ["How to direct", "Resign as director?", "Delay the launch by a week?", last] {
+    expect said[0].any(screen => screen.contains(title))
+  }
+}
+
+// Each mirror is faulty from the start in one of the first twelve telescopes, and never in another.
+test "in week 1, Help and the questions are the same whichever mirrors have faults" {
+  set_time_limit(240s)
+  expected = help_and_questions(open_game(seed: 0))
+  for seed in 1..12 {
+    expect help_and_questions(open_game(seed: u32(seed))) == expected
+  }
+}
+
+test "the twins ask the same question before the launch, and only the picture tells them apart" {
   var questions = List<Text>(), pictures = List<List<Text>>()
   for seed in twins {
     tab = open_game(twins_moves(), booked_week: 8, seed: seed)
