@@ -77,7 +77,8 @@ tried in Chromium.
 
 - They're about what the rules give the views, and not about what a view draws.
 - The proofs about hidden faults, in rules/secrecy.stet, name each question that the desk asks of a
-  project today. A new one needs a line there.
+  project. package.stet lets the page ask only those, so a new one doesn't compile until it's listed
+  there. Nothing checks that it was given a proof first, and the list doesn't cover public fields.
 - They take the sizes of things from the code: the budget, the prices of weeks and repairs, how long
   a repair takes, how much is softened and how far a word moves fear.
 - The proofs about a game stop short of its JSON, the browser's storage and other tabs.
