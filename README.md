@@ -8,10 +8,11 @@ managers, and repair what you know of. After the launch, the first picture shows
 you missed, and any line of any memo unfolds into the engineer's note that began it. The game is
 saved in the browser after every move.
 
-    stet run --watch    # serves it at http://127.0.0.1:8080
-    stet prove          # proves the claims
-    stet test           # runs the tests, some of them in Chromium
-    stet release        # writes the site to site/dist
+    stet run --watch       # serves it at http://127.0.0.1:8080
+    stet prove             # proves the claims
+    stet test              # runs the tests, some of them in Chromium
+    stet test --scripts    # also checks the picture's pixels, which needs Python 3
+    stet release           # writes the site to site/dist
 
 It's written in Stet, whose pages are experimental. It needs Node 22.15 or later, and has only been
 tried in Chromium.
@@ -90,6 +91,8 @@ tried in Chromium.
 - That the picture draws its list. Over randomly drawn games, each flaw's place, shape and size is
   compared with the record, and no other flaw may be drawn. In Chromium, a flaw in each of the 18
   mirrors is measured where it lands.
+- That a flaw can be seen. A script reads the pixels of one telescope's settled picture, which has
+  all six kinds of flaw. Its 12 flawed mirrors' places have to be lit, and the other six dark.
 - That the page shows the visit and the unfolding that the rules give it, over many telescopes. The
   memos, the charts and the fault record are read back from one, whose numbers were worked out
   separately.
@@ -109,8 +112,7 @@ tried in Chromium.
 - That the game teaches its lesson. Over 20 telescopes, a director who listens scores more on
   average than one who blames, flatters, says nothing or never visits.
 
-The animations and the colors have only been looked at, in still pictures. No test reads a pixel, so
-none would notice a flaw that had been made transparent.
+The animations and the colors have only been looked at, in still pictures.
 
 ## Decisions where the brief is silent
 
