@@ -4,9 +4,10 @@ A short game in which you direct a space telescope. Eighteen teams report to you
 layers of managers, and bad news improves at every layer.
 
 Book a launch date. Then, each week, read the memos, visit one workshop, have a word with two
-managers, and repair what you know of. After the launch, the first picture shows every fault that
-you missed, and any line of any memo unfolds into the engineer's note that began it. The game is
-saved in the browser after every move.
+managers, and repair what you know of. You report upward too, to a committee that pays for good
+news. After the launch, the first picture shows every fault that you missed, and any line of any
+memo unfolds into the engineer's note that began it. The game is saved in the browser after every
+move.
 
     stet run --watch       # serves it at http://127.0.0.1:8080
     stet prove             # proves the claims
@@ -16,6 +17,28 @@ saved in the browser after every move.
 
 It's written in Stet, whose pages are experimental. It needs Node 22.15 or later, and has only been
 tried in Chromium.
+
+## Hearings
+
+- **When.** In weeks 3, 6 and 9, "End the week" opens a hearing, after any question about a missed
+  visit. The week ends when you press "Testify", and closing the hearing changes nothing. The week
+  of the launch has none, going by the date as it stands.
+- **What's listed.** Each mirror that you've seen faulty, or that any memo so far has stamped Minor
+  or worse, unless it's back from repair. Hints don't count. You disclose each one or pass it as
+  ready. One that you passed is offered again, and one that you disclosed stays disclosed.
+- **Money.** If you pass every listed mirror, or none is listed, the committee grants $4M. Otherwise
+  there's no grant, and it cuts $3M for each newly disclosed mirror. It takes no more than the
+  reserve holds, and nothing is owed.
+- **Fear.** Each time that you pass a mirror, its three managers remember it, and their fear rises
+  by 2, stopping at 10. That shapes the next Monday's papers, and isn't one of the week's two words.
+  Disclosing moves nobody's fear.
+- **Cover-ups.** A flaw in the picture is a cover-up if you passed its mirror and never disclosed
+  it. Each costs 12 months of observing, down to 0, and the headline is "The director knew". A
+  mirror that's repaired in time costs nothing.
+- **The inquiry** lists every hearing. In a hearing's week, a mirror that it listed unfolds from
+  what you told the committee.
+- **A save from before hearings** keeps its numbers. The weeks that it has ended had no hearing, and
+  those still to come are held.
 
 ## The rules, which are proved
 
@@ -144,7 +167,8 @@ The animations and the colors have only been looked at, in still pictures.
 - Blame is tempting because it returns $3M, if the manager has a fault to answer for. It docks
   nothing in the week of the launch, going by the date as it stands when the word is had, and a later
   delay doesn't dock it afterward. Fear moves as in any other week.
-- The score is sharpness squared, times the months of observing that your reserve leaves.
+- The score is sharpness squared, times the months of observing that your reserve and your
+  cover-ups leave.
 
 ## The code
 
