@@ -1,4 +1,5 @@
 // What a manager remembers of the director, and how afraid that has left them.
+import ./chart { Mirror }
 import ./news { Fear, most_fear }
 
 pub type Reaction = praise | forgive | blame
@@ -7,7 +8,12 @@ pub type Reaction = praise | forgive | blame
 // told of, and had passed as ready.
 pub type Occasion = good_news | bad_news | caught
 
-pub data Memory { week: Int, reaction: Reaction, occasion: Occasion }
+pub data Treatment { week: Int, reaction: Reaction, occasion: Occasion }
+
+// A manager remembers how they were treated, and what they saw the director pass as ready.
+pub type Memory = treated(Treatment) | saw_pass(mirror: Mirror, week: Int)
+
+pub const fear_of_a_pass = 2
 
 // Praise teaches people to do more of whatever they were praised for.
 table fear_added(reaction: Reaction, occasion: Occasion) -> Int {
@@ -23,7 +29,12 @@ table fear_added(reaction: Reaction, occasion: Occasion) -> Int {
 }
 
 fn fear_after(fear: Fear, memory: Memory) -> Fear {
-  (fear + fear_added(memory.reaction, memory.occasion)).clamp(0, most_fear)
+  added = match memory {
+    :treated(treatment) => fear_added(treatment.reaction, treatment.occasion)
+    :saw_pass(_, _) => fear_of_a_pass
+  }
+
+  (fear + added).clamp(0, most_fear)
 }
 
 spec fn fear_from(temperament: Fear, memories: [Memory]) -> Fear {
@@ -44,7 +55,8 @@ pub fn Mind.new(temperament: Fear) -> Mind {
 
 // Which way each treatment moves a manager's fear.
 pub spec fn moves_fear(memory: Memory, before: Fear, after: Fear) -> Bool {
-  match (memory.reaction, memory.occasion) {
+  :treated(treatment) = memory else return after == min(before + 2, 10)
+  match (treatment.reaction, treatment.occasion) {
     (:forgive, :good_news) => after == before
     (:forgive, _) | (:praise, :bad_news) => after < before or after == 0
     (:blame, _) | (:praise, _) => after > before or after == most_fear

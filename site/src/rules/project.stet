@@ -8,7 +8,7 @@ import ./debrief { Debrief }
 import ./fault {
   Fault, Faults, Week, bill_for, condition_of, draw_faults, last_week, weeks_to_repair,
 }
-import ./mind { Memory, Mind, Occasion, Reaction, moves_fear }
+import ./mind { Memory, Mind, Occasion, Reaction, Treatment, moves_fear }
 import ./news { Condition, Fear }
 import ./picture { Flaw, flaws_at_launch }
 
@@ -34,7 +34,13 @@ pub data Visit { mirror: Mirror, found: Condition }
 pub data Order { mirror: Mirror, week: Week, estimate: Int, bill: Int, back_in_week: Int }
 
 // A word with a manager, and what came of it.
-pub data Word { manager: Manager, memory: Memory, fear_before: Fear, fear_after: Fear, docked: Int }
+pub data Word {
+  manager: Manager,
+  treatment: Treatment,
+  fear_before: Fear,
+  fear_after: Fear,
+  docked: Int,
+}
 
 pub type Project {
   pub readonly week: Week = 1,
@@ -138,29 +144,31 @@ pub type Project {
     every memory in @minds[Int(manager)].memories { is_borne_out(memory, manager, @archive) }
   }
 
-  claim every word in @words { is_borne_out(word.memory, word.manager, @archive) }
+  claim every word in @words {
+    is_borne_out(:treated(word.treatment), word.manager, @archive)
+  }
 
   // A manager remembers just the words that were had with them, in their order.
   claim every manager: Manager {
     @minds[Int(manager)].memories
-      == @words.filter(word => word.manager == manager).map(word => word.memory)
+      == @words.filter(word => word.manager == manager).map(word => Memory.treated(word.treatment))
   }
 
   // No week has more than two words, or two with one manager.
-  claim every week: Week { @words.count(word => word.memory.week == week) <= 2 }
+  claim every week: Week { @words.count(word => word.treatment.week == week) <= 2 }
   claim every later, word in @words {
     every earlier in @words[..later] {
-      earlier.manager != word.manager or earlier.memory.week != word.memory.week
+      earlier.manager != word.manager or earlier.treatment.week != word.treatment.week
     }
   }
 
   // No word costs the director anything, and none pays unless a fault was admitted or found.
   claim every word in @words {
-    word.docked >= 0 and (word.docked == 0 or word.memory.occasion != :good_news)
+    word.docked >= 0 and (word.docked == 0 or word.treatment.occasion != :good_news)
   }
 
   // No word pays unless a memo is still to follow it.
-  claim every word in @words { word.docked == 0 or word.memory.week < @launch_week }
+  claim every word in @words { word.docked == 0 or word.treatment.week < @launch_week }
 
   // Any fault that a visit can find this week, or has found, is in its team's note for the week.
   claim every mirror: Mirror {
@@ -219,9 +227,10 @@ spec fn reported(manager: Manager, mirror: Mirror, bulletin: Bulletin) -> Bool {
 }
 
 spec fn is_borne_out(memory: Memory, manager: Manager, archive: [Bulletin]) -> Bool {
-  if memory.occasion != :caught { return true }
-  1 <= memory.week <= archive.size
-    and any mirror: Mirror { hid(manager, mirror, archive[memory.week - 1]) }
+  :treated(treatment) = memory else return true
+  if treatment.occasion != :caught { return true }
+  1 <= treatment.week <= archive.size
+    and any mirror: Mirror { hid(manager, mirror, archive[treatment.week - 1]) }
 }
 
 // The same seed gives the same faults and the same temperaments, whatever the director does.
@@ -477,7 +486,7 @@ pub fn Project.order_repair(edit self, mirror: Mirror) {
 }
 
 pub fn Project.this_weeks_words(self) -> List<Word> {
-  @words.filter(word => word.memory.week == @week)
+  @words.filter(word => word.treatment.week == @week)
 }
 
 spec fn Project.found_fault_in(self, mirror: Mirror) -> Bool {
@@ -557,7 +566,7 @@ pub fn Project.would_dock(self, manager: Manager, reaction: Reaction) -> Int {
 
 pub fn Project.react(edit self, manager: Manager, reaction: Reaction) {
   spec spoken = old @this_weeks_words()
-  spec memory = Memory { week: old @week, reaction, occasion: old @occasion(manager) }
+  spec treatment = Treatment { week: old @week, reaction, occasion: old @occasion(manager) }
   claim succeeds
     == (not @has_launched
       and spoken.size < words_a_week
@@ -566,7 +575,7 @@ pub fn Project.react(edit self, manager: Manager, reaction: Reaction) {
 
   // That manager remembers it, and nobody else is affected.
   claim if succeeds {
-    @mind(manager).memories == old @mind(manager).memories + [memory]
+    @mind(manager).memories == old @mind(manager).memories + [:treated(treatment)]
   }
 
   claim every other: Manager {
@@ -575,7 +584,8 @@ pub fn Project.react(edit self, manager: Manager, reaction: Reaction) {
 
   // Before the week of the launch, blame docks $3M from a manager with a fault to answer for. No
   // other word docks anything.
-  spec pays = reaction == :blame and memory.occasion != :good_news and old @week < old @launch_week
+  spec pays =
+    reaction == :blame and treatment.occasion != :good_news and old @week < old @launch_week
   spec docked_now = if pays { 3 } else { 0 }
   claim if succeeds { @reserve == old @reserve + docked_now }
   claim if succeeds {
@@ -590,7 +600,7 @@ pub fn Project.react(edit self, manager: Manager, reaction: Reaction) {
       == old @words + [
         Word {
           manager,
-          memory,
+          treatment,
           fear_before: old @mind(manager).fear,
           fear_after: @mind(manager).fear,
           docked: docked_now,
@@ -599,7 +609,7 @@ pub fn Project.react(edit self, manager: Manager, reaction: Reaction) {
   }
 
   claim if succeeds {
-    moves_fear(memory, old @mind(manager).fear, @mind(manager).fear)
+    moves_fear(:treated(treatment), old @mind(manager).fear, @mind(manager).fear)
   }
 
   claim identical(self, Project { ..old self, minds: @minds, words: @words, reserve: @reserve })
@@ -610,11 +620,11 @@ pub fn Project.react(edit self, manager: Manager, reaction: Reaction) {
   if words.size >= words_a_week { fail Refusal.no_words_left }
   occasion = @occasion(manager)
   docked = @would_dock(manager, reaction)
-  remembered = Memory { week: @week, reaction, occasion }
+  given = Treatment { week: @week, reaction, occasion }
   fear_before = @mind(manager).fear
-  @minds[Int(manager)].remember(remembered)
+  @minds[Int(manager)].remember(:treated(given))
   fear_after = @minds[Int(manager)].fear
-  @words.push(Word { manager, memory: remembered, fear_before, fear_after, docked })
+  @words.push(Word { manager, treatment: given, fear_before, fear_after, docked })
   @reserve += docked
 }
 

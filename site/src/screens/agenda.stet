@@ -25,7 +25,7 @@ pub view Agenda(project: Project) {
         <Icon name={icons.message_circle}/>
         match @words.get(i) {
           some(word) => <Entry
-            title="{past_tense(word.memory.reaction)} {word.manager.first_name}"
+            title="{past_tense(word.treatment.reaction)} {word.manager.first_name}"
             detail={effect_of(word)}
           />
           none => <Entry

@@ -101,12 +101,12 @@ view Choices(project: Project, manager: Manager, is_spelled_out: Bool) {
 }
 
 view Answer(word: Word) {
-  live memory = word.memory
+  live treatment = word.treatment
 
   <p class="muted">
-    "You: “{directors_line(@memory.reaction, @memory.occasion, word.docked > 0)}”"
+    "You: “{directors_line(@treatment.reaction, @treatment.occasion, word.docked > 0)}”"
   </p>
-  <p class="reply">"“{reply(@memory.reaction, @memory.occasion)}”"</p>
+  <p class="reply">"“{reply(@treatment.reaction, @treatment.occasion)}”"</p>
   <p
     class="effect"
     class.worse={word.fear_after > word.fear_before}

@@ -52,7 +52,10 @@ table remembered_as(reaction: Reaction, occasion: Occasion) -> Str {
 }
 
 pub fn recollection(memory: Memory) -> Text {
-  "{remembered_as(memory.reaction, memory.occasion)} in week {memory.week}"
+  match memory {
+    :treated(it) => "{remembered_as(it.reaction, it.occasion)} in week {it.week}"
+    :saw_pass(mirror, week) => "Saw you pass {mirror.label} as ready in week {week}"
+  }
 }
 
 pub fn effect_of(word: Word) -> Text {
