@@ -8,11 +8,13 @@ import ./debrief { Debrief }
 import ./fault {
   Fault, Faults, Week, bill_for, condition_of, draw_faults, last_week, weeks_to_repair,
 }
+import ./hearing { has_hearing }
 import ./mind { Memory, Mind, Occasion, Reaction, Treatment, moves_fear }
 import ./news { Condition, Fear }
 import ./picture { Flaw, flaws_at_launch }
 
 part secrecy
+part testimony
 
 pub const words_a_week = 2
 

@@ -157,3 +157,42 @@ test "the launch waits for its date, and opens the archive" {
   expect debrief.truth_heard() == 89
   expect project.order_repair(:a1) fails Refusal.has_launched
 }
+
+test "the committee sits in weeks 3, 6 and 9, unless that's the week of the launch" {
+  (launch_week, expected): (LaunchWeek, List<Week>) =
+    each((8, [3, 6]), (9, [3, 6]), (10, [3, 6, 9]), (16, [3, 6, 9]))
+  var project = sample(5, launch_week: launch_week), due = List<Week>()
+  for week in 1..=launch_week {
+    project.skip_to(week)
+    if project.hearing_is_due() { due.push(week) }
+  }
+
+  expect due == expected
+}
+
+test "a fault that has been seen is on the docket until it's back from repair" {
+  var project = sample(8)
+  project.visit(:a1)
+  project.end_week()
+  expect project.docket().is_empty() and project.last_sighting(:a1) is none
+  project.visit(:b3)
+  project.order_repair(:b3)
+  project.end_week()
+  project.visit(:a1)
+  expect project.docket() == [:a1, :b3]
+  expect project.last_sighting(:b3) == 2 and project.last_admission(:b3) is none
+  project.end_week()
+  expect project.docket() == [:a1]
+}
+
+// In weeks 2, 3 and 4, the memos make B3 17, 20 and 9.
+test "a memo's stamp puts a fault on the docket for good, and a hint doesn't" {
+  var project = sample(4)
+  project.skip_to(2)
+  expect project.memo(:b3) == hazy(17) and project.docket().is_empty()
+  project.end_week()
+  for manager in [Manager.desmond, :conrad] { project.react(manager, :blame) }
+  project.end_week()
+  expect project.memo(:b3) == hazy(9) and project.docket() == [:b3]
+  expect project.last_admission(:b3) == some((3, hazy(20)))
+}
