@@ -15,6 +15,7 @@ pub type Move =
   | react(manager: Manager, reaction: Reaction)
   | delay_launch
   | end_week
+  | testify(passed: List<Mirror>)
   | launch
 
 pub data Game { seed: u32, booked_week: LaunchWeek, moves: List<Move> = [] }
@@ -29,6 +30,7 @@ fn make(move: Move, edit project: Project) {
     :react(manager, reaction) => project.react(manager, reaction)
     :delay_launch => project.delay_launch()
     :end_week => project.end_week()
+    :testify(passed) => project.testify(passed)
     :launch => project.launch()
   }
 }

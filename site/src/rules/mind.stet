@@ -70,3 +70,15 @@ pub fn Mind.remember(edit self, memory: Memory) {
   @fear = fear_after(@fear, memory)
   @memories.push(memory)
 }
+
+// This mind as it would be after seeing the director pass some mirrors.
+pub fn Mind.after_seeing(self, passes: [Memory]) -> Mind {
+  proved require every memory in passes { memory is :saw_pass(_, _) }
+  claim result.memories == @memories + passes
+  claim result.fear == min(@fear + 2 * passes.size, 10)
+  claim if passes.is_empty() { identical(result, self) }
+
+  var mind = self
+  for memory in passes { mind.remember(memory) }
+  mind
+}

@@ -8,7 +8,7 @@ import ./debrief { Debrief }
 import ./fault {
   Fault, Faults, Week, bill_for, condition_of, draw_faults, last_week, weeks_to_repair,
 }
-import ./hearing { has_hearing }
+import ./hearing { Hearing, cut_for_a_disclosure, grant_for_good_news, has_hearing, was_disclosed }
 import ./mind { Memory, Mind, Occasion, Reaction, Treatment, moves_fear }
 import ./news { Condition, Fear }
 import ./picture { Flaw, flaws_at_launch }
@@ -26,6 +26,8 @@ pub type Refusal =
   | no_later_date
   | no_words_left
   | already_spoken_to
+  | no_hearing
+  | not_open_to_pass
   | too_early
   | has_launched
   | game_has_changed
@@ -52,6 +54,7 @@ pub type Project {
   pub readonly orders: List<Order> = [],
   pub readonly visits: Map<Week, Visit> = Map(),
   pub readonly words: List<Word> = [],
+  pub readonly hearings: List<Hearing> = [],
   pub readonly has_launched: Bool = false,
   faults: Faults,
   minds: Minds,
@@ -67,12 +70,13 @@ pub type Project {
 
   // The reserve is never overdrawn, and every million is accounted for.
   claim @reserve >= 0
-  claim @reserve <= reserve_after_booking(@booked_week) + 3 * @words.size
+  claim @reserve <= reserve_after_booking(@booked_week) + 3 * @words.size + 4 * @hearings.size
   claim @reserve
     == reserve_after_booking(@booked_week)
       - cost_of_a_delay * (@launch_week - @booked_week)
       - @orders.sum(order => order.bill)
       + @words.sum(word => word.docked)
+      + @hearings.sum(hearing => hearing.grant - hearing.cut)
 
   // Each repair on record was paid for once, and its receipt is for the fault as it really was.
   claim every order in @orders { is_receipt_for(order, @faults.get(order.mirror)) }
@@ -90,7 +94,7 @@ pub type Project {
   // Only a delay moves the launch, and only the end of a week moves the calendar.
   claim every method { @booked_week == old @booked_week }
   claim every method except [delay_launch] { @launch_week == old @launch_week }
-  claim every method except [end_week] { @week == old @week }
+  claim every method except [end_week, testify] { @week == old @week }
   claim every method except [launch] { @has_launched == old @has_launched }
 
   // It goes on its date, and nothing can be done about it afterward.
@@ -106,14 +110,14 @@ pub type Project {
     }
   }
 
-  // Only an order that's paid for mends a fault, and only a word with a manager changes their mind.
+  // Only an order that's paid for mends a fault, and only a word or a hearing changes a mind.
   claim every method except [order_repair] {
     identical(@faults, old @faults) and identical(@orders, old @orders)
   }
 
-  claim every method except [react] {
-    identical(@minds, old @minds) and identical(@words, old @words)
-  }
+  claim every method except [react, testify] { identical(@minds, old @minds) }
+  claim every method except [react] { identical(@words, old @words) }
+  claim every method except [testify] { identical(@hearings, old @hearings) }
 
   // Nothing gives back a visit that has been made.
   claim every method except [visit] { identical(@visits, old @visits) }
@@ -152,8 +156,14 @@ pub type Project {
 
   // A manager remembers just the words that were had with them, in their order.
   claim every manager: Manager {
-    @minds[Int(manager)].memories
+    @minds[Int(manager)].memories.filter(memory => memory is :treated(_))
       == @words.filter(word => word.manager == manager).map(word => Memory.treated(word.treatment))
+  }
+
+  // Their other memories are just the passes of their own mirrors, once for each hearing.
+  claim every manager: Manager {
+    @minds[Int(manager)].memories.filter(memory => memory is :saw_pass(_, _))
+      == @hearings.flat_map(hearing => hearing.seen_by(manager))
   }
 
   // No week has more than two words, or two with one manager.
@@ -239,6 +249,7 @@ spec fn is_borne_out(memory: Memory, manager: Manager, archive: [Bulletin]) -> B
 pub fn Project.new(seed: u32, launch_week: LaunchWeek) -> Project {
   claim result.week == 1 and result.booked_week == launch_week and result.launch_week == launch_week
   claim result.orders.is_empty() and result.visits.is_empty() and result.words.is_empty()
+  claim result.hearings.is_empty()
   claim identical(result.archive[0].minds, result.minds)
 
   var rng = random.new(seed)

@@ -196,3 +196,38 @@ test "a memo's stamp puts a fault on the docket for good, and a hint doesn't" {
   expect project.memo(:b3) == hazy(9) and project.docket() == [:b3]
   expect project.last_admission(:b3) == some((3, hazy(20)))
 }
+
+test "testimony is refused outside a hearing, and for a mirror that isn't open to be passed" {
+  var project = sample(8)
+  project.visit(:b3)
+  expect project.testify([]) fails Refusal.no_hearing
+  project.skip_to(3)
+  expect project.testify([:b3, :a1]) fails Refusal.not_open_to_pass
+  project.testify([])
+  project.skip_to(6)
+  expect project.testify([:b3]) fails Refusal.not_open_to_pass
+  expect (project.week, project.reserve) == (6, 147)
+}
+
+test "a mirror that's named twice in one testimony is passed once" {
+  var project = sample(5)
+  project.visit(:b3)
+  project.skip_to(3)
+  project.testify([:b3, :b3])
+  expect project.mind(:nkechi).memories == [:saw_pass(:b3, 3)] and project.mind(:nkechi).fear == 7
+  expect project.mind(:walt).memories.is_empty()
+  expect (project.week, project.reserve) == (4, 154)
+}
+
+test "a disclosed mirror stands in the way of the grant until it's back from repair" {
+  var project = sample(8)
+  project.visit(:b3)
+  project.skip_to(3)
+  project.testify([])
+  project.skip_to(6)
+  project.order_repair(:b3)
+  project.testify([])
+  project.skip_to(9)
+  project.testify([])
+  expect project.hearings.map(it => (it.grant, it.cut)) == [(0, 3), (0, 0), (4, 0)]
+}

@@ -55,3 +55,73 @@ pub fn Project.last_admission(self, mirror: Mirror) -> (Week, Condition)? {
   bulletin = try @archive.last_where(it => it.trail(mirror).memo.admits_trouble())
   (bulletin.week, bulletin.trail(mirror).memo)
 }
+
+// What would go on record, if the director passed these mirrors and disclosed the rest.
+pub fn Project.hearing_if(self, passed: [Mirror]) -> Hearing {
+  claim result.week == @week
+
+  // A listed mirror that was ever disclosed stays so. Any other goes by the director's choice.
+  claim every mirror: Mirror {
+    spec is_listed = @belongs_on_docket(mirror)
+    spec is_out = any earlier in @hearings { earlier.disclosed.has(mirror) }
+    result.already_disclosed.has(mirror) == (is_listed and is_out)
+      and result.passed.has(mirror) == (is_listed and not is_out and passed.has(mirror))
+      and result.disclosed.has(mirror) == (is_listed and not is_out and not passed.has(mirror))
+  }
+
+  // The grant is for passing all that's listed. Each new disclosure costs $3M, while it lasts.
+  claim result.grant == if @docket().all(mirror => result.passed.has(mirror)) { 4 } else { 0 }
+  claim result.cut == min(3 * Mirror.all.count(mirror => result.disclosed.has(mirror)), @reserve)
+
+  docket = @docket()
+  already_disclosed = docket.filter(mirror => was_disclosed(mirror, @hearings))
+  open = docket.filter(mirror => not was_disclosed(mirror, @hearings))
+  disclosed = open.filter(mirror => not passed.has(mirror))
+  is_all_ready = disclosed.is_empty() and already_disclosed.is_empty()
+  Hearing {
+    week: @week,
+    passed: open.filter(mirror => passed.has(mirror)),
+    disclosed,
+    already_disclosed,
+    grant: if is_all_ready { grant_for_good_news } else { 0 },
+    cut: min(cut_for_a_disclosure * disclosed.size, @reserve),
+  }
+}
+
+// Holds this week's hearing, and ends the week.
+pub fn Project.testify(edit self, passed: [Mirror]) {
+  spec offered = old @hearing_if(passed)
+  claim succeeds
+    == (old @hearing_is_due() and every mirror in passed { offered.passed.has(mirror) })
+  claim if fails { identical(self, old self) }
+
+  // What's recorded and paid is just what was shown beforehand.
+  claim if succeeds {
+    @hearings == old @hearings + [offered]
+      and @reserve == old @reserve + offered.grant - offered.cut
+  }
+
+  // A manager's fear rises by 2 for each of their own mirrors that's passed, and for nothing else.
+  claim if succeeds {
+    every manager: Manager {
+      spec own = offered.passed.count(
+        mirror => manager == mirror.supervisor or manager == mirror.head or manager == :conrad
+      )
+      @mind(manager).fear == min(old @mind(manager).fear + 2 * own, 10)
+    }
+  }
+
+  // The very next memos are written by the managers who saw it.
+  claim if succeeds {
+    @week == old @week + 1
+      and identical(@archive[@week - 1], Bulletin { week: @week, faults: @faults, minds: @minds })
+  }
+
+  if not @hearing_is_due() { fail Refusal.no_hearing }
+  hearing = @hearing_if(passed)
+  if not passed.all(mirror => hearing.passed.has(mirror)) { fail Refusal.not_open_to_pass }
+  @minds = Manager.all.map(manager => @mind(manager).after_seeing(hearing.seen_by(manager)))
+  @reserve += hearing.grant - hearing.cut
+  @hearings.push(hearing)
+  @end_week()
+}
