@@ -8,6 +8,7 @@
 import json
 import test_tabs { BrowserTab, open_blank_tab }
 import ./rules/budget { LaunchWeek }
+import ./rules/chart { Mirror }
 import ./rules/game { Game, Move }
 import ./session { Saved }
 
@@ -24,6 +25,23 @@ pub fn open_game(moves: [Move] = [], booked_week: LaunchWeek = 10, seed: u32 = 7
 }
 
 pub fn weeks_pass(count: Size) -> List<Move> { List.filled(count, Move.end_week) }
+
+// These nine weeks have no visit and no word, and end with a hearing that lists just C2.
+pub fn three_hearings(passed_last: List<Mirror>) -> List<Move> {
+  [Move.end_week, :end_week, :testify([]), :end_week, :end_week, :testify([])]
+    + [:end_week, :end_week, :testify(passed_last)]
+}
+
+// In week 3, B1 is back from repair, C1 has been seen, and C2 is being repaired.
+pub const three_visits: List<Move> = [
+  :visit(:b1), :order_repair(:b1), :end_week, :visit(:c1), :end_week, :visit(:c2), :order_repair(:c2),
+]
+
+// Those visits and all three hearings, at each of which these mirrors are passed.
+pub fn visits_and_hearings(first: List<Mirror>, second: List<Mirror>, third: List<Mirror>) -> List<Move> {
+  three_visits
+    + [:testify(first), :end_week, :end_week, :testify(second), :end_week, :end_week, :testify(third)]
+}
 
 // Launches in week 10. C2 was repaired in good time, and C4 too late.
 pub fn launched() -> BrowserTab {

@@ -2,6 +2,7 @@
 import ./bulletin { Bulletin }
 import ./chart { Mirror }
 import ./fault { Faults, Week }
+import ./hearing { Hearing, was_disclosed, was_passed }
 import ./picture { Flaw }
 
 pub data Debrief {
@@ -10,15 +11,40 @@ pub data Debrief {
   faults: Faults,
   flaws: List<Flaw>,
   archive: List<Bulletin>,
+  hearings: List<Hearing>,
 }
 
 pub fn Debrief.sharpness(self) -> Int { picture.sharpness(@flaws) }
 
-pub fn Debrief.months(self) -> Int { picture.months_of_observing(@reserve) }
+// The flawed mirrors that the director passed as ready and never disclosed, in the memos' order.
+pub fn Debrief.cover_ups(self) -> List<Mirror> {
+  claim result == Mirror.all.filter(mirror => @is_covered_up(mirror))
+
+  // Nobody is charged twice for a mirror, however often they passed it.
+  claim every mirror: Mirror { result.count(it => it == mirror) <= 1 }
+
+  Mirror.all.filter(
+    mirror => @flaws.any(flaw => flaw.mirror == mirror)
+      and was_passed(mirror, @hearings)
+      and not was_disclosed(mirror, @hearings)
+  )
+}
+
+spec fn Debrief.is_covered_up(self, mirror: Mirror) -> Bool {
+  any flaw in @flaws { flaw.mirror == mirror }
+    and any hearing in @hearings { hearing.passed.has(mirror) }
+    and every hearing in @hearings { not hearing.disclosed.has(mirror) }
+}
+
+pub fn Debrief.months(self) -> Int {
+  claim result == max(60 + @reserve / 2 - 12 * Mirror.all.count(it => @is_covered_up(it)), 0)
+
+  picture.months_of_observing(@reserve, @cover_ups().size)
+}
 
 pub fn Debrief.galaxies(self) -> Int {
   spec sharpness = 40_000 / (400 + @flaws.sum(flaw => Int(flaw.severity)))
-  claim result == sharpness * sharpness * (60 + @reserve / 2) / 100
+  claim result == sharpness * sharpness * @months() / 100
 
   picture.galaxies_found(@sharpness(), @months())
 }

@@ -32,3 +32,7 @@ pub fn Hearing.seen_by(self, manager: Manager) -> List<Memory> {
 pub fn was_disclosed(mirror: Mirror, hearings: [Hearing]) -> Bool {
   hearings.any(hearing => hearing.disclosed.has(mirror))
 }
+
+pub fn was_passed(mirror: Mirror, hearings: [Hearing]) -> Bool {
+  hearings.any(hearing => hearing.passed.has(mirror))
+}

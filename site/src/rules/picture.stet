@@ -49,20 +49,31 @@ pub fn sharpness(flaws: [Flaw]) -> Int {
   100 * halving_severity / (halving_severity + flaws.sum(flaw => Int(flaw.severity)))
 }
 
+pub const months_for_a_cover_up = 12
+
 // Five years are paid for already, and every two million left in the reserve buys a month more.
-pub fn months_of_observing(reserve: Int) -> Int { 60 + reserve / 2 }
+pub fn months_of_observing(reserve: Int, cover_ups: Int) -> Int {
+  max(60 + reserve / 2 - months_for_a_cover_up * cover_ups, 0)
+}
 
 // This is the score. A faint galaxy needs a sharp picture, so the sharpness counts twice.
 pub fn galaxies_found(sharpness_percent: Int, months: Int) -> Int {
   sharpness_percent * sharpness_percent * months / 100
 }
 
-// A worse picture never raises the score, and nor does a smaller reserve.
-pub proof fn worse_never_scores_more(worse: [Flaw], better: [Flaw], less: u32, more: u32) {
+// A worse picture never raises the score, and nor does a smaller reserve or another cover-up.
+pub proof fn worse_never_scores_more(
+  worse: [Flaw],
+  better: [Flaw],
+  less: u32,
+  more: u32,
+  many: u8,
+  few: u8,
+) {
   require worse.sum(flaw => Int(flaw.severity)) >= better.sum(flaw => Int(flaw.severity))
-  require less <= more
-  claim galaxies_found(sharpness(worse), months_of_observing(less))
-    <= galaxies_found(sharpness(better), months_of_observing(more))
+  require less <= more and many >= few
+  claim galaxies_found(sharpness(worse), months_of_observing(less, many))
+    <= galaxies_found(sharpness(better), months_of_observing(more, few))
 
   (blurred, sharp) = (sharpness(worse), sharpness(better))
   prove blurred <= sharp

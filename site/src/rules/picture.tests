@@ -14,5 +14,7 @@ test "the picture shows the faults that were left, and those whose repair wasn't
 }
 
 expect sharpness([]) == 100
-expect months_of_observing(41) == 80
+expect months_of_observing(41, 0) == 80
+expect months_of_observing(41, 6) == 8
+expect months_of_observing(41, 7) == 0
 expect galaxies_found(50, 80) == 2000

@@ -166,6 +166,11 @@ pub type Project {
       == @hearings.flat_map(hearing => hearing.seen_by(manager))
   }
 
+  // A mirror was passed only if its fault had been seen, or admitted by a memo, by that week.
+  claim every hearing in @hearings {
+    every mirror in hearing.passed { was_known_by(hearing.week, mirror, @visits, @archive) }
+  }
+
   // No week has more than two words, or two with one manager.
   claim every week: Week { @words.count(word => word.treatment.week == week) <= 2 }
   claim every later, word in @words {
@@ -236,6 +241,20 @@ spec fn hid(manager: Manager, mirror: Mirror, bulletin: Bulletin) -> Bool {
 spec fn reported(manager: Manager, mirror: Mirror, bulletin: Bulletin) -> Bool {
   (_, written) = papers_of(manager, mirror, bulletin) else return false
   written.severity() >= 20
+}
+
+spec fn was_known_by(
+  week: Int,
+  mirror: Mirror,
+  visits: Map<Week, Visit>,
+  archive: [Bulletin],
+) -> Bool {
+  any made, visit in visits {
+    made <= week and visit.mirror == mirror and visit.found is :faulty(_)
+  }
+    or any bulletin in archive {
+      bulletin.week <= week and bulletin.trail(mirror).memo.severity() >= 20
+    }
 }
 
 spec fn is_borne_out(memory: Memory, manager: Manager, archive: [Bulletin]) -> Bool {
@@ -684,6 +703,7 @@ pub fn Project.debrief(self) -> Debrief? {
     identical(it.faults, @faults)
       and it.flaws == flaws_at_launch(@faults, @launch_week)
       and identical(it.archive, @archive)
+      and identical(it.hearings, @hearings)
   }
 
   // The score rests on the reserve that the project really had left.
@@ -695,6 +715,13 @@ pub fn Project.debrief(self) -> Debrief? {
     every mirror: Mirror {
       every flaw in it.flaws { flaw.mirror != mirror or flaw == @flaw_to_expect(mirror) }
         and (@flaw_to_expect(mirror) is none or it.flaws.any(flaw => flaw.mirror == mirror))
+    }
+  }
+
+  // Nobody is charged for a fault that they didn't know of, or that was mended in time.
+  claim if result is some(it) {
+    every mirror in it.cover_ups() {
+      (@has_seen_fault(mirror) or @was_ever_stamped(mirror)) and @flaw_to_expect(mirror) is not none
     }
   }
 
@@ -715,6 +742,7 @@ pub fn Project.debrief(self) -> Debrief? {
     faults: @faults,
     flaws,
     archive: @archive,
+    hearings: @hearings,
   }
 }
 

@@ -39,6 +39,7 @@ h1 { font: 500 clamp(2.1rem, 4vw, 3.2rem) / 1.03 var(--font-heading); }
 .score dd { margin: 0; font: 1.35rem / 1.1 var(--font-heading); white-space: nowrap; }
 .total dt { color: var(--foreground); font-size: 1.1rem; }
 .total dd { color: var(--gold); font-size: 2.75rem; }
+.cover-ups dd { color: var(--alarm); }
 
 @media (width < 52rem) {
   .inquiry { padding-inline: 0.75rem; }

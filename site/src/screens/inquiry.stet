@@ -4,6 +4,7 @@ import ../drawings/first_light { FirstLight }
 import ../rules/chart { Mirror }
 import ../rules/debrief { Debrief }
 import ../rules/fault { Week }
+import ../rules/picture { months_for_a_cover_up }
 import ../session
 import ../words/terms { friday_of, money }
 import ../words/verdict { verdict }
@@ -14,6 +15,7 @@ import ./unfolding { Unfolding }
 pub view Inquiry(debrief: Debrief) {
   var shows_mirrors = false
   var open_line: (Mirror, Week)? = none
+  live news = verdict(debrief.sharpness(), debrief.cover_ups())
 
   fn trace_fault(mirror: Mirror) {
     @open_line = (mirror, debrief.last_worry(mirror) else panic("a fault has no note"))
@@ -30,8 +32,8 @@ pub view Inquiry(debrief: Debrief) {
       </Zoomable>
       <div class="verdict">
         <p class="eyebrow">"First light · launched on {friday_of(debrief.launch_week)}"</p>
-        <h1>{verdict(debrief.sharpness()).headline}</h1>
-        <p class="story">{verdict(debrief.sharpness()).story}</p>
+        <h1>{@news.headline}</h1>
+        <p class="story">{@news.story}</p>
         <Score debrief={debrief}/>
         if not debrief.flaws.is_empty() {
           <p>"Each stray shape is one mirror's fault. Pick one to unfold its memo."</p>
@@ -67,6 +69,8 @@ action ask_to_start_again() {
 }
 
 view Score(debrief: Debrief) {
+  live cover_ups = debrief.cover_ups().size
+
   <dl class="score">
     <div class="total"><dt>"Galaxies found"</dt><dd>{debrief.galaxies().with_commas()}</dd></div>
     <div>
@@ -76,6 +80,11 @@ view Score(debrief: Debrief) {
     <div>
       <dt>"Months of observing, with {money(debrief.reserve)} left"</dt><dd>{debrief.months()}</dd>
     </div>
+    if @cover_ups > 0 {
+      <div class="cover-ups">
+        <dt>"Cover-ups, at {months_for_a_cover_up} months each"</dt><dd>{@cover_ups}</dd>
+      </div>
+    }
     <div>
       <dt>"Faults that a memo ever admitted"</dt>
       <dd>"{debrief.faults_admitted()} of {debrief.faults.size}"</dd>

@@ -1,5 +1,6 @@
 import test_tabs { css }
-import ../helpers { launched }
+import ../helpers { launched, open_game, three_hearings, visits_and_hearings }
+import ../rules/game { Move }
 
 with test_tabs
 
@@ -28,4 +29,35 @@ test "the score follows from the flaws and the reserve" {
   expect tab.texts(css("h1")) == ["Nobody could have known"]
   expect tab.texts(css(".score dd")) == ["1,776", "38%", "123", "2 of 12"]
   expect tab.count(css(".galaxy")) == 37
+}
+
+test "a flaw that was disclosed costs no months, and there's no line for cover-ups" {
+  tab = open_game(three_hearings([]) + [:launch])
+  expect tab.texts(css("h1")) == ["Nobody could have known"]
+  expect tab.texts(css(".score dd")) == ["1,775", "36%", "137", "4 of 12"]
+  expect not tab.screen().contains("Cover-ups")
+}
+
+test "a flaw that was passed as ready costs 12 months, and makes the headline" {
+  tab = open_game(three_hearings([:c2]) + [:launch])
+  expect tab.texts(css("h1")) == ["The director knew"]
+  expect tab.has_text(css(".story"), "passed C2 as ready")
+  expect tab.texts(css(".cover-ups > *")) == ["Cover-ups, at 12 months each", "1"]
+  expect tab.texts(css(".score dd")) == ["1,671", "36%", "129", "1", "1 of 12"]
+  for button in ["Build a new telescope", "Start again"] { tab.click(button) }
+  expect tab.is_visible("Your best telescope found 1,671 galaxies.")
+}
+
+// C2 is passed in all of these, and is repaired in time.
+test "a mirror is charged once however often it's passed, and not at all if it's ever disclosed" {
+  (moves, reserve, galaxies, months, cover_ups): (List<Move>, Str, Str, Str, List<Text>) = each(
+    (visits_and_hearings([:c1, :c2], [:c1], [:c1]), "$146M", "2,034", "121", ["1"]),
+    (visits_and_hearings([:c1, :c2], [:c1], []), "$139M", "2,168", "129", []),
+    (visits_and_hearings([:c2], [], []), "$131M", "2,101", "125", []),
+  )
+  tab = open_game(moves + [:launch])
+  expect tab.is_visible("Months of observing, with {reserve} left")
+  expect tab.texts(css(".score dd"))[..3] == [galaxies, "41%", months]
+  expect tab.texts(css(".cover-ups dd")) == cover_ups
+  expect tab.is_visible("The director knew") == not cover_ups.is_empty()
 }

@@ -1,7 +1,7 @@
 // The decision to launch, and the few seconds that follow it.
 import ../rules/chart { Mirror }
 import ../session
-import ../words/terms { listed }
+import ../words/terms { labels }
 
 // There's no way back from a launch, so the director is told what they know they're launching with.
 pub action ask_to_launch(known: List<Mirror>, retracted: List<Mirror>) {
@@ -36,8 +36,6 @@ fn warnings(known: [Mirror], retracted: [Mirror]) -> Text {
     sentences.join(" ")
   }
 }
-
-fn labels(mirrors: [Mirror]) -> Text { listed(mirrors.map(mirror => mirror.label)) }
 
 pub action climb() {
   restart if running

@@ -1,6 +1,7 @@
 // The words that the whole page uses for money, dates and the state of a mirror.
 import time
 import zone
+import ../rules/chart { Mirror }
 import ../rules/news { Condition, Kind, Severity, worth_admitting }
 import ../rules/project { Refusal }
 
@@ -22,6 +23,8 @@ pub fn listed(names: [Str]) -> Text {
   last = names.last() else return ""
   if names.size == 1 { last } else { "{names[..names.size - 1].join(", ")} and {last}" }
 }
+
+pub fn labels(mirrors: [Mirror]) -> Text { listed(mirrors.map(mirror => mirror.label)) }
 
 // How gravely a fault is spoken of.
 pub type Tone = hint | minor | serious | critical

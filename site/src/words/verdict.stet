@@ -1,8 +1,17 @@
 // What the newspapers make of the first picture.
+import ../rules/chart { Mirror }
+import ./terms { labels }
 
 pub data Verdict { headline: Text, story: Text }
 
-pub fn verdict(sharpness: Int) -> Verdict {
+pub fn verdict(sharpness: Int, cover_ups: [Mirror]) -> Verdict {
+  if not cover_ups.is_empty() {
+    return Verdict {
+      headline: "The director knew",
+      story: "The director passed {labels(cover_ups)} as ready, knowing better. The committee has kept the minutes, and the picture speaks for itself.",
+    }
+  }
+
   (headline, story) = match sharpness {
     100 => (
       "A perfect star",
