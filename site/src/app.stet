@@ -18,7 +18,11 @@ claim before session.leave(_) { dialog.confirm returned true }
 claim never uses Storage.set except [session.start, session.save_move, session.leave]
 
 // The game can change while a question is open. Only these ask one, as they note what it's about.
-claim never uses dialog.confirm except [session.ask_to_play, session.ask_to_leave]
+claim never uses dialog.confirm except [
+  session.ask_to_play,
+  session.ask_to_go_on,
+  session.ask_to_leave,
+]
 
 // On a phone, each new screen would otherwise open part of the way down.
 task start_at_the_top {

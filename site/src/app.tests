@@ -1,5 +1,5 @@
 import test_tabs { BrowserTab, css, open_tab, wait }
-import ./helpers { launched, open_game, weeks_pass }
+import ./helpers { launched, open_game, pass_everything, weeks_pass }
 import ./rules/chart { Mirror }
 
 with test_tabs
@@ -74,13 +74,15 @@ fn direct_one_week(tab: BrowserTab, mirror: Mirror) {
   tab.click("Close")
 }
 
-// The bills are 8, 9, 10, 9, 10, 11, 13, 12, 12, 11, 11 and 13, which leave 5 of the 134.
+// The bills are 8, 9, 10, 9, 10, 11, 13, 12, 12, 11, 11 and 13, which leave 5 of the 134. That
+// wouldn't pay for disclosures, so the mirrors in repair are passed, and three grants make it 17.
 test "a director who finds every fault in time gets a perfect star" {
   set_time_limit(240s)
   tab = open_game(booked_week: 14)
   for mirror in [Mirror.c2, :c4, :a2, :b1, :c1, :c3, :c5, :c6, :a4, :a5, :b6, :a1] {
     direct_one_week(tab, mirror)
     tab.click("End the week")
+    if tab.is_visible("Testify") { pass_everything(tab) }
   }
 
   tab.click("End the week")
@@ -89,7 +91,7 @@ test "a director who finds every fault in time gets a perfect star" {
   tab.click("Go")
   tab.click("Skip to first light")
   expect tab.texts(css("h1")) == ["A perfect star"] and tab.count(css(".flaw")) == 0
-  expect tab.texts(css(".score dd"))[..3] == ["6,200", "100%", "62"]
+  expect tab.texts(css(".score dd"))[..3] == ["6,800", "100%", "68"]
 }
 
 test "every screen fits a phone" {

@@ -6,7 +6,7 @@
 //
 // Suki, Ingrid and Pilar start with a fear of 5, Rafiq and Desmond with 6, and the rest with 7.
 import json
-import test_tabs { BrowserTab, open_blank_tab }
+import test_tabs { BrowserTab, css, open_blank_tab }
 import ./rules/budget { LaunchWeek }
 import ./rules/chart { Mirror }
 import ./rules/game { Game, Move }
@@ -24,6 +24,29 @@ pub fn open_game(moves: [Move] = [], booked_week: LaunchWeek = 10, seed: u32 = 7
   open_save(json.encode(Saved { game: Game { seed, booked_week, moves } }))
 }
 
+pub fn reserve(tab: BrowserTab) -> Text { tab.texts(css(".figures dd"))[1] }
+
+// This gets past the question about a missed visit, and leaves any hearing open.
+pub fn ask_to_end_week(tab: BrowserTab) {
+  tab.click("End the week")
+  if tab.is_visible("End it anyway") { tab.click("End it anyway") }
+}
+
+// Any hearing is taken as it opens.
+pub fn end_week(tab: BrowserTab) {
+  ask_to_end_week(tab)
+  if tab.is_visible("Testify") { tab.click("Testify") }
+}
+
+pub fn pass_everything(tab: BrowserTab) {
+  for label in tab.texts(css(".item:has(input) .label")) {
+    tab.click(css("#pass-{label.lower_ascii()}"))
+  }
+
+  tab.click("Testify")
+}
+
+// These have no hearings, like the weeks of a save from before there were any.
 pub fn weeks_pass(count: Size) -> List<Move> { List.filled(count, Move.end_week) }
 
 // These nine weeks have no visit and no word, and end with a hearing that lists just C2.

@@ -71,6 +71,16 @@ pub fn ask_to_play(
     and save_move(move, seen)
 }
 
+// For a question that leads to no move yet. Returns whether it had a yes, in an unchanged game.
+pub fn ask_to_go_on(question: Str, detail: Str, accept: Str) -> Bool {
+  seen = @saved.value.game else return false
+  if not await dialog.confirm(question, detail: detail, accept: accept) { return false }
+  @saved.read_again()
+  if @saved.value.game == seen { return true }
+  toasts.show(explain(:game_has_changed), kind: :warning)
+  false
+}
+
 // The move is tried on the newest saved game, in case another tab has played meanwhile.
 fn save_move(move: Move, seen: Game) -> Bool {
   change_save(it => {

@@ -1,4 +1,4 @@
-// A manager's face. The more afraid they are, the harder they smile.
+// The faces of the managers and the committee's chair. The more afraid they are, the harder they smile.
 import ../rules/chart { Manager }
 import ../rules/news { Fear, most_fear }
 
@@ -40,16 +40,23 @@ fn look_of(manager: Manager) -> Look {
 }
 
 pub view Portrait(manager: Manager, fear: Fear) {
-  live look = look_of(manager)
+  <Face look={look_of(manager)} fear={fear}/>
+}
 
+// She holds the money, and has nothing to fear.
+pub view ChairPortrait() {
+  <Face look={look(:bun, "#a9adb8", "#dcae8c", "#5a1f33", has_glasses: true)} fear={0}/>
+}
+
+view Face(look: Look, fear: Fear) {
   <svg class="portrait" viewBox="0 0 64 64" aria-hidden="true">
-    <path d={@look.hair.behind} fill={@look.hair_color}/>
-    <path d="M6 66c1-11 10-15 26-15s25 4 26 15z" fill={@look.jacket}/>
-    <path d="M26 45h12v7l-6 6-6-6z" fill={@look.skin}/>
-    <ellipse cx="32" cy="31" rx="14.5" ry="18" fill={@look.skin}/>
-    <path d={@look.hair.in_front} fill={@look.hair_color}/>
+    <path d={look.hair.behind} fill={look.hair_color}/>
+    <path d="M6 66c1-11 10-15 26-15s25 4 26 15z" fill={look.jacket}/>
+    <path d="M26 45h12v7l-6 6-6-6z" fill={look.skin}/>
+    <ellipse cx="32" cy="31" rx="14.5" ry="18" fill={look.skin}/>
+    <path d={look.hair.in_front} fill={look.hair_color}/>
     <Expression strain={F64(fear) / F64(most_fear)}/>
-    if @look.has_glasses {
+    if look.has_glasses {
       <path class="glasses" d="M26 25.5a4.5 4.5 0 1 0 .1 0zm12 0a4.5 4.5 0 1 0 .1 0zM30.5 30h3"/>
     }
     if fear >= 6 { <path class="sweat" d="M46 19c4 5 3 8 0 8s-4-3 0-8z"/> }

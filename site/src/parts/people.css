@@ -22,3 +22,14 @@
 }
 
 .pips .lit { background: #7ccbf5; }
+
+.chair { --portrait-size: 4.5rem; display: flex; gap: 0.9rem; align-items: center; }
+.chair p { display: grid; gap: 0.2rem; }
+.chair q { font: italic 1.2rem / 1.25 var(--font-heading); }
+.chair small { color: var(--muted-foreground); font-size: 0.8rem; }
+.chair b { font-weight: 600; }
+
+@media (width < 36rem) {
+  .chair { --portrait-size: 3.4rem; }
+  .chair q { font-size: 1.05rem; }
+}

@@ -1,7 +1,8 @@
-// How a manager is shown wherever they're named.
-import ../drawings/portrait { Portrait }
+// How a manager, or the committee's chair, is shown wherever they're named.
+import ../drawings/portrait { ChairPortrait, Portrait }
 import ../rules/chart { Manager }
 import ../rules/news { Fear, most_fear }
+import ../words/committee { chair_name }
 import ../words/letters { mood_of }
 
 pub view Nameplate(manager: Manager, fear: Fear) {
@@ -21,4 +22,15 @@ pub view FearMeter(fear: Fear) {
     </span>
     "Fear {fear} of {most_fear}"
   </p>
+}
+
+// The committee's chair, with what she's saying.
+pub view Chair(children: view()) {
+  <div class="chair">
+    <ChairPortrait/>
+    <p>
+      <q>children()</q>
+      <small><b>{chair_name}</b> " · Chair of the committee"</small>
+    </p>
+  </div>
 }

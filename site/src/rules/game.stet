@@ -90,7 +90,8 @@ pub fn Game.replay(self) -> Project {
 // when they chose it. In any other, it could cost or mean something else.
 pub fn Game.play(edit self, move: Move, seen: Game) {
   spec before = old @replay()
-  claim succeeds == (old self == seen and after(move, before) succeeds)
+  spec skips_a_hearing = move == :end_week and before.hearing_is_due()
+  claim succeeds == (old self == seen and after(move, before) succeeds and not skips_a_hearing)
   claim if fails { identical(self, old self) }
   claim if succeeds { self == Game { ..old self, moves: old @moves + [move] } }
 
@@ -98,8 +99,12 @@ pub fn Game.play(edit self, move: Move, seen: Game) {
   claim if succeeds { identical(@replay(), after(move, before)) }
 
   var project = @replay()
+  is_hearing_due = project.hearing_is_due()
   make(move, edit project)
   if self != seen { fail Refusal.game_has_changed }
+
+  // A replay allows this, since a save from before there were hearings ended those weeks that way.
+  if move == :end_week and is_hearing_due { fail Refusal.hearing_is_due }
   @moves.push(move)
 }
 

@@ -28,3 +28,11 @@ test "every flaw is the fault in that team's last note, or one still being repai
     }
   }
 }
+
+test "a hearing's week can't be ended without one, though an old save that did so still replays" {
+  var game = Game { seed: 7, booked_week: 10, moves: [:end_week, :end_week] }
+  seen = game
+  expect game.play(:end_week, seen) fails Refusal.hearing_is_due
+  (project, left_out) = Game { ..game, moves: game.moves + [:end_week] }.replay_and_count()
+  expect (project.week, project.reserve, project.hearings.size, left_out) == (4, 150, 0, 0)
+}

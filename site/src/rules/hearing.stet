@@ -1,7 +1,8 @@
 // The committee's side of a hearing: when it sits, what it records, and what it pays.
 import ./chart { Manager, Mirror }
 import ./fault { Week }
-import ./mind { Memory }
+import ./mind { Memory, Mind }
+import ./news { Fear }
 
 pub const grant_for_good_news = 4
 pub const cut_for_a_disclosure = 3
@@ -27,6 +28,10 @@ pub fn Hearing.reports_all_ready(self) -> Bool {
 // What this manager remembers of it.
 pub fn Hearing.seen_by(self, manager: Manager) -> List<Memory> {
   @passed.filter(mirror => manager.answers_for(mirror)).map(mirror => Memory.saw_pass(mirror, @week))
+}
+
+pub fn Hearing.fear_after(self, manager: Manager, mind: Mind) -> Fear {
+  mind.after_seeing(@seen_by(manager)).fear
 }
 
 pub fn was_disclosed(mirror: Mirror, hearings: [Hearing]) -> Bool {

@@ -26,6 +26,7 @@ pub type Refusal =
   | no_later_date
   | no_words_left
   | already_spoken_to
+  | hearing_is_due
   | no_hearing
   | not_open_to_pass
   | too_early

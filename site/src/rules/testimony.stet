@@ -108,6 +108,7 @@ pub fn Project.testify(edit self, passed: [Mirror]) {
         mirror => manager == mirror.supervisor or manager == mirror.head or manager == :conrad
       )
       @mind(manager).fear == min(old @mind(manager).fear + 2 * own, 10)
+        and @mind(manager).fear == offered.fear_after(manager, old @mind(manager))
     }
   }
 

@@ -1,5 +1,5 @@
 import test_tabs { BrowserTab, css }
-import ../helpers { open_game, open_save, weeks_pass }
+import ../helpers { open_game, open_save, reserve, weeks_pass }
 import ../rules/bulletin { Bulletin }
 import ../rules/fault { Week }
 import ../words/terms { stamp_of }
@@ -53,8 +53,6 @@ test "praise for good news teaches a manager to hide more, and can't be given tw
   tab.click(css("#line-a5"))
   expect tab.is_visible("Praise Pilar") and not tab.is_visible("Praise Suki")
 }
-
-fn reserve(tab: BrowserTab) -> Text { tab.texts(css(".figures dd"))[1] }
 
 fn delay(tab: BrowserTab) {
   for button in ["Delay", "Pay $7M"] { tab.click(button) }

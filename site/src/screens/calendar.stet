@@ -2,15 +2,36 @@
 import icons { Icon }
 import ../parts/folder { Folder }
 import ../rules/budget { cost_of_a_delay }
-import ../rules/fault { last_polishing_week, last_week }
+import ../rules/fault { Week, last_polishing_week, last_week }
 import ../rules/project { Project }
 import ../session
 import ../words/terms { friday_of, money }
 import ./briefing { Duties }
+import ./committee_room { CommitteeRoom }
 import ./liftoff
 
 pub view Calendar(project: Project) {
   var is_help_open = false
+
+  // A hearing is open only for as long as its week lasts, whichever tab ends that.
+  var hearing_week: Week? = none
+
+  action open_hearing(week: Week, has_visited: Bool) {
+    skip if running
+
+    if has_visited or await session.ask_to_go_on(no_visit, no_visit_detail, accept: end_anyway) {
+      @hearing_week = week
+    }
+  }
+
+  fn leave_the_desk() {
+    has_visited = project.this_weeks_visit() is not none
+    if project.hearing_is_due() {
+      open_hearing(project.week, has_visited)
+    } else {
+      end_week(has_visited)
+    }
+  }
 
   <header class="bar">
     <h1>"Week {project.week}"</h1>
@@ -40,13 +61,14 @@ pub view Calendar(project: Project) {
           <Icon name={icons.rocket}/>"Launch"
         </button>
       } else {
-        <button class="primary" on.click={end_week(project.this_weeks_visit() is not none)}>
-          "End the week"
-        </button>
+        <button class="primary" on.click={leave_the_desk()}>"End the week"</button>
       }
     </div>
   </header>
   if @is_help_open { <Help on.close={@is_help_open = false}/> }
+  if @hearing_week == project.week {
+    <CommitteeRoom project={project} on.close={@hearing_week = none}/>
+  }
 }
 
 view Timeline(project: Project) {
@@ -63,6 +85,10 @@ view Timeline(project: Project) {
   </ol>
 }
 
+const no_visit = "End the week without a visit?"
+const no_visit_detail = "You haven't been to a workshop, and the visit can't be saved for later."
+const end_anyway = "End it anyway"
+
 // The question also keeps a double click from throwing a week away.
 action end_week(has_visited: Bool) {
   skip if running
@@ -72,9 +98,7 @@ action end_week(has_visited: Bool) {
     return
   }
 
-  question = "End the week without a visit?"
-  detail = "You haven't been to a workshop, and the visit can't be saved for later."
-  _ = await session.ask_to_play(:end_week, question, detail, accept: "End it anyway")
+  _ = await session.ask_to_play(:end_week, no_visit, no_visit_detail, accept: end_anyway)
 }
 
 action ask_to_delay(week: Int) {

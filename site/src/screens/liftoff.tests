@@ -47,6 +47,7 @@ test "the launch recalls a fault that a memo took back" {
   expect tab.texts(css(".figures dd"))[1] == "$153M"
   tab.click("End the week")
   tab.click("End it anyway")
+  tab.click("Testify")
   tab.click(css("button", text: "Launch"))
   expect tab.is_visible(
     "Trouble was reported earlier with C2, and no repair was ordered. Nothing can be fixed in space."

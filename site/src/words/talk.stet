@@ -1,5 +1,6 @@
 // What the director says to a manager, what they answer, and how they remember it.
 import ../rules/mind { Memory, Occasion, Reaction }
+import ../rules/news { Fear }
 import ../rules/project { Word }
 
 pub table verb(reaction: Reaction) -> Str {
@@ -58,8 +59,10 @@ pub fn recollection(memory: Memory) -> Text {
   }
 }
 
-pub fn effect_of(word: Word) -> Text {
-  if word.fear_after == word.fear_before { return "Fear stays at {word.fear_after}." }
-  direction = if word.fear_after > word.fear_before { "rises" } else { "falls" }
-  "Fear {direction} from {word.fear_before} to {word.fear_after}."
+pub fn change_in_fear(before: Fear, after: Fear) -> Text {
+  if after == before { return "Fear stays at {after}." }
+  direction = if after > before { "rises" } else { "falls" }
+  "Fear {direction} from {before} to {after}."
 }
+
+pub fn effect_of(word: Word) -> Text { change_in_fear(word.fear_before, word.fear_after) }

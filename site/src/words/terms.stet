@@ -88,6 +88,7 @@ pub fn explain(refusal: Refusal) -> Text {
     :no_later_date => "There's no later date to be had."
     :no_words_left => "You've had this week's words."
     :already_spoken_to => "You've already spoken this week."
+    :hearing_is_due => "The committee is waiting to hear from you."
     :no_hearing => "The committee isn't sitting this week."
     :not_open_to_pass => "The committee isn't asking about that mirror."
     :too_early => "The rocket isn't here yet."

@@ -1,0 +1,138 @@
+import test_tabs { BrowserTab, css }
+import ../helpers { end_week, open_game, reserve, three_hearings, three_visits, ask_to_end_week }
+import ../rules/game { Move }
+
+with test_tabs
+
+fn open_hearing(moves: [Move]) -> BrowserTab {
+  tab = open_game(moves)
+  ask_to_end_week(tab)
+  tab
+}
+
+fn listed(tab: BrowserTab) -> List<Text> { tab.texts(css(".item .label")) }
+
+fn rises(tab: BrowserTab) -> List<Text> { tab.texts(css(".watching b, .rise")) }
+
+// Ends eight weeks, and opens week 9's hearing.
+fn ninth_hearing() -> BrowserTab { open_hearing(three_hearings([])[..8]) }
+
+test "with nothing to list, all mirrors are reported ready, and the committee grants $4M" {
+  tab = open_game([:end_week, :end_week])
+  tab.click("End the week")
+  expect tab.is_visible("End the week without a visit?") and not tab.is_visible("Testify")
+  tab.click("Cancel")
+  expect tab.count(css("dialog")) == 0
+  ask_to_end_week(tab)
+  expect listed(tab).is_empty() and tab.texts(css("h1")) == ["Week 3"]
+  expect tab.texts(css(".testimony q, .money"))
+    == ["All mirrors reported ready.", "A grant of $4M."]
+  tab.click("Testify")
+  expect tab.texts(css("h1")) == ["Week 4"] and reserve(tab) == "$154M"
+  for _ in 0..3 { end_week(tab) }
+  expect tab.texts(css("h1")) == ["Week 7"] and reserve(tab) == "$158M"
+}
+
+test "a disclosure starts out chosen, costs $3M and frightens nobody" {
+  tab = ninth_hearing()
+  expect tab.texts(css(".item .label, .evidence")) == ["C2", "Week 9's memo stamped it Minor."]
+  expect tab.is_checked("Disclose") and not tab.is_checked("Pass as ready")
+  for choice in ["Pass as ready", "Disclose"] { tab.click(choice) }
+  expect tab.texts(css(".testimony q, .money"))
+    == ["There is trouble with C2. The rest are reported ready.", "No grant, and a cut of $3M."]
+  expect rises(tab).is_empty() and tab.is_visible("Nobody's fear would change.")
+  tab.click("Testify")
+  expect reserve(tab) == "$155M"
+  expect tab.texts(css(".line:has(.is-minor) .label")) == ["A2", "C2", "C4", "C5"]
+  tab.click(css("#person-tomas"))
+  expect tab.count(css(".pips .lit")) == 7 and tab.count(css(".memories li")) == 0
+}
+
+test "a pass wins the grant and frightens its three managers, just as was shown" {
+  tab = ninth_hearing()
+  tab.click("Pass as ready")
+  expect tab.texts(css(".testimony q, .money"))
+    == ["All mirrors reported ready.", "A grant of $4M."]
+  expect rises(tab) == [
+    "Tomas Reyk", "Fear rises from 7 to 9.", "Ingrid Solberg", "Fear rises from 5 to 7.",
+    "Conrad Fairweather", "Fear rises from 7 to 9.",
+  ]
+  expect tab.has_text(css(".penalty"), "is a cover-up. Each costs 12 months of observing.")
+  tab.click("Testify")
+  expect reserve(tab) == "$162M" and tab.count(css(".line .is-ready")) == 18
+  expect tab.texts(css(".agenda b")) == ["Visit a workshop", "Have a word", "Have another"]
+  for (manager, fear) in [("tomas", 9), ("ingrid", 7), ("conrad", 9)] {
+    tab.click(css("#person-{manager}"))
+    expect tab.texts(css(".memories li")) == ["Saw you pass C2 as ready in week 9"]
+    expect tab.count(css(".pips .lit")) == fear
+    tab.click("Close")
+  }
+}
+
+test "a mirror in repair is listed until it's back, and one that was passed is offered again" {
+  tab = open_hearing(three_visits)
+  expect reserve(tab) == "$134M" and listed(tab) == ["C1", "C2"]
+  expect tab.texts(css(".evidence")) == [
+    "You saw its fault in week 2.",
+    "You saw its fault in week 3. Its repair is due back in week 5.",
+  ]
+  for mirror in ["c1", "c2"] { tab.click(css("#pass-{mirror}")) }
+  expect rises(tab) == [
+    "Odile Marsh", "Fear rises from 7 to 9.", "Tomas Reyk", "Fear rises from 7 to 9.",
+    "Ingrid Solberg", "Fear rises from 5 to 9.", "Conrad Fairweather", "Fear rises from 7 to 10.",
+  ]
+  tab.click("Testify")
+  expect reserve(tab) == "$138M"
+  for _ in 0..2 { end_week(tab) }
+  ask_to_end_week(tab)
+  expect listed(tab) == ["C1"] and tab.is_checked("Disclose")
+
+  // Conrad can't be any more afraid, though he'll remember it.
+  tab.click("Pass as ready")
+  expect rises(tab)
+    == ["Odile Marsh", "Fear rises from 9 to 10.", "Ingrid Solberg", "Fear rises from 9 to 10."]
+  for button in ["Testify", css("#person-conrad")] { tab.click(button) }
+  expect tab.texts(css(".memories li")) == [
+    "Saw you pass C1 as ready in week 3",
+    "Saw you pass C2 as ready in week 3",
+    "Saw you pass C1 as ready in week 6",
+  ]
+}
+
+test "one disclosure loses the grant, and is paid for once" {
+  tab = open_hearing(three_visits)
+  tab.click(css("#pass-c2"))
+  expect tab.texts(css(".money, .balance"))
+    == ["No grant, and a cut of $3M.", "That leaves $131M in reserve."]
+  expect rises(tab) == [
+    "Tomas Reyk", "Fear rises from 7 to 9.", "Ingrid Solberg", "Fear rises from 5 to 7.",
+    "Conrad Fairweather", "Fear rises from 7 to 9.",
+  ]
+  tab.click("Testify")
+  for _ in [6, 9] {
+    expect reserve(tab) == "$131M"
+    for _ in 0..2 { end_week(tab) }
+    ask_to_end_week(tab)
+    expect tab.texts(css(".item .label, .settled")) == ["C1", "Already disclosed"]
+    expect tab.count(css(".item input")) == 0 and tab.is_visible("No grant, and no cut.")
+    tab.click("Testify")
+  }
+
+  expect reserve(tab) == "$131M"
+}
+
+test "the launch week has no hearing until it's put off, and closing one changes nothing" {
+  tab = open_game(three_hearings([])[..8], booked_week: 9)
+  expect reserve(tab) == "$162M" and not tab.is_visible("End the week")
+  for button in ["Delay", "Pay $7M"] { tab.click(button) }
+  (desk, save) = (tab.screen(), tab.stored(:local, "all-mirrors"))
+  ask_to_end_week(tab)
+  expect listed(tab) == ["C2"]
+  tab.click("Pass as ready")
+  if each(true, false) { tab.click("Close") } else { tab.press("escape") }
+  expect tab.screen() == desk and tab.stored(:local, "all-mirrors") == save
+  if each(true, false) { tab.reload() }
+  expect tab.texts(css("h1")) == ["Week 9"] and reserve(tab) == "$155M"
+  ask_to_end_week(tab)
+  expect tab.is_checked("Disclose")
+}

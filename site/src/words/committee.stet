@@ -1,0 +1,34 @@
+// What's said at a hearing, by the committee's chair and by the director.
+import ../rules/hearing { Hearing, cut_for_a_disclosure }
+import ./terms { labels, money }
+
+pub const chair_name = "Senator Edith Crane"
+
+pub table chairs_question(has_docket: Bool) -> Str {
+  true  => "Before you begin, Director, I should mention that we have money for good news."
+  false => "I understand that you have nothing to tell us, Director. It's our favorite kind of report."
+}
+
+pub fn testimony(hearing: Hearing) -> Text {
+  if hearing.reports_all_ready() { return "All mirrors reported ready." }
+  var sentences = List<Text>()
+  if not hearing.disclosed.is_empty() {
+    sentences.push("There is trouble with {labels(hearing.disclosed)}.")
+  }
+
+  if not hearing.already_disclosed.is_empty() {
+    sentences.push("You've already heard about {labels(hearing.already_disclosed)}.")
+  }
+
+  sentences.push("The rest are reported ready.")
+  sentences.join(" ")
+}
+
+// What this testimony would do to the reserve.
+pub fn terms_of(hearing: Hearing) -> Text {
+  if hearing.grant > 0 { return "A grant of {money(hearing.grant)}." }
+  if hearing.disclosed.is_empty() { return "No grant, and no cut." }
+  if hearing.cut == 0 { return "No grant, and there's nothing left to cut." }
+  is_short = hearing.cut < cut_for_a_disclosure * hearing.disclosed.size
+  "No grant, and a cut of {money(hearing.cut)}{if is_short { ", which is all that you have" } else { "" }}."
+}
