@@ -12,15 +12,20 @@ h1 { min-width: 7rem; font: 500 2rem / 1 var(--font-heading); white-space: nowra
 
 .timeline li {
   flex: 1;
-  display: grid;
-  place-items: center;
-  height: 1.75rem;
+  display: flex;
+  flex-wrap: wrap;
+  gap: 0 0.2rem;
+  place-content: center;
+  align-items: center;
+  min-width: 0;
+  min-height: 1.75rem;
   border-radius: 4px;
   background: #1a2440;
   color: var(--dim);
   font-size: 0.75rem;
 }
 
+.timeline [title]:not(.now) { color: var(--gold); }
 .timeline .polishing { border-bottom: 2px solid #f0c45966; }
 .timeline .past { background: #f0c45926; }
 .timeline .now { background: var(--gold); color: var(--night); font-weight: 700; }

@@ -3,6 +3,9 @@ import icons { Icon }
 import ../parts/folder { Folder }
 import ../rules/budget { cost_of_a_delay }
 import ../rules/fault { Week, last_polishing_week, last_week }
+import ../rules/hearing { cut_for_a_disclosure, grant_for_good_news, has_hearing }
+import ../rules/mind { fear_of_a_pass }
+import ../rules/picture { months_for_a_cover_up }
 import ../rules/project { Project }
 import ../session
 import ../words/terms { friday_of, money }
@@ -74,12 +77,21 @@ pub view Calendar(project: Project) {
 view Timeline(project: Project) {
   <ol class="timeline" aria-hidden="true">
     for week in 1..=project.launch_week {
+      // A save from before there were hearings has past weeks that had none.
+      is_hearing = if week < project.week {
+        project.hearings.any(hearing => hearing.week == week)
+      } else {
+        has_hearing(week, project.launch_week)
+      }
+
       <li
+        title={if is_hearing { some("Hearing") } else { none }}
         class.past={week < project.week}
         class.now={week == project.week}
         class.polishing={week <= last_polishing_week}
       >
         if week == project.launch_week { <Icon name={icons.rocket}/> } else { "{week}" }
+        if is_hearing { <Icon name={icons.gavel}/> }
       </li>
     }
   </ol>
@@ -126,6 +138,12 @@ view Help(on.close) {
     <Duties/>
     <p>
       "Managers do more of whatever you praise them for, so thank them for bad news. Forgive those you catch hiding a fault. Blame for a fault wins back a little money, except in the week of the launch, and they don't forget it."
+    </p>
+    <p>
+      "A gavel on the timeline marks a hearing, which the week of the launch never has. It lists the faults that you know of, and you disclose each or pass it as ready. Report every mirror ready, and the committee grants {money(grant_for_good_news)}. Otherwise it cuts {money(cut_for_a_disclosure)} for each new disclosure."
+    </p>
+    <p>
+      "A mirror's three managers see you pass it, and their fear rises by {fear_of_a_pass}. If you never disclose it and it flies with its flaw, that's a cover-up, which costs {months_for_a_cover_up} months of observing."
     </p>
     <p>
       "New faults can appear until week {last_polishing_week}, in the weeks that are underlined. Your score is the galaxies that the telescope finds, which needs a sharp picture above all, and some reserve left to run it."

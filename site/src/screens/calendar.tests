@@ -1,5 +1,5 @@
 import test_tabs { css, open_tab }
-import ../helpers { open_game }
+import ../helpers { open_game, three_hearings, weeks_pass }
 
 with test_tabs
 
@@ -41,4 +41,22 @@ test "two tabs share one game, and so one visit" {
   second.click(css("#line-b1"))
   first.click("Visit the workshop")
   expect second.is_visible("This week's visit went to A1.")
+}
+
+test "the timeline marks the hearings that were held and are to come, by the date as it stands" {
+  marked = css(".timeline [title=Hearing]:has(svg)")
+  tab = open_game(three_hearings([])[..4], booked_week: 9)
+  expect tab.texts(marked) == ["3", "6"]
+  for button in ["Delay", "Pay $7M"] { tab.click(button) }
+  expect tab.texts(marked) == ["3", "6", "9"]
+  expect open_game(weeks_pass(4)).texts(marked) == ["6", "9"]
+}
+
+test "the first screen and Help explain hearings" {
+  tab = open_tab("/")
+  expect tab.has_text(css(".duties"), "Testify in weeks 3, 6 and 9.")
+  for button in ["Book the rocket", "Help"] { tab.click(button) }
+  for rule in ["grants $4M", "cuts $3M for each new", "fear rises by 2", "costs 12 months"] {
+    expect tab.has_text(css(".help"), rule)
+  }
 }

@@ -73,6 +73,22 @@
 .stakes button { min-height: 2.75rem; font-size: 1rem; }
 .stakes > small { margin-top: -0.3rem; text-align: center; }
 
+.minutes {
+  display: flex;
+  flex-wrap: wrap;
+  gap: 0.4rem 1.5rem;
+  align-items: center;
+  justify-content: space-between;
+  padding: 0.5rem 1.1rem;
+  border-left: 0.4rem solid #5a1f33;
+}
+
+.minutes :global(.chair) { --portrait-size: 3.4rem; }
+.ruling { display: grid; margin-left: auto; text-align: end; }
+.ruling .eyebrow { color: var(--faint-ink); }
+.ruling b { font: 500 1.35rem / 1.2 var(--font-heading); }
+.is-cut { color: #b3172b; }
+
 @media (width < 56rem) {
   .floor { grid-template-columns: minmax(0, 1fr); }
 }

@@ -7,7 +7,7 @@ import ../rules/hearing { Hearing }
 import ../rules/picture { months_for_a_cover_up }
 import ../rules/project { Project }
 import ../session
-import ../words/committee { chairs_question, terms_of, testimony }
+import ../words/committee { chairs_answer, chairs_question, money_moved, terms_of, testimony }
 import ../words/talk { change_in_fear }
 import ../words/terms { friday_of, money, stamp_of }
 
@@ -137,4 +137,15 @@ view Consequences(project: Project, hearing: Hearing) {
       </ul>
     }
   </div>
+}
+
+// The chair's answer, which lies on the desk for the week after a hearing.
+pub view Minutes(hearing: Hearing) {
+  <section class="minutes paper light" aria-label="The committee's answer">
+    <Chair>{chairs_answer(hearing)}</Chair>
+    <p class="ruling">
+      <span class="eyebrow">"Week {hearing.week}'s hearing"</span>
+      <b class.is-cut={hearing.cut > 0}>{money_moved(hearing)}</b>
+    </p>
+  </section>
 }

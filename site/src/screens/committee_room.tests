@@ -136,3 +136,22 @@ test "the launch week has no hearing until it's put off, and closing one changes
   ask_to_end_week(tab)
   expect tab.is_checked("Disclose")
 }
+
+test "the chair answers the testimony, and her answer stays on the desk for a week" {
+  (passed, answer): (List<Mirror>, List<Text>) = each(
+    (
+      [:c1, :c2],
+      ["All eighteen? How refreshing. I see no need to spoil it with questions.", "$4M granted"],
+    ),
+    ([], ["The committee values your candor, and has worked out by how much.", "$6M cut"]),
+  )
+  tab = open_hearing(three_visits)
+  expect tab.has_text(css("dialog .chair"), "Senator Edith Crane")
+    and tab.count(css(".minutes")) == 0
+  for mirror in passed { tab.click(css("#pass-{mirror.name}")) }
+  tab.click("Testify")
+  expect tab.texts(css(".minutes q, .ruling b")) == answer
+    and tab.count(css(".minutes .portrait")) == 1
+  end_week(tab)
+  expect tab.count(css(".minutes")) == 0
+}

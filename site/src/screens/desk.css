@@ -7,6 +7,10 @@
   padding: 0.9rem 1.25rem 1.5rem;
 }
 
+/* It's always there, so that a screen reader hears the committee's answer arrive. */
+.from-above { grid-column: 1 / -1; }
+.from-above:empty { position: absolute; }
+
 aside { display: grid; gap: 0.9rem; align-content: start; }
 
 .person { display: block; padding: 0; border-radius: 4px; cursor: pointer; }

@@ -7,6 +7,7 @@ import ../rules/project { Project }
 import ./agenda { Agenda, MarginNote }
 import ./audience { Audience }
 import ./calendar { Calendar }
+import ./committee_room { Minutes }
 import ./workshop { Workshop }
 
 pub view Desk(project: Project) {
@@ -15,6 +16,11 @@ pub view Desk(project: Project) {
 
   <div class="desk">
     <Calendar project={project}/>
+    <div class="from-above" aria-live="polite">
+      if project.hearings.last() is some(hearing) and hearing.week == project.week - 1 {
+        <Minutes hearing={hearing}/>
+      }
+    </div>
     <aside>
       <StatusMap project={project} on.open={@open_mirror = value}/>
       <Agenda project={project}/>

@@ -32,3 +32,29 @@ pub fn terms_of(hearing: Hearing) -> Text {
   is_short = hearing.cut < cut_for_a_disclosure * hearing.disclosed.size
   "No grant, and a cut of {money(hearing.cut)}{if is_short { ", which is all that you have" } else { "" }}."
 }
+
+// The chair knows only what she was told, so a true all-clear gets the same thanks as a false one.
+pub fn chairs_answer(hearing: Hearing) -> Str {
+  if hearing.reports_all_ready() { return thanks_for_good_news(hearing.week) }
+  if hearing.disclosed.is_empty() { return "Yes, you told us. We had rather hoped you'd have stopped." }
+  if hearing.cut == 0 { return "We'd cut your budget, Director, but somebody has got there first." }
+  regrets_for_bad_news(hearing.week)
+}
+
+table thanks_for_good_news(week: Int) -> Str {
+  3    => "All eighteen? How refreshing. I see no need to spoil it with questions."
+  6    => "It's a pleasure to fund a project in which nothing ever happens."
+  else => "Splendid. I shall quote you, by name, at the launch."
+}
+
+table regrets_for_bad_news(week: Int) -> Str {
+  3    => "The committee values your candor, and has worked out by how much."
+  6    => "Thank you for your honesty. Other projects manage without it."
+  else => "How brave. I'm sure that it will be easier to mend with less money."
+}
+
+// What a hearing did to the reserve.
+pub fn money_moved(hearing: Hearing) -> Text {
+  if hearing.grant > 0 { return "{money(hearing.grant)} granted" }
+  if hearing.cut > 0 { "{money(hearing.cut)} cut" } else { "No money moved" }
+}
