@@ -66,6 +66,24 @@ pub fn visits_and_hearings(first: List<Mirror>, second: List<Mirror>, third: Lis
     + [:testify(first), :end_week, :end_week, :testify(second), :end_week, :end_week, :testify(third)]
 }
 
+// With week 8 booked, these put the launch off to week 16, and find a fault in each of nine weeks.
+// They stop before week 9's hearing.
+pub fn nine_visits(is_passing: Bool = false) -> List<Move> {
+  visited = [Mirror.c2, :c4, :b1, :c1, :a2, :c5, :c3, :c6, :a4]
+  var moves = List.filled(8, Move.delay_launch)
+  for ended, mirror in visited {
+    if ended is 3 | 6 {
+      moves.push(:testify(if is_passing { visited[..ended].list() } else { [] }))
+    } else if ended > 0 {
+      moves.push(:end_week)
+    }
+
+    moves.push(:visit(mirror))
+  }
+
+  moves
+}
+
 // Launches in week 10. C2 was repaired in good time, and C4 too late.
 pub fn launched() -> BrowserTab {
   open_game(

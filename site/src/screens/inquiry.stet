@@ -10,6 +10,7 @@ import ../words/terms { friday_of, money }
 import ../words/verdict { verdict }
 import ./archive { Archive }
 import ./ledger { Ledger }
+import ./transcript { Transcript }
 import ./unfolding { Unfolding }
 
 pub view Inquiry(debrief: Debrief) {
@@ -49,6 +50,7 @@ pub view Inquiry(debrief: Debrief) {
       </div>
     </div>
     <Archive debrief={debrief} on.open={@open_line = value}/>
+    if not debrief.hearings.is_empty() { <Transcript hearings={debrief.hearings}/> }
     <Ledger debrief={debrief} on.open={trace_fault(value)}/>
     if @open_line is some((mirror, week)) {
       <Unfolding debrief={debrief} mirror={mirror} first_week={week} on.close={@open_line = none}/>

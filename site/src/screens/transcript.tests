@@ -1,0 +1,78 @@
+import test_tabs { BrowserTab, css }
+import ../helpers {
+  ask_to_end_week, end_week, nine_visits, open_game, open_save, pass_everything, reserve,
+  visits_and_hearings,
+}
+import ../rules/game { Move }
+
+with test_tabs
+
+fn cells(tab: BrowserTab) -> List<Text> { tab.texts(css(".transcript td")) }
+
+fn launch(tab: BrowserTab) {
+  for button in [css("button", text: "Launch"), "Go", "Skip to first light"] { tab.click(button) }
+}
+
+test "the inquiry lists each hearing, with what was disclosed and passed, and the money" {
+  expect cells(open_game(visits_and_hearings([:c1, :c2], [], []) + [:launch])) == [
+    "Week 3", "Nothing", "C1 and C2", "$4M granted",
+    "Week 6", "C1", "Nothing", "$3M cut",
+    "Week 9", "Nothing new (C1 already disclosed)", "Nothing", "No money moved",
+  ]
+}
+
+test "a cut takes what's in the reserve, and no more is owed" {
+  repairs = [Mirror.c2, :c4, :a2, :c5, :b1].map(mirror => Move.order_repair(mirror))
+  tab = open_game(nine_visits(is_passing: false) + repairs, booked_week: 8)
+  expect reserve(tab) == "$7M"
+  ask_to_end_week(tab)
+  expect tab.count(css(".item:has(input)")) == 3
+  expect tab.texts(css(".money")) == ["No grant, and a cut of $7M, which is all that you have."]
+  tab.click("Testify")
+  expect reserve(tab) == "$0M"
+  for _ in 10..16 { end_week(tab) }
+  launch(tab)
+  expect tab.is_visible("Months of observing, with $0M left")
+  expect cells(tab)[8..] == [
+    "Week 9",
+    "C3, A4 and C6 (B1, C1, A2, C2, C4 and C5 already disclosed)",
+    "Nothing",
+    "$7M cut",
+  ]
+}
+
+test "nine cover-ups leave no months, and a repair that's too late excuses none" {
+  tab = open_game(nine_visits(is_passing: true), booked_week: 8)
+  ask_to_end_week(tab)
+  pass_everything(tab)
+  for _ in 10..16 { end_week(tab) }
+  for button in [css("#line-c2"), "Order the repair", "Close"] { tab.click(button) }
+  expect reserve(tab) == "$91M"
+  launch(tab)
+  score = tab.texts(css(".score dd"))
+  expect [score[0], score[2], score[3]] == ["0", "0", "9"]
+  expect tab.has_text(css(".story"), "passed B1, C1, A2, C2, C3, A4, C4, C5 and C6 as ready")
+}
+
+fn open_old_save(moves: Str) -> BrowserTab {
+  open_save(`{"game":{"seed":7,"booked_week":10,"moves":[` + moves + `]},"best_score":0}`)
+}
+
+test "an old save keeps its numbers, and has just the hearings that were still to come" {
+  tab = open_old_save(`"end_week","end_week","end_week","end_week"`)
+  expect tab.texts(css("h1")) == ["Week 5"] and reserve(tab) == "$150M"
+  expect tab.count(css(".left-out, .minutes")) == 0
+  for _ in 5..10 { end_week(tab) }
+  tab.reload()
+  expect reserve(tab) == "$151M" and tab.count(css(".left-out")) == 0
+  launch(tab)
+  expect cells(tab)
+    == ["Week 6", "Nothing", "Nothing", "$4M granted", "Week 9", "C2", "Nothing", "$3M cut"]
+}
+
+test "an old save that has launched had no hearing" {
+  tab = open_old_save(`"end_week",`.repeat(9) + `"launch"`)
+  expect tab.is_visible("Months of observing, with $150M left")
+  expect tab.texts(css(".score dd"))[0] == "1,749"
+  expect tab.count(css(".transcript, .left-out")) == 0
+}
