@@ -63,6 +63,7 @@ h1, h2, h3, p { margin: 0; }
 .is-serious { --stamp-ink: #b4470b; --stamp-glow: #ff9a4d; }
 .is-critical { --stamp-ink: #b3172b; --stamp-glow: #ff5d6c; }
 .is-in_repair { --stamp-ink: #245ca8; --stamp-glow: #7db4ff; }
+.is-disclosed { --stamp-ink: #5a1f33; --stamp-glow: #e79ab4; }
 .is-repaired { --stamp-ink: #116c72; --stamp-glow: #6fdbd6; }
 
 @media (prefers-reduced-motion: reduce) {

@@ -1,6 +1,7 @@
 // A week's post: the deputy's covering note, and a memo from each wing.
 import ../rules/bulletin { Inbox }
 import ../rules/chart { Manager, Mirror, deputy, managers_of_rank }
+import ../rules/hearing { Answer }
 import ../rules/news { Condition }
 import ../words/letters { covering_line, headline, opening }
 import ../words/reports { report }
@@ -49,4 +50,8 @@ view Line(mirror: Mirror, inbox: Inbox, children: view(), on.open) {
 
 pub view RubberStamp(condition: Condition) {
   <span class="stamp is-{stamp_of(condition).name}">{stamp_of(condition).label}</span>
+}
+
+pub view HearingStamp(answer: Answer) {
+  <span class="stamp is-{answer.name}">{answer.label}</span>
 }

@@ -2,7 +2,7 @@
 import ./bulletin { Bulletin }
 import ./chart { Mirror }
 import ./fault { Faults, Week }
-import ./hearing { Hearing, was_disclosed, was_passed }
+import ./hearing { Answer, Hearing, was_disclosed, was_passed }
 import ./picture { Flaw }
 
 pub data Debrief {
@@ -50,6 +50,11 @@ pub fn Debrief.galaxies(self) -> Int {
 }
 
 pub fn Debrief.bulletin(self, week: Week) -> read Bulletin { @archive[week - 1] }
+
+pub fn Debrief.told_committee(self, mirror: Mirror, week: Week) -> Answer? {
+  hearing = try @hearings.first_where(it => it.week == week)
+  hearing.answer_on(mirror)
+}
 
 // The percentage of all the severity in the teams' notes that reached the director's memos.
 pub fn Debrief.truth_heard(self) -> Int {

@@ -25,6 +25,17 @@ pub fn Hearing.reports_all_ready(self) -> Bool {
   @disclosed.is_empty() and @already_disclosed.is_empty()
 }
 
+pub table Answer | label: Str {
+  ready          | "Ready"
+  disclosed      | "Disclosed"
+}
+
+// What the committee was told of a mirror, or none if it wasn't listed.
+pub fn Hearing.answer_on(self, mirror: Mirror) -> Answer? {
+  if @passed.has(mirror) { return :ready }
+  if @disclosed.has(mirror) or @already_disclosed.has(mirror) { :disclosed } else { none }
+}
+
 // What this manager remembers of it.
 pub fn Hearing.seen_by(self, manager: Manager) -> List<Memory> {
   @passed.filter(mirror => manager.answers_for(mirror)).map(mirror => Memory.saw_pass(mirror, @week))

@@ -22,11 +22,13 @@
 }
 
 .fold:nth-child(3) { background-color: #e1d6bb; }
+.fold:nth-child(4) { background-color: #d9cdae; }
 
 @keyframes unfold { from { transform: rotateX(-90deg); filter: brightness(0.4); } }
 
 .author, .text { display: grid; gap: 0.15rem; }
 .memory { padding-inline: 0.4rem; color: #554e40; font-size: 0.75rem; line-height: 1.25; }
+.director b { padding-inline: 0.4rem; font-weight: 600; }
 .text .eyebrow { color: #554e40; }
 .said { font: 1.1rem / 1.25 var(--font-heading); }
 
@@ -44,6 +46,7 @@
 }
 
 .note .gauge { margin-left: 14.5rem; }
+.stamp-only > :global(.stamp) { grid-column: 3; }
 .gauge small { color: inherit; font-size: 0.78rem; white-space: nowrap; }
 .track { width: 100%; height: 0.45rem; border-radius: 1rem; background: #0002; }
 

@@ -1,29 +1,35 @@
 // One line of one memo, which unfolds a level at a time into the note that began it.
 import icons { Icon }
 import ../parts/folder { Folder }
-import ../parts/memos { RubberStamp }
+import ../parts/memos { HearingStamp, RubberStamp }
 import ../parts/people { Nameplate }
 import ../rules/bulletin { Bulletin }
 import ../rules/chart { Mirror, Rank }
 import ../rules/debrief { Debrief }
 import ../rules/fault { Week }
+import ../rules/hearing { Answer }
 import ../rules/news { Condition }
+import ../words/committee { chair_name, testimony_on }
 import ../words/notes { note }
 import ../words/reports { report }
 import ../words/talk { recollection }
-import ../words/terms { monday_of, name_of, stamp_of }
+import ../words/terms { friday_of, monday_of, name_of, stamp_of }
 
+// The memo is at depth 0, with these creases below it. Any testimony is one level above it.
 const creases = 3
+const testimony_depth = -1
 
 pub view Unfolding(debrief: Debrief, mirror: Mirror, first_week: Week, on.close) {
   var week: Week = first_week
-  var opened = 0
+  var reached = testimony_depth
   live bulletin = debrief.bulletin(@week)
+  live answer = debrief.told_committee(mirror, @week)
+  live opened = if @answer is none { max(@reached, 0) } else { @reached }
 
   action open_to(depth: Int) {
     restart if running
 
-    @opened = depth
+    @reached = depth
     await next_draw()
     Window.scroll_into_view("flap")
   }
@@ -55,6 +61,9 @@ pub view Unfolding(debrief: Debrief, mirror: Mirror, first_week: Week, on.close)
       on.click={if @opened < creases { open_to(@opened + 1) }}
     >
       <div class="folds" aria-live="polite">
+        if @answer is some(answer) {
+          <Testimony mirror={mirror} week={@week} answer={answer}/>
+        }
         for depth, rank in Rank.all.reversed() key rank {
           if depth <= @opened {
             <Retelling bulletin={@bulletin} mirror={mirror} rank={rank}/>
@@ -68,7 +77,7 @@ pub view Unfolding(debrief: Debrief, mirror: Mirror, first_week: Week, on.close)
       class.primary={@opened < creases}
       autofocus
       id="flap"
-      on.click={open_to(if @opened < creases { @opened + 1 } else { 0 })}
+      on.click={open_to(if @opened < creases { @opened + 1 } else { testimony_depth })}
     >
       if @opened < creases { "Unfold" } else { "Fold it up again" }
     </button>
@@ -85,6 +94,20 @@ table paper_of(rank: Rank) -> Str {
   :deputy     => "The memo you read"
   :head       => "The wing's summary"
   :supervisor => "The bay's report"
+}
+
+view Testimony(mirror: Mirror, week: Week, answer: Answer) {
+  <section class="fold paper light">
+    <div class="author director">
+      <b>"You, the director"</b>
+      <small class="memory">"To {chair_name}, at the hearing of {friday_of(week)}."</small>
+    </div>
+    <div class="text">
+      <h3 class="eyebrow">"What you told the committee"</h3>
+      <p class="said">{testimony_on(mirror, answer)}</p>
+      <div class="gauge stamp-only"><HearingStamp answer={answer}/></div>
+    </div>
+  </section>
 }
 
 view Retelling(bulletin: Bulletin, mirror: Mirror, rank: Rank) {

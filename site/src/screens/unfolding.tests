@@ -1,6 +1,6 @@
 import random
-import test_tabs { css, wait }
-import ../helpers { launched, open_game }
+import test_tabs { BrowserTab, css, wait }
+import ../helpers { launched, open_game, three_hearings, visits_and_hearings }
 import ../rules/fault { draw_faults }
 import ../rules/game { Game, Move }
 import ../rules/mind { Reaction }
@@ -51,6 +51,37 @@ test "a flaw that was being repaired opens at its team's last worried note" {
   tab.pointer_down()
   tab.pointer_up()
   expect tab.texts(css(".stepper b")) == ["Week 9, 3 March"]
+}
+
+fn papers(tab: BrowserTab) -> List<Text> { tab.texts(css(".fold h3")) }
+
+test "in a hearing's week, a mirror that it listed unfolds from what the committee was told" {
+  tab = open_game(three_hearings([:c2]) + [:launch])
+  for button in [css("#week-9"), css("#line-c2")] { tab.click(button) }
+  expect papers(tab) == ["What you told the committee"]
+  for _ in 0..4 { tab.click("Unfold") }
+  expect papers(tab)[..2] == ["What you told the committee", "The memo you read"]
+  expect tab.texts(css(".gauge .stamp")) == ["Ready", "Minor", "Minor", "Serious", "Critical"]
+  expect tab.texts(css(".gauge small"))
+    == ["Severity 20", "Severity 34", "Severity 46", "Severity 67"]
+
+  // A letter that's open stays open, whichever week it's turned to.
+  tab.click("Week after")
+  expect papers(tab).size == 4 and papers(tab)[0] == "The memo you read"
+  expect tab.texts(css(".memory"))[0] == "Fear 9. Saw you pass C2 as ready in week 9."
+  for button in ["Fold it up again", "Week before"] { tab.click(button) }
+  expect papers(tab) == ["What you told the committee"]
+  tab.click("Week before")
+  expect papers(tab) == ["The memo you read"]
+  for button in ["Close", css("#line-a2")] { tab.click(button) }
+  expect papers(tab) == ["The memo you read"] and tab.is_visible("Week 9, 3 March")
+}
+
+test "each hearing's stamp is its own, and a mirror that was already disclosed is stamped so" {
+  (week, stamp) = each((3, "Ready"), (6, "Disclosed"), (9, "Disclosed"))
+  tab = open_game(visits_and_hearings([:c1], [], []) + [:launch])
+  for button in [css("#week-{week}"), css("#line-c1")] { tab.click(button) }
+  expect tab.texts(css(".fold h3, .fold .stamp")) == ["What you told the committee", stamp]
 }
 
 // The rule for softening, written out apart from the code.

@@ -1,5 +1,6 @@
 // What's said at a hearing, by the committee's chair and by the director.
-import ../rules/hearing { Hearing, cut_for_a_disclosure }
+import ../rules/chart { Mirror }
+import ../rules/hearing { Answer, Hearing, cut_for_a_disclosure }
 import ./terms { labels, money }
 
 pub const chair_name = "Senator Edith Crane"
@@ -22,6 +23,13 @@ pub fn testimony(hearing: Hearing) -> Text {
 
   sentences.push("The rest are reported ready.")
   sentences.join(" ")
+}
+
+pub fn testimony_on(mirror: Mirror, answer: Answer) -> Text {
+  match answer {
+    :ready => "I am pleased to report that {mirror.label} is ready."
+    :disclosed => "I have to report that there is trouble with {mirror.label}."
+  }
 }
 
 // What this testimony would do to the reserve.
