@@ -6,13 +6,13 @@ import ../rules/hearing { Hearing }
 import ../words/committee { money_moved }
 import ../words/terms { labels }
 
-data Entry { week: Int, disclosed: Text, passed: Text, money: Text }
+data Entry { week: Text, disclosed: Text, passed: Text, money: Text }
 
 Entry is fields.Fields
 
 fn entry(hearing: Hearing) -> Entry {
   Entry {
-    week: hearing.week,
+    week: "Week {hearing.week}",
     disclosed: disclosures(hearing),
     passed: labels_or_nothing(hearing.passed),
     money: money_moved(hearing),
@@ -37,14 +37,10 @@ pub view Transcript(hearings: [Hearing]) {
     data_table.column("passed", "You passed as ready", sortable: false),
     data_table.column("money", "Money", sortable: false),
   ]
-  live table = data_table.table(@entries, it => "{it.week}", @columns)
+  live table = data_table.table(@entries, it => it.week, @columns)
 
   <section class="transcript">
     <h2>"The record of hearings"</h2>
-    <data_table.Table table={@table} label="Hearings">
-      view cell(row, field) {
-        if field == "week" { "Week {row.week}" } else { "{@table.cell_text(row, field)}" }
-      }
-    </data_table.Table>
+    <data_table.Table table={@table} label="Hearings"/>
   </section>
 }
