@@ -1,5 +1,5 @@
 import test_tabs { BrowserTab, css, open_tab, wait }
-import ./helpers { launched, open_game, open_save, weeks_pass }
+import ./helpers { ask_to_end_week, launched, open_game, open_save, weeks_pass }
 
 with test_tabs
 
@@ -164,6 +164,76 @@ test "a move is made in the game that it was decided in, and in no other" {
   tab.click(decision.buttons[last])
   expect saved_in(tab).game
     == if newest == seen { Game { ..seen, moves: moves + [decision.move] } } else { newest }
+}
+
+const has_changed = "The game has changed in another tab, so nothing was done."
+
+// These reach week 3, with a fault seen in C2 and no visit yet that week.
+const before_a_hearing: List<Move> = [:visit(:c2), :end_week, :end_week]
+
+test "testimony is given in the game that it was chosen in, and in no other" {
+  seen = Game { seed: 7, booked_week: 10, moves: before_a_hearing }
+  newest = each(
+    seen,
+    Game { ..seen, seed: 8 },
+    Game { ..seen, moves: before_a_hearing + [:visit(:c1)] },
+    Game { ..seen, moves: before_a_hearing + [:testify([])] },
+    Game { ..seen, moves: before_a_hearing + [:testify([:c2]), :end_week, :end_week] },
+  )
+  tab = open_game(before_a_hearing)
+  ask_to_end_week(tab)
+  tab.click("Pass as ready")
+  save_unheard(tab, Saved { game: newest })
+  tab.click("Testify")
+  expect saved_in(tab).game
+    == if newest == seen {
+      Game { ..seen, moves: before_a_hearing + [:testify([:c2])] }
+    } else {
+      newest
+    }
+
+  expect tab.count(css(".toast")) == if newest == seen { 0 } else { 1 }
+}
+
+test "two tabs that open one hearing share it, and only one can testify" {
+  first = open_game(before_a_hearing)
+  second = open_tab("/")
+  ask_to_end_week(first)
+  first.click("Pass as ready")
+  for button in [css("#line-c1"), "Visit the workshop", "Close", "End the week"] {
+    second.click(button)
+  }
+
+  expect first.texts(css(".item .label, .money")) == ["C1", "C2", "No grant, and a cut of $3M."]
+  second.click("Testify")
+  expect first.count(css("dialog")) == 0
+    and first.texts(css("h1, .ruling b")) == ["Week 4", "$6M cut"]
+  first.store(
+    :local,
+    "all-mirrors",
+    json.encode(seventh(before_a_hearing + [:testify([]), :end_week, :end_week])),
+  )
+  expect first.texts(css("h1")) == ["Week 6"] and first.count(css("dialog")) == 0
+}
+
+test "a yes to missing the visit opens no hearing in a game that has changed since" {
+  tab = open_game(before_a_hearing)
+  tab.click("End the week")
+  newer = each(seventh(before_a_hearing + [:visit(:c1)]), Saved {
+    game: Game { seed: 8, booked_week: 10, moves: before_a_hearing },
+  })
+
+  tab.store(:local, "all-mirrors", json.encode(newer), is_heard: each(true, false))
+  tab.click("End it anyway")
+  expect tab.is_visible(has_changed) and tab.count(css("dialog")) == 0 and saved_in(tab) == newer
+}
+
+test "a tab that missed the way to a hearing's week doesn't skip the hearing" {
+  tab = open_game([:end_week, :visit(:a1)])
+  newer = seventh([:end_week, :visit(:a1), :end_week])
+  save_unheard(tab, newer)
+  tab.click("End the week")
+  expect tab.is_visible(has_changed) and saved_in(tab) == newer
 }
 
 // This is what Back does, if another telescope has been played to its launch since.

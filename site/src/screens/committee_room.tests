@@ -1,5 +1,7 @@
 import test_tabs { BrowserTab, css }
-import ../helpers { end_week, open_game, reserve, three_hearings, three_visits, ask_to_end_week }
+import ../helpers {
+  end_week, nine_visits, open_game, reserve, three_hearings, three_visits, ask_to_end_week,
+}
 import ../rules/game { Move }
 
 with test_tabs
@@ -154,4 +156,29 @@ test "the chair answers the testimony, and her answer stays on the desk for a we
     and tab.count(css(".minutes .portrait")) == 1
   end_week(tab)
   expect tab.count(css(".minutes")) == 0
+}
+
+test "a double click opens a hearing and leaves it open, and gives one testimony" {
+  set_time_limit(240s)
+  tab = open_game(three_visits)
+  tab.resize(each(1280, 360), 720)
+  tab.double_click("End the week")
+  expect tab.texts(css("h1, dialog h2")) == ["Week 3", "The committee's hearing"]
+  tab.double_click("Testify")
+  expect tab.texts(css("h1, dialog h2")) == ["Week 4"] and reserve(tab) == "$128M"
+}
+
+test "a long hearing, the chair's answer and the inquiry's list all fit a phone" {
+  set_time_limit(240s)
+  tab = open_game(nine_visits(), booked_week: 8)
+  tab.resize(360, 640)
+  ask_to_end_week(tab)
+  for mirror in ["c3", "a4", "c6"] { tab.click(css("#pass-{mirror}")) }
+  expect not tab.overflows_horizontally(css("dialog"))
+    and not tab.overflows_horizontally(css(".statement"))
+  tab.click("Testify")
+  expect tab.count(css(".minutes")) == 1 and not tab.overflows_horizontally(css("html"))
+  for _ in 10..16 { end_week(tab) }
+  for button in [css("button", text: "Launch"), "Go", "Skip to first light"] { tab.click(button) }
+  expect tab.count(css(".transcript")) == 1 and not tab.overflows_horizontally(css("html"))
 }

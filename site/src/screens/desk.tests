@@ -1,7 +1,7 @@
 // These play the same moves on two telescopes that have the same managers and different faults.
 // A search found pairs of seeds whose memos stay the same, so any difference on the page is a leak.
 import test_tabs { BrowserTab, css }
-import ../helpers { open_game }
+import ../helpers { ask_to_end_week, open_game }
 import ../rules/game { Move }
 
 with test_tabs
@@ -93,6 +93,25 @@ test "Help and every question read the same in both, in every week" {
   for title in ["How to direct", "Resign as director?", "Delay the launch by a week?", last] {
     expect said[0].any(screen => screen.contains(title))
   }
+}
+
+// Only the second has a hint about B4 in week 3's memo.
+test "a hearing reads the same in both, whichever choice is made, and so does the chair's answer" {
+  set_time_limit(240s)
+  choice = each("Disclose", "Pass as ready")
+  var lines = List<List<Text>>(), shown = List<List<Text>>()
+  for seed in twins {
+    tab = open_game([:visit(:b3), :end_week, :end_week], booked_week: 8, seed: seed)
+    lines.push(tab.texts(css("#line-b4 .sentence")))
+    ask_to_end_week(tab)
+    expect tab.texts(css(".item .label")) == ["B3"]
+    tab.click(choice)
+    hearing = tab.texts(css("dialog")) + markup(tab, ".hearing .contents")
+    tab.click("Testify")
+    shown.push(hearing + tab.texts(css(".minutes, .figures")))
+  }
+
+  expect lines[0] != lines[1] and shown[0] == shown[1]
 }
 
 // Each mirror is faulty from the start in one of the first twelve telescopes, and never in another.
