@@ -6,6 +6,7 @@ import ./mind { Reaction }
 import ./project { Project, words_a_week }
 
 // A trusting director never leaves the office. The others all visit and repair in the same way.
+// They all disclose what they know at a hearing.
 type Style = trusting | silent | flattering | blaming | listening
 
 fn visit_the_likeliest(edit project: Project) {
@@ -53,7 +54,7 @@ fn play(style: Style, seed: u32, launch_week: LaunchWeek) -> Debrief {
     have_words(edit project, style)
     if project.week == launch_week { break }
     repair_what_is_known(edit project)
-    project.end_week()
+    if project.hearing_is_due() { project.testify([]) } else { project.end_week() }
   }
 
   project.launch()

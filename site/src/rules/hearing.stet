@@ -7,9 +7,7 @@ import ./news { Fear }
 pub const grant_for_good_news = 4
 pub const cut_for_a_disclosure = 3
 
-pub fn has_hearing(week: Int, launch_week: Int) -> Bool {
-  week is 3 | 6 | 9 and week < launch_week
-}
+pub fn has_hearing(week: Int, launch_week: Int) -> Bool { week is 3 | 6 | 9 and week < launch_week }
 
 // Each listed mirror is in one of the three lists. The `grant` and the `cut` are what really moved.
 pub data Hearing {
@@ -38,7 +36,9 @@ pub fn Hearing.answer_on(self, mirror: Mirror) -> Answer? {
 
 // What this manager remembers of it.
 pub fn Hearing.seen_by(self, manager: Manager) -> List<Memory> {
-  @passed.filter(mirror => manager.answers_for(mirror)).map(mirror => Memory.saw_pass(mirror, @week))
+  @passed
+    .filter(mirror => manager.answers_for(mirror))
+    .map(mirror => Memory.saw_pass(mirror, @week))
 }
 
 pub fn Hearing.fear_after(self, manager: Manager, mind: Mind) -> Fear {

@@ -158,6 +158,14 @@ test "the chair answers the testimony, and her answer stays on the desk for a we
   expect tab.count(css(".minutes")) == 0
 }
 
+// Week 9's memo stamps C2 Minor, and its repair then takes two weeks.
+test "a line gives both a visit and a memo, and says when a repair will be too late" {
+  tab = open_hearing(three_hearings([])[..8] + [:visit(:c2), :order_repair(:c2)])
+  expect tab.texts(css(".evidence")) == [
+    "You saw its fault in week 9. Week 9's memo stamped it Minor. Its repair is due back in week 11, after the launch.",
+  ]
+}
+
 test "a double click opens a hearing and leaves it open, and gives one testimony" {
   set_time_limit(240s)
   tab = open_game(three_visits)

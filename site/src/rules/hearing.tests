@@ -1,0 +1,93 @@
+// Plays random games beside a director's notebook, which follows the ticket's words. It's kept from
+// what the desk showed each week, and never asks the rules about a hearing.
+import ./budget { LaunchWeek }
+import ./mind { Reaction }
+import ./project { Project }
+
+data Turn {
+  visited: Mirror,
+  repaired: Mirror,
+  delays: Bool,
+  reaction: Reaction,
+  passes: [Bool; 18],
+  passes_all: Bool,
+}
+
+type Notebook {
+  known: Set<Mirror> = Set(),
+  due_back: Map<Mirror, Int> = Map(),
+  passed: Set<Mirror> = Set(),
+  disclosed: Set<Mirror> = Set(),
+}
+
+fn play_until_friday(edit project: Project, edit notebook: Notebook, turn: Turn) {
+  for mirror in Mirror.all {
+    if project.memo(mirror).severity() >= 20 { notebook.known.add(mirror) }
+  }
+
+  project.visit(turn.visited)
+  if project.this_weeks_visit()?.found is some(:faulty(_)) { notebook.known.add(turn.visited) }
+  project.react(:conrad, turn.reaction)
+  project.order_repair(turn.repaired) catch _ {}
+  for order in project.orders { notebook.due_back[order.mirror] = order.back_in_week }
+  if turn.delays {
+    project.delay_launch() catch _ {}
+  }
+}
+
+fn expect_hearing(edit project: Project, edit notebook: Notebook, turn: Turn) {
+  week = project.week
+  listed = Mirror.all.filter(
+    it => notebook.known.has(it) and not (notebook.due_back.get(it) is some(back) and back <= week)
+  )
+  expect project.docket() == listed
+
+  var passed = List<Mirror>(), reserve = project.reserve
+  var fears = Manager.all.map(it => Int(project.mind(it).fear))
+  for mirror in listed.filter(it => not notebook.disclosed.has(it)) {
+    if turn.passes_all or turn.passes[Int(mirror)] {
+      passed.push(mirror)
+      notebook.passed.add(mirror)
+      for it in [mirror.supervisor, mirror.head, :conrad] {
+        fears[Int(it)] = min(fears[Int(it)] + 2, 10)
+      }
+    } else {
+      notebook.disclosed.add(mirror)
+      reserve = max(reserve - 3, 0)
+    }
+  }
+
+  if passed == listed { reserve += 4 }
+  project.testify(passed)
+  expect (project.week, project.reserve) == (week + 1, reserve)
+  expect Manager.all.map(it => Int(project.inbox().fear(it))) == fears
+}
+
+test "any game's hearings and cover-ups are as the director's own notebook has them" (
+  seed: u32,
+  booked_week: LaunchWeek,
+  turns: [Turn; 16],
+) {
+  var project = Project(seed, booked_week), notebook = Notebook {}
+  for turn in turns {
+    play_until_friday(edit project, edit notebook, turn)
+    is_launch_week = project.week == project.launch_week
+    expect project.hearing_is_due() == ([3, 6, 9].has(project.week) and not is_launch_week)
+    if is_launch_week { break }
+    if project.hearing_is_due() {
+      expect_hearing(edit project, edit notebook, turn)
+    } else {
+      project.end_week()
+    }
+  }
+
+  project.launch()
+  debrief = project.debrief() else panic("it didn't launch")
+  cover_ups = Mirror.all.filter(
+    it => notebook.passed.has(it)
+      and not notebook.disclosed.has(it)
+      and not (notebook.due_back.get(it) is some(back) and back <= project.week)
+  )
+  expect debrief.cover_ups() == cover_ups
+  expect debrief.months() == max(60 + project.reserve / 2 - 12 * cover_ups.size, 0)
+}
