@@ -57,13 +57,25 @@ pub fn three_hearings(passed_last: List<Mirror>) -> List<Move> {
 
 // In week 3, B1 is back from repair, C1 has been seen, and C2 is being repaired.
 pub const three_visits: List<Move> = [
-  :visit(:b1), :order_repair(:b1), :end_week, :visit(:c1), :end_week, :visit(:c2), :order_repair(:c2),
+  :visit(:b1), :order_repair(:b1), :end_week, :visit(:c1), :end_week, :visit(:c2),
+  :order_repair(:c2),
 ]
 
 // Those visits and all three hearings, at each of which these mirrors are passed.
-pub fn visits_and_hearings(first: List<Mirror>, second: List<Mirror>, third: List<Mirror>) -> List<Move> {
-  three_visits
-    + [:testify(first), :end_week, :end_week, :testify(second), :end_week, :end_week, :testify(third)]
+pub fn visits_and_hearings(
+  first: List<Mirror>,
+  second: List<Mirror>,
+  third: List<Mirror>,
+) -> List<Move> {
+  three_visits + [
+    :testify(first),
+    :end_week,
+    :end_week,
+    :testify(second),
+    :end_week,
+    :end_week,
+    :testify(third),
+  ]
 }
 
 // With week 8 booked, these put the launch off to week 16, and find a fault in each of nine weeks.

@@ -1,4 +1,4 @@
-// The faces of the managers and the committee's chair. The more afraid they are, the harder they smile.
+// A face, of a manager or the committee's chair. The more afraid they are, the harder they smile.
 import ../rules/chart { Manager }
 import ../rules/news { Fear, most_fear }
 

@@ -23,11 +23,15 @@ pub fn Debrief.cover_ups(self) -> List<Mirror> {
   // Nobody is charged twice for a mirror, however often they passed it.
   claim every mirror: Mirror { result.count(it => it == mirror) <= 1 }
 
-  Mirror.all.filter(
-    mirror => @flaws.any(flaw => flaw.mirror == mirror)
-      and was_passed(mirror, @hearings)
-      and not was_disclosed(mirror, @hearings)
-  )
+  prove every mirror: Mirror { @is_charged_for(mirror) == @is_covered_up(mirror) }
+  proof filter_same(Mirror.all, it => @is_charged_for(it), it => @is_covered_up(it))
+  Mirror.all.filter(mirror => @is_charged_for(mirror))
+}
+
+fn Debrief.is_charged_for(self, mirror: Mirror) -> Bool {
+  @flaws.any(flaw => flaw.mirror == mirror)
+    and was_passed(mirror, @hearings)
+    and not was_disclosed(mirror, @hearings)
 }
 
 spec fn Debrief.is_covered_up(self, mirror: Mirror) -> Bool {

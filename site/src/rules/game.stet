@@ -5,8 +5,8 @@ import ./budget { LaunchWeek, timing_of }
 import ./chart { Manager, Mirror }
 import ./mind { Reaction }
 import ./project {
-  Project, Refusal, differ_only_in_hidden_faults, look_alike, managers_give_nothing_away,
-  mirrors_give_nothing_away,
+  Project, Refusal, differ_only_in_hidden_faults, have_had_the_same_memos,
+  hearings_give_nothing_away, look_alike, managers_give_nothing_away, mirrors_give_nothing_away,
 }
 
 pub type Move =
@@ -96,7 +96,7 @@ pub fn Game.play(edit self, move: Move, seen: Game) {
   claim if succeeds { self == Game { ..old self, moves: old @moves + [move] } }
 
   // Replaying the save gives just the project that making the move did.
-  claim if succeeds { identical(@replay(), after(move, before)) }
+  claim if succeeds and @replay() returns replayed { identical(replayed, after(move, before)) }
 
   var project = @replay()
   is_hearing_due = project.hearing_is_due()
@@ -130,13 +130,17 @@ fn refusal_of(move: Move, project: Project) -> Refusal? {
 // No move is refused for a different reason, or with a different bill, because of a hidden fault.
 pub proof fn refusals_give_nothing_away(one: Project, other: Project, move: Move) {
   require differ_only_in_hidden_faults(one, other)
+  require if move is :testify(_) { have_had_the_same_memos(one, other) }
   claim refusal_of(move, one) == refusal_of(move, other)
+
+  if move is :testify(passed) { hearings_give_nothing_away(one, other, passed) }
 }
 
 // Until the launch, only what a visit finds or a new memo says can tell the two apart. So a hidden
-// fault doesn't show in a bill, in what's docked, or in a manager's fear.
+// fault doesn't show in a bill, in what's docked, granted or cut, or in a manager's fear.
 pub proof fn moves_give_nothing_away(one: Project, other: Project, move: Move) {
   require differ_only_in_hidden_faults(one, other)
+  require if move is :testify(_) { have_had_the_same_memos(one, other) }
   require after(move, one) returns _ and after(move, other) returns _
 
   spec this = after(move, one)
@@ -145,15 +149,17 @@ pub proof fn moves_give_nothing_away(one: Project, other: Project, move: Move) {
     look_alike(this, that)
   }
 
-  claim if move is :end_week and every mirror: Mirror { this.memo(mirror) == that.memo(mirror) } {
+  claim if move is :end_week | :testify(_)
+      and every mirror: Mirror { this.memo(mirror) == that.memo(mirror) } {
     look_alike(this, that)
   }
 
-  claim if move is not :visit(_) | :end_week { look_alike(this, that) }
+  claim if move is not :visit(_) | :end_week | :testify(_) { look_alike(this, that) }
 
   match move {
     :order_repair(mirror) => mirrors_give_nothing_away(one, other, mirror)
     :react(manager, _) => managers_give_nothing_away(one, other, manager)
+    :testify(passed) => hearings_give_nothing_away(one, other, passed)
     else => {}
   }
 }

@@ -75,9 +75,14 @@ pub fn Mind.remember(edit self, memory: Memory) {
 pub fn Mind.after_seeing(self, passes: [Memory]) -> Mind {
   proved require every memory in passes { memory is :saw_pass(_, _) }
   claim result.memories == @memories + passes
+  claim result.memories.filter(it => it is :treated(_)) == @memories.filter(it => it is :treated(_))
+  claim result.memories.filter(it => it is :saw_pass(_, _))
+    == @memories.filter(it => it is :saw_pass(_, _)) + passes
   claim result.fear == min(@fear + 2 * passes.size, 10)
   claim if passes.is_empty() { identical(result, self) }
 
+  proof filter_none(passes, it => it is :treated(_))
+  proof filter_all(passes, it => it is :saw_pass(_, _))
   var mind = self
   for memory in passes { mind.remember(memory) }
   mind

@@ -8,7 +8,7 @@ import ./debrief { Debrief }
 import ./fault {
   Fault, Faults, Week, bill_for, condition_of, draw_faults, last_week, weeks_to_repair,
 }
-import ./hearing { Hearing, cut_for_a_disclosure, grant_for_good_news, has_hearing, was_disclosed }
+import ./hearing { Hearing, has_hearing, was_passed }
 import ./mind { Memory, Mind, Occasion, Reaction, Treatment, moves_fear }
 import ./news { Condition, Fear }
 import ./picture { Flaw, flaws_at_launch }
@@ -734,6 +734,10 @@ pub fn Project.debrief(self) -> Debrief? {
   if not @has_launched { return none }
   prove every mirror, fault in @faults {
     @archive[fault.began - 1].trail(mirror).note is :faulty(_)
+  }
+
+  prove every mirror: Mirror {
+    not was_passed(mirror, @hearings) or @has_seen_fault(mirror) or @was_ever_stamped(mirror)
   }
 
   flaws = flaws_at_launch(@faults, @launch_week)

@@ -12,6 +12,7 @@ pub spec fn look_alike(one: Project, other: Project) -> Bool {
     and identical(one.orders, other.orders)
     and identical(one.visits, other.visits)
     and identical(one.words, other.words)
+    and identical(one.hearings, other.hearings)
     and identical(one.minds, other.minds)
     and identical(one.archive[one.week - 1].minds, other.archive[other.week - 1].minds)
     and every mirror: Mirror { one.memo(mirror) == other.memo(mirror) }
@@ -21,6 +22,15 @@ pub spec fn look_alike(one: Project, other: Project) -> Bool {
 pub spec fn differ_only_in_hidden_faults(one: Project, other: Project) -> Bool {
   look_alike(one, other) and every mirror: Mirror {
     if one.memo(mirror).admits_trouble() { one.faults.get(mirror) == other.faults.get(mirror) }
+  }
+}
+
+// Every memo so far has said the same of every mirror.
+pub spec fn have_had_the_same_memos(one: Project, other: Project) -> Bool {
+  one.week == other.week and every i in 0..one.week {
+    every mirror: Mirror {
+      one.archive[i].trail(mirror).memo == other.archive[i].trail(mirror).memo
+    }
   }
 }
 
@@ -59,28 +69,48 @@ pub proof fn lists_give_nothing_away(one: Project, other: Project) {
   )
 }
 
-// The question before the launch also recalls earlier memos, so here those are the same too.
-pub proof fn recollections_give_nothing_away(one: Project, other: Project) {
-  require look_alike(one, other)
-  require every i in 0..one.week {
-    every mirror: Mirror {
-      one.archive[i].trail(mirror).memo == other.archive[i].trail(mirror).memo
-    }
+// Each line of a hearing says how the director knows of its fault.
+pub proof fn evidence_gives_nothing_away(one: Project, other: Project, mirror: Mirror) {
+  require look_alike(one, other) and have_had_the_same_memos(one, other)
+  claim one.was_ever_admitted(mirror) == other.was_ever_admitted(mirror)
+  claim one.last_sighting(mirror) == other.last_sighting(mirror)
+  claim one.last_admission(mirror) == other.last_admission(mirror)
+
+  if one.archive.find_last_where(it => it.trail(mirror).memo.admits_trouble()) is some(i) {
+    prove other.archive[i].trail(mirror).memo.admits_trouble()
   }
 
+  if other.archive.find_last_where(it => it.trail(mirror).memo.admits_trouble()) is some(i) {
+    prove one.archive[i].trail(mirror).memo.admits_trouble()
+  }
+}
+
+// A hearing lists the same mirrors in both, and the same choices would have the same outcome.
+pub proof fn hearings_give_nothing_away(one: Project, other: Project, passed: [Mirror]) {
+  require look_alike(one, other) and have_had_the_same_memos(one, other)
+  claim one.hearing_is_due() == other.hearing_is_due()
+  claim one.docket() == other.docket()
+  claim identical(one.hearing_if(passed), other.hearing_if(passed))
+
+  prove every mirror: Mirror {
+    one.was_ever_admitted(mirror) == other.was_ever_admitted(mirror)
+  } by {
+    evidence_gives_nothing_away(one, other, mirror)
+  }
+
+  filter_same(Mirror.all, it => one.is_on_docket(it), it => other.is_on_docket(it))
+}
+
+// The question before the launch also recalls earlier memos, so here those are the same too.
+pub proof fn recollections_give_nothing_away(one: Project, other: Project) {
+  require look_alike(one, other) and have_had_the_same_memos(one, other)
   claim one.retracted_faults() == other.retracted_faults()
 
   lists_give_nothing_away(one, other)
   prove every mirror: Mirror {
     one.was_ever_admitted(mirror) == other.was_ever_admitted(mirror)
   } by {
-    if one.archive.find_where(it => it.trail(mirror).memo.admits_trouble()) is some(i) {
-      prove other.archive[i].trail(mirror).memo.admits_trouble()
-    }
-
-    if other.archive.find_where(it => it.trail(mirror).memo.admits_trouble()) is some(i) {
-      prove one.archive[i].trail(mirror).memo.admits_trouble()
-    }
+    evidence_gives_nothing_away(one, other, mirror)
   }
 
   filter_same(

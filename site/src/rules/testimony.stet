@@ -16,9 +16,9 @@ pub fn Project.docket(self) -> List<Mirror> {
     condition_of(mirror, @faults, @week) is :faulty(_) | :in_repair(_)
   }
 
-  Mirror.all.filter(
-    mirror => (@has_seen_fault(mirror) or @was_ever_admitted(mirror)) and not @is_back(mirror)
-  )
+  prove every mirror: Mirror { @is_on_docket(mirror) == @belongs_on_docket(mirror) }
+  proof filter_same(Mirror.all, it => @is_on_docket(it), it => @belongs_on_docket(it))
+  Mirror.all.filter(mirror => @is_on_docket(mirror))
 }
 
 spec fn Project.belongs_on_docket(self, mirror: Mirror) -> Bool {
@@ -26,8 +26,14 @@ spec fn Project.belongs_on_docket(self, mirror: Mirror) -> Bool {
     and not (@faults.get(mirror) is some(fault) and fault.is_repaired_by(@week))
 }
 
-fn Project.is_back(self, mirror: Mirror) -> Bool {
-  @order_for(mirror) is some(order) and order.back_in_week <= @week
+fn Project.is_on_docket(self, mirror: Mirror) -> Bool {
+  claim result == @belongs_on_docket(mirror)
+  claim if result {
+    condition_of(mirror, @faults, @week) is :faulty(_) | :in_repair(_)
+  }
+
+  is_back = @order_for(mirror) is some(order) and order.back_in_week <= @week
+  (@has_seen_fault(mirror) or @was_ever_admitted(mirror)) and not is_back
 }
 
 // The last week in which a visit found this mirror faulty.
@@ -39,6 +45,10 @@ pub fn Project.last_sighting(self, mirror: Mirror) -> Week? {
 
   var last: Week? = none
   for week, visit in @visits {
+    invariant (last is not none) == any earlier, made in @visits {
+      not _rest.has(earlier) and made.mirror == mirror and made.found is :faulty(_)
+    }
+
     if visit.mirror == mirror and visit.found is :faulty(_) { last = week }
   }
 
@@ -58,34 +68,16 @@ pub fn Project.last_admission(self, mirror: Mirror) -> (Week, Condition)? {
 
 // What would go on record, if the director passed these mirrors and disclosed the rest.
 pub fn Project.hearing_if(self, passed: [Mirror]) -> Hearing {
-  claim result.week == @week
+  claim identical(result, Hearing(@week, @docket(), passed, @hearings, @reserve))
 
-  // A listed mirror that was ever disclosed stays so. Any other goes by the director's choice.
+  // Every mirror that the director knows of gets an answer, and no other does.
   claim every mirror: Mirror {
-    spec is_listed = @belongs_on_docket(mirror)
-    spec is_out = any earlier in @hearings { earlier.disclosed.has(mirror) }
-    result.already_disclosed.has(mirror) == (is_listed and is_out)
-      and result.passed.has(mirror) == (is_listed and not is_out and passed.has(mirror))
-      and result.disclosed.has(mirror) == (is_listed and not is_out and not passed.has(mirror))
+    (result.answer_on(mirror) is not none) == @belongs_on_docket(mirror)
   }
-
-  // The grant is for passing all that's listed. Each new disclosure costs $3M, while it lasts.
-  claim result.grant == if @docket().all(mirror => result.passed.has(mirror)) { 4 } else { 0 }
-  claim result.cut == min(3 * Mirror.all.count(mirror => result.disclosed.has(mirror)), @reserve)
 
   docket = @docket()
-  already_disclosed = docket.filter(mirror => was_disclosed(mirror, @hearings))
-  open = docket.filter(mirror => not was_disclosed(mirror, @hearings))
-  disclosed = open.filter(mirror => not passed.has(mirror))
-  is_all_ready = disclosed.is_empty() and already_disclosed.is_empty()
-  Hearing {
-    week: @week,
-    passed: open.filter(mirror => passed.has(mirror)),
-    disclosed,
-    already_disclosed,
-    grant: if is_all_ready { grant_for_good_news } else { 0 },
-    cut: min(cut_for_a_disclosure * disclosed.size, @reserve),
-  }
+  prove every mirror: Mirror { docket.has(mirror) == @belongs_on_docket(mirror) }
+  Hearing(@week, docket, passed, @hearings, @reserve)
 }
 
 // Holds this week's hearing, and ends the week.
@@ -121,8 +113,16 @@ pub fn Project.testify(edit self, passed: [Mirror]) {
   if not @hearing_is_due() { fail Refusal.no_hearing }
   hearing = @hearing_if(passed)
   if not passed.all(mirror => hearing.passed.has(mirror)) { fail Refusal.not_open_to_pass }
-  @minds = Manager.all.map(manager => @mind(manager).after_seeing(hearing.seen_by(manager)))
+  @minds = minds_after(hearing, @minds)
   @reserve += hearing.grant - hearing.cut
   @hearings.push(hearing)
   @end_week()
+}
+
+fn minds_after(hearing: Hearing, minds: Minds) -> Minds {
+  claim every manager: Manager {
+    identical(result[Int(manager)], minds[Int(manager)].after_seeing(hearing.seen_by(manager)))
+  }
+
+  Manager.all.map(manager => minds[Int(manager)].after_seeing(hearing.seen_by(manager)))
 }

@@ -36,7 +36,10 @@ pub view Duties() {
     <li><b>"Visit one workshop a week."</b> " What you see there is always true."</li>
     <li><b>"Praise, forgive or blame."</b> " Managers remember, and hide more or less."</li>
     <li><b>"Repair what you find."</b> " A fault costs more each week, and then it's in space."</li>
-    <li><b>"Testify in weeks 3, 6 and 9."</b> " At a hearing, the committee pays for good news and cuts for bad. A cover-up costs you after the launch."</li>
+    <li>
+      <b>"Testify in weeks 3, 6 and 9."</b>
+      " At a hearing, the committee pays for good news and cuts for bad. A cover-up costs you after the launch."
+    </li>
   </ol>
 }
 

@@ -44,8 +44,14 @@ pub fn terms_of(hearing: Hearing) -> Text {
 // The chair knows only what she was told, so a true all-clear gets the same thanks as a false one.
 pub fn chairs_answer(hearing: Hearing) -> Str {
   if hearing.reports_all_ready() { return thanks_for_good_news(hearing.week) }
-  if hearing.disclosed.is_empty() { return "Yes, you told us. We had rather hoped you'd have stopped." }
-  if hearing.cut == 0 { return "We'd cut your budget, Director, but somebody has got there first." }
+  if hearing.disclosed.is_empty() {
+    return "Yes, you told us. We had rather hoped you'd have stopped."
+  }
+
+  if hearing.cut == 0 {
+    return "We'd cut your budget, Director, but somebody has got there first."
+  }
+
   regrets_for_bad_news(hearing.week)
 }
 
