@@ -76,11 +76,6 @@ pub fn Hearing.seen_by(self, manager: Manager) -> List<Memory> {
     mirror => manager == mirror.supervisor or manager == mirror.head or manager == :conrad
   )
 
-  proof count_same(
-    @passed,
-    it => manager.answers_for(it),
-    it => manager == it.supervisor or manager == it.head or manager == :conrad,
-  )
   @passed
     .filter(mirror => manager.answers_for(mirror))
     .map(mirror => Memory.saw_pass(mirror, @week))

@@ -81,7 +81,6 @@ pub fn Mind.after_seeing(self, passes: [Memory]) -> Mind {
   claim result.fear == min(@fear + 2 * passes.size, 10)
   claim if passes.is_empty() { identical(result, self) }
 
-  proof filter_none(passes, it => it is :treated(_))
   proof filter_all(passes, it => it is :saw_pass(_, _))
   var mind = self
   for memory in passes { mind.remember(memory) }

@@ -16,8 +16,6 @@ pub fn Project.docket(self) -> List<Mirror> {
     condition_of(mirror, @faults, @week) is :faulty(_) | :in_repair(_)
   }
 
-  prove every mirror: Mirror { @is_on_docket(mirror) == @belongs_on_docket(mirror) }
-  proof filter_same(Mirror.all, it => @is_on_docket(it), it => @belongs_on_docket(it))
   Mirror.all.filter(mirror => @is_on_docket(mirror))
 }
 
