@@ -53,7 +53,7 @@ tried in Chromium.
 - **A word is recorded as it happened,** with that manager's fear before and after it. Before the
   week of the launch, blame docks $3M from one who was caught or sent bad news. No other word docks
   anything, so none changes the reserve in the launch week. A week has two words at most, with
-  different managers, and each remembers just the words that they were given.
+  different managers, and each remembers every word that they were given, and no other.
 - **A visit shows the true state of that mirror,** and there's one a week. Every earlier visit stays
   as it was, and the one that's given as a mirror's last is its latest.
 - **Only a manager who hid a fault is caught.** When this week's visit finds a fault, each of that
@@ -68,13 +68,24 @@ tried in Chromium.
   on this week's memos, this week's visit and the visited mirror's papers.
 - **Nor does anything else that the rules tell the desk.** Take two projects with the same managers,
   decisions, visits and memos. Whatever their faults, the map, the margins, the agenda, the
-  estimates, the managers' files and the question before the launch get the same answers. If the
-  faults that the memos admit are the same too, so is every refusal, and only a visit, a new memo or
-  the debrief can tell the two apart.
+  estimates, the managers' files, a hearing and the question before the launch get the same answers.
+  If the faults that the memos admit are the same too, so is every refusal, and only a visit, a new
+  memo or the debrief can tell the two apart.
+- **A hearing lists just the faults that you know of:** each mirror that was seen faulty or stamped
+  Minor or worse and isn't back from repair, once and in order. The visit or memo that's given for a
+  line really found or admitted that fault. A hearing is due just in weeks 3, 6 and 9 before the
+  launch week, and no new move can end such a week without it.
+- **Testimony does what the rules said that it would.** The grant, the cut and each fear are those
+  that were worked out beforehand, by the rules under Hearings. A disclosed mirror can't be passed
+  or cut for again. Apart from words, a manager remembers just the passes of their own mirrors, and
+  the next memos are written with those in mind.
+- **You're charged only for cover-ups, and once for each.** They're just the flaws whose mirror you
+  passed and never disclosed. Each had been seen or stamped by the week that you passed it, and
+  none was promised back by the launch. Each takes 12 months, down to 0.
 - **A fault costs more each week** until its repair is ordered, and the bill is for the fault as it
   really is. Each repair has one receipt, whose estimate is never more than its bill. The reserve is
-  never overdrawn, and always equals the budget, less the schedule and the receipts, plus what was
-  docked.
+  never overdrawn, and always equals the budget, less the schedule, the receipts and the committee's
+  cuts, plus what was docked and granted.
 - **Every flaw in the picture's list matches one recorded, unrepaired fault,** in its mirror, kind
   and severity, and every such fault is listed exactly once. A mirror whose receipt promised it back
   by the launch has no flaw. Every fault has a worried note in the archive, and the week that's
@@ -84,8 +95,9 @@ tried in Chromium.
   was seen, was paid for or is in this week's memo are in one list, and the rest are in another.
   Given the week that a mirror is due back, a delay is advised just when it's needed and enough can
   be bought.
-- **The score follows from those flaws and the project's own reserve.** The debrief has the real
-  launch week too. A worse picture or a smaller reserve never scores more.
+- **The score follows from those flaws and the project's own reserve and hearings.** The debrief has
+  the real launch week too. A worse picture, a smaller reserve or another cover-up never scores
+  more.
 - **The record isn't rewritten.** A fault changes only when its repair is ordered. Each week's
   papers are written from the real faults of that Monday, and never change. Only a delay moves the
   launch, and no move changes anything after it.
@@ -104,7 +116,8 @@ tried in Chromium.
   project. package.stet lets the page ask only those, so a new one doesn't compile until it's listed
   there. Nothing checks that it was given a proof first, and the list doesn't cover public fields.
 - They take the sizes of things from the code: the budget, the prices of weeks and repairs, how long
-  a repair takes, how much is softened and how far a word moves fear.
+  a repair takes, how much is softened and how far a word moves fear. The committee's sums, the fear
+  of a pass and the months for a cover-up are spelled out in the claims.
 - The proofs about a game stop short of its JSON, the browser's storage and other tabs.
 - Apart from replaying a game and ordering a repair, they don't rule out a panic. The other indexes
   and sums are checked as the page runs, where the compiler couldn't show them safe.
@@ -121,7 +134,13 @@ tried in Chromium.
   separately.
 - That the views give no hidden fault away. Two pairs of telescopes with different faults have to
   show the same words on the desk, in every file, in every question and in Help. The desk, Help and
-  one mirror's file have to have the same classes and styles too.
+  one mirror's file have to have the same classes and styles too. So does one pair's hearing,
+  whichever choice is made.
+- That the page shows a hearing as the rules give it: its lines, its money, its fears, the chair's
+  answer, the timeline, the inquiry's list, the extra fold and the headline. Those are read back from
+  one telescope. That a line names the latest visit and memo is only tested too. Random games'
+  hearings are also compared with a notebook that's kept apart from the rules.
+- That closing a hearing changes nothing, and that an old save keeps its numbers.
 - The wording, and the sizes that the proofs take from the code. What's said of every manager in
   every week is compared with the archive's stamps, over randomly drawn games.
 - That every button and question hands the rules the game that the player saw, and that no screen
@@ -133,7 +152,8 @@ tried in Chromium.
 - Dealing out the faults, saving and reloading, damaged saves, full storage, the best score, double
   clicks, and fitting a phone.
 - That the game teaches its lesson. Over 20 telescopes, a director who listens scores more on
-  average than one who blames, flatters, says nothing or never visits.
+  average than one who blames, flatters, says nothing or never visits. All of them disclose what
+  they know.
 
 The animations and the colors have only been looked at, in still pictures.
 
@@ -167,6 +187,16 @@ The animations and the colors have only been looked at, in still pictures.
 - Blame is tempting because it returns $3M, if the manager has a fault to answer for. It docks
   nothing in the week of the launch, going by the date as it stands when the word is had, and a later
   delay doesn't dock it afterward. Fear moves as in any other week.
+- A hearing's line gives the latest visit that found the fault and the latest memo that admitted it,
+  and says if its repair is due back after the launch. Its choices start afresh each time that it's
+  opened. An open hearing follows another tab's moves, and closes if that tab ends the week.
+- The chair's answer lies on the desk for the week after a hearing, so "Testify" is the last press.
+  She knows only what she's told, and thanks you alike for a true all-clear and a false one.
+- A mirror that was already disclosed is stamped Disclosed at each later hearing that lists it, and
+  the inquiry names it apart from the new ones. Testimony has no severity.
+- Testifying is a move of its own, which ends the week. A saved week that was ended the plain way
+  had no hearing, which is how an old save keeps its numbers. A saved testimony that passes a mirror
+  that isn't on offer is left out whole. A page from before hearings can't read a save that has one.
 - The score is sharpness squared, times the months of observing that your reserve and your
   cover-ups leave.
 
@@ -180,4 +210,5 @@ The page uses Stet's look, icons, dialogs, toasts, data table and zoomable frame
 might have fitted were left out. The unfolding isn't a diff_view, since each level rewrites the
 sentence and doesn't edit it. The managers aren't a tree_view, since the memos show all of them at
 once. The archive's weeks aren't tabs, since they're the bars of a chart. The notices about a save
-are the look's alerts and not toasts, since a toast that stayed would cover buttons.
+are the look's alerts and not toasts, since a toast that stayed would cover buttons. The chair's
+answer isn't one for the same reason. A hearing's lines aren't a data table, since they're a form.
