@@ -137,8 +137,8 @@ tried in Chromium.
   one mirror's file have to have the same classes and styles too. So does one pair's hearing,
   whichever choice is made.
 - That the page shows a hearing as the rules give it: its lines, its money, its fears, the chair's
-  answer, the timeline, the inquiry's list, the extra fold and the headline. Those are read back from
-  one telescope. That a line names the latest visit and memo is only tested too. Random games'
+  answer, the timeline, the inquiry's list, the extra fold and the headline. Those are read back
+  from one telescope. That a line names the latest visit and memo is only tested too. Random games'
   hearings are also compared with a notebook that's kept apart from the rules.
 - That closing a hearing changes nothing, and that an old save keeps its numbers.
 - The wording, and the sizes that the proofs take from the code. What's said of every manager in

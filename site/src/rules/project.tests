@@ -197,6 +197,20 @@ test "a memo's stamp puts a fault on the docket for good, and a hint doesn't" {
   expect project.last_admission(:b3) == some((3, hazy(20)))
 }
 
+test "the evidence is the latest visit that found the fault, and the latest memo that admitted it" {
+  var project = sample(4)
+  for week in [1, 5] {
+    project.skip_to(week)
+    project.visit(:b3)
+  }
+
+  project.skip_to(6)
+  project.order_repair(:b3)
+  project.end_week()
+  project.visit(:b3)
+  expect project.last_sighting(:b3) == 5 and project.last_admission(:b3) == some((6, hazy(28)))
+}
+
 test "testimony is refused outside a hearing, and for a mirror that isn't open to be passed" {
   var project = sample(8)
   project.visit(:b3)

@@ -54,6 +54,15 @@ test "nine cover-ups leave no months, and a repair that's too late excuses none"
   expect tab.has_text(css(".story"), "passed B1, C1, A2, C2, C3, A4, C4, C5 and C6 as ready")
 }
 
+test "a launch in week 9 has had just two hearings" {
+  tab = open_game(booked_week: 9)
+  for _ in 1..9 { end_week(tab) }
+  launch(tab)
+  expect tab.is_visible("Months of observing, with $162M left")
+  expect tab.texts(css(".score dd"))[0] == "1,930"
+  expect tab.texts(css(".transcript td:first-child")) == ["Week 3", "Week 6"]
+}
+
 fn open_old_save(moves: Str) -> BrowserTab {
   open_save(`{"game":{"seed":7,"booked_week":10,"moves":[` + moves + `]},"best_score":0}`)
 }
