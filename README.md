@@ -18,6 +18,13 @@ move.
 It's written in Stet, whose pages are experimental. It needs Node 22.15 or later, and has only been
 tried in Chromium.
 
+## An open question for the owner
+
+Should the forecast tell you how bad a fault really is, when you've only read of it in a memo? Its
+ticket asks for the score of the named mirrors, and the score goes by their real severity. But the
+desk must never give away what the managers hid, so for those mirrors alone, the forecast goes by
+your papers. It's then too hopeful, as "At best" allows.
+
 ## Hearings
 
 - **When.** In weeks 3, 6 and 9, "End the week" opens a hearing, after any question about a missed
@@ -39,6 +46,19 @@ tried in Chromium.
   what you told the committee.
 - **A save from before hearings** keeps its numbers. The weeks that it has ended had no hearing, and
   those still to come are held.
+
+## The forecast
+
+- **What it says.** After its warnings, the launch question names any cover-ups that launching now
+  would make, and their cost. Then it gives the sharpness, months and galaxies to expect at best.
+  It goes by the game as it is each time that it's opened, and "Hold" changes nothing.
+- **How it's worked out.** By the rules of the score, as if the mirrors in the question's two lists
+  were the only flawed ones. The months go by the reserve as it stands and by those cover-ups, down
+  to 0.
+- **A fault that you've seen** counts as it really is, since it grows by 4 a week until its repair
+  is ordered.
+- **A fault that you haven't seen** counts as the latest memo that admitted it had it, plus 4 for
+  each week since. If you've paid for its repair, it counts as the mildest fault with that bill.
 
 ## The rules, which are proved
 
