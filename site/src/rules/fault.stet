@@ -21,6 +21,9 @@ pub data Fault {
 // Money is counted in millions.
 pub fn bill_for(severity: Severity) -> Int { severity / 4 }
 
+// The least severity that a repair with this bill can have been for.
+pub fn mildest_billed_at(bill: Int) -> Int { 4 * bill }
+
 pub fn weeks_to_repair(severity: Severity) -> Int { 1 + severity / 35 }
 
 // A fault stops growing once its repair has been ordered.

@@ -2,7 +2,7 @@
 // what the desk showed each week, and never asks the rules about a hearing.
 import ./budget { LaunchWeek }
 import ./mind { Reaction }
-import ./project { Project }
+import ./project { Forecast, Project }
 
 data Turn {
   visited: Mirror,
@@ -18,6 +18,8 @@ type Notebook {
   due_back: Map<Mirror, Int> = Map(),
   passed: Set<Mirror> = Set(),
   disclosed: Set<Mirror> = Set(),
+  seen: Set<Mirror> = Set(),
+  least_severity: Map<Mirror, Int> = Map(),
 }
 
 fn play_until_friday(edit project: Project, edit notebook: Notebook, turn: Turn) {
@@ -32,6 +34,26 @@ fn play_until_friday(edit project: Project, edit notebook: Notebook, turn: Turn)
   for order in project.orders { notebook.due_back[order.mirror] = order.back_in_week }
   if turn.delays {
     project.delay_launch() catch _ {}
+  }
+}
+
+// This is written up each Friday, with how bad the director can tell that each fault is.
+fn note_severities(project: Project, edit notebook: Notebook) {
+  for mirror in Mirror.all {
+    order = project.order_for(mirror)
+    if order is some(it) and it.week < project.week { continue }
+    if edit notebook.least_severity.get(mirror) is some(severity) { severity += 4 }
+    if notebook.seen.has(mirror) { continue }
+    if order is some(it) {
+      notebook.least_severity[mirror] = 4 * it.bill
+    } else if project.memo(mirror).severity() >= 20 {
+      notebook.least_severity[mirror] = project.memo(mirror).severity()
+    }
+  }
+
+  if project.this_weeks_visit() is some(visit) and visit.found is :faulty(trouble) {
+    notebook.seen.add(visit.mirror)
+    notebook.least_severity[visit.mirror] = trouble.severity
   }
 }
 
@@ -63,7 +85,7 @@ fn expect_hearing(edit project: Project, edit notebook: Notebook, turn: Turn) {
   expect Manager.all.map(it => Int(project.inbox().fear(it))) == fears
 }
 
-test "any game's hearings and cover-ups are as the director's own notebook has them" (
+test "any game's hearings, cover-ups and forecast are as the director's own notebook has them" (
   seed: u32,
   booked_week: LaunchWeek,
   turns: [Turn; 16],
@@ -71,6 +93,7 @@ test "any game's hearings and cover-ups are as the director's own notebook has t
   var project = Project(seed, booked_week), notebook = Notebook {}
   for turn in turns {
     play_until_friday(edit project, edit notebook, turn)
+    note_severities(project, edit notebook)
     is_launch_week = project.week == project.launch_week
     expect project.hearing_is_due() == ([3, 6, 9].has(project.week) and not is_launch_week)
     if is_launch_week { break }
@@ -81,6 +104,7 @@ test "any game's hearings and cover-ups are as the director's own notebook has t
     }
   }
 
+  forecast = project.forecast()
   project.launch()
   debrief = project.debrief() else panic("it didn't launch")
   cover_ups = Mirror.all.filter(
@@ -90,4 +114,13 @@ test "any game's hearings and cover-ups are as the director's own notebook has t
   )
   expect debrief.cover_ups() == cover_ups
   expect debrief.months() == max(60 + project.reserve / 2 - 12 * cover_ups.size, 0)
+
+  notebook.least_severity.retain(
+    (it, _) => not (notebook.due_back.get(it) is some(back) and back <= project.week)
+  )
+  sharpness = 40_000 / (400 + notebook.least_severity.values().sum())
+  months = debrief.months()
+  galaxies = sharpness * sharpness * months / 100
+  expect forecast == Forecast { cover_ups, sharpness, months, galaxies }
+  expect debrief.sharpness() <= sharpness and debrief.galaxies() <= galaxies
 }

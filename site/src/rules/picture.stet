@@ -46,7 +46,11 @@ pub fn sharpness(flaws: [Flaw]) -> Int {
   claim 0 <= result <= 100
   claim (result == 100) == flaws.all(flaw => flaw.severity == 0)
 
-  100 * halving_severity / (halving_severity + flaws.sum(flaw => Int(flaw.severity)))
+  sharpness_with(flaws.sum(flaw => Int(flaw.severity)))
+}
+
+pub fn sharpness_with(total_severity: Int) -> Int {
+  100 * halving_severity / (halving_severity + total_severity)
 }
 
 pub const months_for_a_cover_up = 12

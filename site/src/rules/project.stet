@@ -6,13 +6,15 @@ import ./bulletin { Bulletin, Inbox, Minds, Trail }
 import ./chart { Manager, Mirror }
 import ./debrief { Debrief }
 import ./fault {
-  Fault, Faults, Week, bill_for, condition_of, draw_faults, last_week, weeks_to_repair,
+  Fault, Faults, Week, bill_for, condition_of, draw_faults, last_week, mildest_billed_at,
+  weekly_growth, weeks_to_repair,
 }
-import ./hearing { Hearing, has_hearing, was_passed }
+import ./hearing { Hearing, has_hearing, was_disclosed, was_passed }
 import ./mind { Memory, Mind, Occasion, Reaction, Treatment, moves_fear }
 import ./news { Condition, Fear }
 import ./picture { Flaw, flaws_at_launch }
 
+part forecast
 part secrecy
 part testimony
 

@@ -245,3 +245,46 @@ test "a disclosed mirror stands in the way of the grant until it's back from rep
   project.testify([])
   expect project.hearings.map(it => (it.grant, it.cut)) == [(0, 3), (0, 0), (4, 0)]
 }
+
+// B3's haze is 68 by week 8, and A1's scratch is 44. These managers admit neither.
+test "the forecast counts a seen fault as it really is, and leaves out a hidden one" {
+  var project = sample(10, launch_week: 8)
+  project.visit(:b3)
+  project.skip_to(8)
+  expect project.forecast()
+    == Forecast { cover_ups: [], sharpness: 85, months: 139, galaxies: 10_042 }
+}
+
+test "in the forecast, a fault stops growing when its repair is ordered" {
+  var project = sample(10, launch_week: 8)
+  project.visit(:b3)
+  project.skip_to(7)
+  project.order_repair(:b3)
+  project.end_week()
+  expect project.forecast().sharpness == 86
+}
+
+test "the forecast takes an unseen fault from the memo, and then from its bill" {
+  var project = sample(4, launch_week: 8)
+  project.skip_to(8)
+
+  // A1 gets only a hint, which doesn't count.
+  expect project.memo(:b3) == hazy(34) and project.memo(:a1).severity() == 17
+  expect project.forecast().sharpness == 92
+  project.order_repair(:b3)
+  expect project.orders[0].bill == 17 and project.forecast().sharpness == 85
+}
+
+test "the forecast lets a fault grow after the memos have taken it back" {
+  var project = sample(4, launch_week: 8)
+  project.skip_to(6)
+  expect project.memo(:b3) == hazy(28)
+  for _ in 0..2 {
+    for manager in [Manager.conrad, :desmond] { project.react(manager, :blame) }
+    project.end_week()
+    expect not project.memo(:b3).admits_trouble()
+  }
+
+  // Two weeks have made that 36.
+  expect project.forecast().sharpness == 91
+}
