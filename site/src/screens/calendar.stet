@@ -59,7 +59,11 @@ pub view Calendar(project: Project) {
       if project.week == project.launch_week {
         <button
           class="primary"
-          on.click={liftoff.ask_to_launch(project.known_faults(), project.retracted_faults())}
+          on.click={liftoff.ask_to_launch(
+            project.known_faults(),
+            project.retracted_faults(),
+            project.forecast(),
+          )}
         >
           <Icon name={icons.rocket}/>"Launch"
         </button>

@@ -1,16 +1,18 @@
 // The decision to launch, and the few seconds that follow it.
 import ../rules/chart { Mirror }
+import ../rules/picture { months_for_a_cover_up }
+import ../rules/project { Forecast }
 import ../session
 import ../words/terms { labels }
 
 // There's no way back from a launch, so the director is told what they know they're launching with.
-pub action ask_to_launch(known: List<Mirror>, retracted: List<Mirror>) {
+pub action ask_to_launch(known: List<Mirror>, retracted: List<Mirror>, forecast: Forecast) {
   skip if running
 
   if await session.ask_to_play(
     :launch,
     "Go for launch?",
-    detail: "{warnings(known, retracted)} Nothing can be fixed in space.",
+    detail: "{warnings(known, retracted)} {outlook(forecast)} Nothing can be fixed in space.",
     accept: "Go",
     decline: "Hold",
   ) {
@@ -34,6 +36,18 @@ fn warnings(known: [Mirror], retracted: [Mirror]) -> Text {
     "You know of nothing wrong with any mirror."
   } else {
     sentences.join(" ")
+  }
+}
+
+fn outlook(forecast: Forecast) -> Text {
+  months = forecast.months.with_noun("month", "months")
+  galaxies = forecast.galaxies.with_noun("galaxy", "galaxies")
+  at_best = "At best, expect {forecast.sharpness}% sharpness, {months} of observing and {galaxies}."
+  (mirrors, cost) = (labels(forecast.cover_ups), "{months_for_a_cover_up} months")
+  match forecast.cover_ups.size {
+    0 => at_best
+    1 => "{mirrors} would be a cover-up, which costs {cost}. {at_best}"
+    else => "{mirrors} would be cover-ups, which cost {cost} each. {at_best}"
   }
 }
 

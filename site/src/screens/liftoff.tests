@@ -1,5 +1,5 @@
-import test_tabs { css, wait }
-import ../helpers { open_game, weeks_pass }
+import test_tabs { BrowserTab, css, open_tab, wait }
+import ../helpers { end_week, nine_visits, open_game, reserve, weeks_pass }
 import ../rules/budget { LaunchWeek }
 import ../rules/chart { Manager }
 import ../rules/game { Game, Move }
@@ -15,7 +15,7 @@ test "the launch names the faults that the director knows of, and can be held" {
   )
   tab.click(css("button", text: "Launch"))
   expect tab.is_visible(
-    "You know that B1 and C4 will fly unrepaired. Nothing can be fixed in space."
+    "You know that B1 and C4 will fly unrepaired. At best, expect 77% sharpness, 131 months of observing and 7,766 galaxies. Nothing can be fixed in space."
   )
   tab.click("Hold")
   tab.click("Delay")
@@ -26,7 +26,9 @@ test "the launch names the faults that the director knows of, and can be held" {
 test "the rocket climbs, and then the picture comes" {
   tab = open_game(weeks_pass(7), booked_week: 8)
   tab.click(css("button", text: "Launch"))
-  expect tab.is_visible("You know of nothing wrong with any mirror. Nothing can be fixed in space.")
+  expect tab.is_visible(
+    "You know of nothing wrong with any mirror. At best, expect 100% sharpness, 139 months of observing and 13,900 galaxies. Nothing can be fixed in space."
+  )
   always(() => tab.count(css(".flaw")) == 0, () => tab.click("Go"))
   expect tab.texts(css("h1")) == ["Liftoff."]
   wait(5s)
@@ -41,7 +43,7 @@ test "the climb can be skipped, and a reload doesn't take the launch back" {
   expect tab.texts(css("h1")) == ["Nobody could have known"]
 }
 
-// Week 9's memo stamps C2 Minor, and week 10's stamps it Ready.
+// Week 9's memo stamps C2 Minor, at 20, and week 10's stamps it Ready. The forecast makes it 24.
 test "the launch recalls a fault that a memo took back" {
   tab = open_game(weeks_pass(8) + [:react(:conrad, :blame)])
   expect tab.texts(css(".figures dd"))[1] == "$153M"
@@ -50,14 +52,15 @@ test "the launch recalls a fault that a memo took back" {
   tab.click("Testify")
   tab.click(css("button", text: "Launch"))
   expect tab.is_visible(
-    "Trouble was reported earlier with C2, and no repair was ordered. Nothing can be fixed in space."
+    "Trouble was reported earlier with C2, and no repair was ordered. At best, expect 94% sharpness, 135 months of observing and 11,928 galaxies. Nothing can be fixed in space."
   )
   tab.click("Hold")
   tab.click(css("#line-c2"))
   expect tab.is_visible("You can order a repair once a memo admits a fault, or you see one.")
 }
 
-// Week 10's memo admits A2, C2, C4 and C5, and week 11's admits none of them.
+// Week 10's memo admits A2, C2, C4 and C5, and week 11's admits none of them. The forecast has 75
+// for C4 from the visit, 64 for C5 from its bill, and 24 and 25 for the others from that memo.
 test "a mirror that's known to fly unrepaired isn't also recalled" {
   tab = open_game(
     weeks_pass(9) + [:react(:conrad, :blame), :order_repair(:c5), :end_week, :visit(:c4)],
@@ -65,7 +68,7 @@ test "a mirror that's known to fly unrepaired isn't also recalled" {
   )
   tab.click(css("button", text: "Launch"))
   expect tab.is_visible(
-    "You know that C4 and C5 will fly unrepaired. Trouble was reported earlier with A2 and C2, and no repair was ordered. Nothing can be fixed in space."
+    "You know that C4 and C5 will fly unrepaired. Trouble was reported earlier with A2 and C2, and no repair was ordered. At best, expect 68% sharpness, 126 months of observing and 5,826 galaxies. Nothing can be fixed in space."
   )
 }
 
@@ -109,4 +112,121 @@ test "the launch names each mirror that flies flawed and was ever seen or report
   }
 
   expect question.contains("nothing wrong") == expected.is_empty()
+}
+
+// Opens the launch question, and reads all that's under its title.
+fn ask(tab: BrowserTab) -> Text {
+  tab.click(css("button", text: "Launch"))
+  tab.texts(css("dialog p")).join(" ")
+}
+
+// Says yes, and reads the score: its galaxies, its sharpness, its months and any cover-ups.
+fn go(tab: BrowserTab) -> List<Text> {
+  for button in ["Go", "Skip to first light"] { tab.click(button) }
+  tab.texts(css(".score dd"))[..3] + tab.texts(css(".cover-ups dd"))
+}
+
+fn ending(sharpness: Int, months: Int, galaxies: Str) -> Text {
+  "At best, expect {sharpness}% sharpness, {months} months of observing and {galaxies} galaxies. Nothing can be fixed in space."
+}
+
+// From week 1, these make a visit a week while the list lasts, and pass these mirrors at each
+// hearing.
+fn weeks_until(last: Int, visited: [Mirror], passed: [List<Mirror>]) -> List<Move> {
+  var moves = List<Move>()
+  for week in 1..=last {
+    if visited.get(week - 1) is some(mirror) { moves.push(:visit(mirror)) }
+    if week == last { break }
+    moves.push(if week is 3 | 6 | 9 { :testify(passed[week / 3 - 1]) } else { :end_week })
+  }
+
+  moves
+}
+
+test "a director who knows of nothing is told to expect a perfect star" {
+  tab = open_game(booked_week: 8)
+  for _ in 1..8 { end_week(tab) }
+  expect reserve(tab) == "$166M"
+  expect ask(tab) == "You know of nothing wrong with any mirror. {ending(100, 143, "14,300")}"
+  expect go(tab) == ["2,175", "39%", "143"]
+}
+
+test "a disclosed mirror is no cover-up, even if it was passed first" {
+  early = open_game(weeks_until(8, [:c2], [[], []]), booked_week: 8)
+  expect reserve(early) == "$155M"
+  expect ask(early) == "You know that C2 will fly unrepaired. {ending(86, 137, "10,132")}"
+  late = open_game(weeks_until(8, [:c2], [[:c2], []]), booked_week: 8)
+  expect reserve(late) == "$159M"
+  expect ask(late) == "You know that C2 will fly unrepaired. {ending(86, 139, "10,280")}"
+}
+
+const c2_covered_up =
+  "You know that C2 will fly unrepaired. C2 would be a cover-up, which costs 12 months."
+
+test "the question names a cover-up, and holding changes nothing" {
+  tab = open_game(weeks_until(8, [:c2], [[:c2], [:c2]]), booked_week: 8)
+  (desk, save) = (tab.screen(), tab.stored(:local, "all-mirrors"))
+  question = "{c2_covered_up} {ending(86, 131, "9,688")}"
+  expect ask(tab) == question
+  if each(true, false) { tab.click("Hold") } else { tab.press("escape") }
+  expect tab.screen() == desk and tab.stored(:local, "all-mirrors") == save
+  tab.reload()
+  expect tab.texts(css("h1")) == ["Week 8"] and reserve(tab) == "$166M"
+  expect ask(tab) == question
+  expect go(tab) == ["1,992", "39%", "131", "1"]
+}
+
+test "a mirror in repair is a cover-up, until a delay brings it back in time" {
+  moves = weeks_until(7, [:c2], [[:c2], [:c2]]) + [:order_repair(:c2), :end_week]
+  tab = open_game(moves, booked_week: 8)
+  expect reserve(tab) == "$152M"
+  expect ask(tab) == "{c2_covered_up} {ending(87, 124, "9,385")}"
+  for button in ["Hold", "Delay", "Pay $7M"] { tab.click(button) }
+  end_week(tab)
+  expect reserve(tab) == "$145M"
+  expect ask(tab) == "You know of nothing wrong with any mirror. {ending(100, 132, "13,200")}"
+}
+
+test "the question follows a repair that was ordered since it was last opened, in any tab" {
+  tab = open_game(weeks_until(8, [:c2, :b1], [[:c2, :b1], [:c2, :b1]]), booked_week: 8)
+  both = "You know that B1 and C2 will fly unrepaired. B1 and C2 would be cover-ups, which cost 12 months each."
+  expect reserve(tab) == "$166M"
+  expect ask(tab) == "{both} {ending(77, 119, "7,055")}"
+  tab.click("Hold")
+  ordering = if each(true, false) { tab } else { open_tab("/") }
+  for button in [css("#line-b1"), "Order the repair", "Close"] { ordering.click(button) }
+  expect reserve(tab) == "$153M"
+  expect ask(tab) == "{both} {ending(77, 112, "6,640")}"
+}
+
+test "a director who has seen every fault gets just what was forecast" {
+  visited = [Mirror.b1, :c1, :c2, :c3, :c4, :a2, :c6, :c5, :a4, :a5, :b6, :a1]
+  tab = open_game(weeks_until(12, visited, [[], [], []]), booked_week: 12)
+  twelve = "A1, B1, C1, A2, C2, C3, A4, C4, A5, C5, B6 and C6"
+  expect reserve(tab) == "$115M"
+  expect ask(tab) == "You know that {twelve} will fly unrepaired. {ending(33, 117, "1,274")}"
+  expect go(tab) == ["1,274", "33%", "117"]
+}
+
+fn nine_cover_ups() -> BrowserTab {
+  testimony = Move.testify([:c2, :c4, :b1, :c1, :a2, :c5, :c3, :c6, :a4])
+  open_game(
+    nine_visits(is_passing: true) + [testimony] + weeks_pass(6) + [:order_repair(:c2)],
+    booked_week: 8,
+  )
+}
+
+test "nine cover-ups take the forecast down to nothing, and no further" {
+  tab = nine_cover_ups()
+  nine = "B1, C1, A2, C2, C3, A4, C4, C5 and C6"
+  expect reserve(tab) == "$91M"
+  expect ask(tab)
+    == "You know that {nine} will fly unrepaired. {nine} would be cover-ups, which cost 12 months each. {ending(33, 0, "0")}"
+  score = go(tab)
+  expect score[0] == "0" and score[2..] == ["0", "9"]
+}
+
+test "a 1 takes month and galaxy" {
+  expect outlook(Forecast { cover_ups: [], sharpness: 10, months: 1, galaxies: 1 })
+    == "At best, expect 10% sharpness, 1 month of observing and 1 galaxy."
 }
