@@ -139,15 +139,18 @@ test "the twins ask the same question before the launch, and only the picture te
 }
 
 // In week 7, B1's warp is 59 in one and 62 in the other, and both memos make it 23.
-test "an estimate goes by the memo alone, although the real bills differ" {
-  set_time_limit(240s)
-  blamed: List<(Manager, Manager)> = [
+fn until_b1_is_admitted() -> List<Move> {
+  weeks_of_blame([
     (:desmond, :pilar), (:desmond, :pilar), (:nkechi, :walt), (:suki, :rafiq), (:nkechi, :walt),
     (:suki, :rafiq),
-  ]
+  ])
+}
+
+test "an estimate goes by the memo alone, although the real bills differ" {
+  set_time_limit(240s)
   var desks = List<List<Text>>()
   for (seed, bill) in [(u32(1_877_035), "$14M"), (4_426_329, "$15M")] {
-    tab = open_game(weeks_of_blame(blamed), seed: seed)
+    tab = open_game(until_b1_is_admitted(), seed: seed)
     desks.push(all_that_shows(tab, :b1))
     tab.click(css("#line-b1"))
     expect tab.texts(css(".repair b")) == ["$5M and 1 week"]
@@ -156,4 +159,17 @@ test "an estimate goes by the memo alone, although the real bills differ" {
   }
 
   expect desks[0] == desks[1]
+}
+
+// Week 8's memos take it back. By its real severity, B1 alone would leave 86% in one and 85% in the
+// other.
+test "the forecast goes by the memo alone, although the real faults differ" {
+  moves = until_b1_is_admitted() + weeks_of_blame([(:conrad, :ingrid)])
+  for seed in [u32(1_877_035), 4_426_329] {
+    tab = open_game(moves, booked_week: 8, seed: seed)
+    tab.click(css("button", text: "Launch"))
+    expect tab.texts(css("dialog p")) == [
+      "Trouble was reported earlier with B1, and no repair was ordered. At best, expect 93% sharpness, 142 months of observing and 12,281 galaxies. Nothing can be fixed in space.",
+    ]
+  }
 }

@@ -230,3 +230,46 @@ test "a 1 takes month and galaxy" {
   expect outlook(Forecast { cover_ups: [], sharpness: 10, months: 1, galaxies: 1 })
     == "At best, expect 10% sharpness, 1 month of observing and 1 galaxy."
 }
+
+// No telescope has more than 13 faults. Nine of these are seen, and the memos admit the other four.
+// All are passed at the only hearing, which frightens the managers into taking those four back.
+fn thirteen_cover_ups() -> BrowserTab {
+  weeks: List<List<Move>> = [
+    [:visit(:b3), :react(:desmond, :forgive), :react(:nkechi, :forgive)],
+    [:visit(:b4), :react(:conrad, :forgive), :react(:desmond, :forgive)],
+    [:visit(:b1), :react(:conrad, :forgive), :react(:ingrid, :forgive)],
+    [:visit(:c2), :react(:ingrid, :forgive), :react(:walt, :praise)],
+    [:visit(:c4), :react(:pilar, :praise), :react(:suki, :praise)],
+    [:visit(:a3), :react(:pilar, :praise), :react(:rafiq, :praise)],
+    [:visit(:a6), :react(:pilar, :forgive), :react(:rafiq, :forgive)],
+    [:visit(:c3), :react(:suki, :praise), :react(:walt, :praise)],
+  ]
+  testimony = Move.testify([:a1, :b1, :c1, :a2, :c2, :a3, :b3, :c3, :b4, :c4, :c5, :a6, :c6])
+  open_game(weeks.flat_map(moves => moves + [:end_week]) + [:visit(:a2), testimony], seed: 6)
+}
+
+test "cover-ups come from both lists, in the usual order" {
+  tab = thirteen_cover_ups()
+  expect ask(tab).starts_with(
+    "You know that B1, A2, C2, A3, B3, C3, B4, C4 and A6 will fly unrepaired. Trouble was reported earlier with A1, C1, C5 and C6, and no repair was ordered. A1, B1, C1, A2, C2, A3, B3, C3, B4, C4, C5, A6 and C6 would be cover-ups, which cost 12 months each. At best,"
+  )
+  expect go(tab)[2..] == ["0", "13"]
+}
+
+test "the longest question and both of its buttons fit a phone, either way up, with no scrolling" {
+  set_time_limit(240s)
+  tab = if each(true, false) { thirteen_cover_ups() } else { nine_cover_ups() }
+  _ = ask(tab)
+  for (width, height) in [(360, 640), (320, 568), (568, 320)] {
+    tab.resize(width, height)
+    wait(1s)
+    frame = tab.bounding_box(css("dialog"))
+    expect frame.x >= 0.0 and frame.x + frame.width <= F64(width)
+    expect frame.y >= 0.0 and frame.y + frame.height <= F64(height)
+    expect not tab.overflows_horizontally(css("dialog"))
+    for target in [css("dialog h2"), css("dialog p"), "Hold", "Go"] {
+      box = tab.bounding_box(target)
+      expect box.y >= frame.y and box.y + box.height <= frame.y + frame.height
+    }
+  }
+}
