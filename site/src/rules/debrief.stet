@@ -34,7 +34,7 @@ fn Debrief.is_charged_for(self, mirror: Mirror) -> Bool {
     and not was_disclosed(mirror, @hearings)
 }
 
-spec fn Debrief.is_covered_up(self, mirror: Mirror) -> Bool {
+pub spec fn Debrief.is_covered_up(self, mirror: Mirror) -> Bool {
   any flaw in @flaws { flaw.mirror == mirror }
     and any hearing in @hearings { hearing.passed.has(mirror) }
     and every hearing in @hearings { not hearing.disclosed.has(mirror) }

@@ -19,12 +19,18 @@ pub fn flaws_at_launch(faults: Faults, week: Week) -> List<Flaw> {
     result.count(flaw => flaw.mirror == mirror) == if is_left(mirror, faults, week) { 1 } else { 0 }
   }
 
+  claim result.sum(flaw => Int(flaw.severity))
+    == Mirror.all.sum(it => severity_left(it, faults, week))
+
   var flaws = List<Flaw>()
   for i, mirror in Mirror.all {
     invariant every other: Mirror {
       flaws.count(flaw => flaw.mirror == other)
         == if Int(other) < i and is_left(other, faults, week) { 1 } else { 0 }
     }
+
+    invariant flaws.sum(flaw => Int(flaw.severity))
+      == Mirror.all[..i].sum(it => severity_left(it, faults, week))
 
     fault = faults.get(mirror) else continue
     if fault.is_repaired_by(week) { continue }
@@ -36,6 +42,11 @@ pub fn flaws_at_launch(faults: Faults, week: Week) -> List<Flaw> {
 
 spec fn is_left(mirror: Mirror, faults: Faults, week: Week) -> Bool {
   faults.get(mirror) is some(fault) and not fault.is_repaired_by(week)
+}
+
+pub spec fn severity_left(mirror: Mirror, faults: Faults, week: Week) -> Int {
+  fault = faults.get(mirror) else return 0
+  if fault.is_repaired_by(week) { 0 } else { fault.severity_in(week) }
 }
 
 // This much severity, over all the flaws, halves the sharpness.

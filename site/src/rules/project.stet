@@ -413,6 +413,20 @@ pub fn Project.known_faults(self) -> List<Mirror> {
     every mirror: Mirror { result.has(mirror) == @is_known_to_be_flawed(mirror) }
   }
 
+  claim every mirror in result { @has_seen_fault(mirror) or @was_ever_stamped(mirror) }
+
+  prove every mirror: Mirror {
+    not @memo(mirror).admits_trouble() or @was_ever_stamped(mirror)
+  }
+
+  prove every mirror: Mirror {
+    @order_for(mirror) is none or @has_seen_fault(mirror) or @was_ever_stamped(mirror)
+  }
+
+  prove every mirror: Mirror {
+    @belief(mirror) is not :in_repair(_) or @order_for(mirror) is not none
+  }
+
   prove every mirror: Mirror {
     @week != @launch_week
       or @is_known_to_be_flawed(mirror)

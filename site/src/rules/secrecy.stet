@@ -124,6 +124,26 @@ pub proof fn recollections_give_nothing_away(one: Project, other: Project) {
   )
 }
 
+// Nor does its forecast tell of a hidden fault, or of how bad an admitted one really is.
+pub proof fn forecasts_give_nothing_away(one: Project, other: Project) {
+  require look_alike(one, other) and have_had_the_same_memos(one, other)
+  require one.forecast() returns _ and other.forecast() returns _
+  claim one.forecast() == other.forecast()
+
+  lists_give_nothing_away(one, other)
+  recollections_give_nothing_away(one, other)
+  spec named = one.named_at_launch()
+  prove named == other.named_at_launch()
+  prove every mirror in named {
+    one.severity_at_best(mirror) == other.severity_at_best(mirror)
+  } by {
+    evidence_gives_nothing_away(one, other, mirror)
+  }
+
+  sum_same(named, it => one.severity_at_best(it), it => other.severity_at_best(it))
+  filter_same(named, it => one.is_kept_from_committee(it), it => other.is_kept_from_committee(it))
+}
+
 // Two projects may differ in anything but this week's memos, its visit and the papers of a fault
 // that it found, and the director is told the same of every manager.
 pub proof fn occasions_give_nothing_away(one: Project, other: Project, manager: Manager) {
