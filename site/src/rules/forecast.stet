@@ -147,7 +147,6 @@ proof fn flaws_are_no_milder(project: Project, flaws: [Flaw]) {
     it => if project.is_warned_of(it) { project.severity_foreseen(it) } else { 0 },
     it => project.severity_foreseen(it),
   )
-  prove foreseen == Mirror.all.sum(it => project.severity_foreseen(it))
   sum_le(
     Mirror.all,
     it => project.severity_foreseen(it),

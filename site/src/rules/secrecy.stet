@@ -141,7 +141,6 @@ pub proof fn forecasts_give_nothing_away(one: Project, other: Project) {
   }
 
   sum_same(named, it => one.severity_at_best(it), it => other.severity_at_best(it))
-  filter_same(named, it => one.is_kept_from_committee(it), it => other.is_kept_from_committee(it))
 }
 
 // Two projects may differ in anything but this week's memos, its visit and the papers of a fault
