@@ -115,7 +115,12 @@ your papers. It's then too hopeful, as "At best" allows.
   was seen, was paid for or is in this week's memo are in one list, and the rest are in another.
   Given the week that a mirror is due back, a delay is advised just when it's needed and enough can
   be bought.
-- **The score follows from those flaws and the project's own reserve and hearings.** The debrief has
+- **The forecast comes true.** The launch charges for just the cover-ups that were forecast, and
+  gives just those months. Its sharpness and galaxies are never better, and are the same if you've
+  seen every flaw. Each named mirror counts: in full if you've seen its fault, and otherwise as at
+  least a Minor one. Its exact size from a memo or a bill is only tested. Two projects with the same
+  managers, decisions, receipts, visits and memos get the same forecast, whatever their faults.
+- **The score follows from the flaws and the project's own reserve and hearings.** The debrief has
   the real launch week too. A worse picture, a smaller reserve or another cover-up never scores
   more.
 - **The record isn't rewritten.** A fault changes only when its repair is ordered. Each week's
@@ -155,7 +160,8 @@ your papers. It's then too hopeful, as "At best" allows.
 - That the views give no hidden fault away. Two pairs of telescopes with different faults have to
   show the same words on the desk, in every file, in every question and in Help. The desk, Help and
   one mirror's file have to have the same classes and styles too. So does one pair's hearing,
-  whichever choice is made.
+  whichever choice is made. The other pair's forecasts have to agree about a fault that only a memo
+  admitted, though it's really worse in one.
 - That the page shows a hearing as the rules give it: its lines, its money, its fears, the chair's
   answer, the timeline, the inquiry's list, the extra fold and the headline. Those are read back
   from one telescope. That a line names the latest visit and memo is only tested too. Random games'
@@ -165,8 +171,11 @@ your papers. It's then too hopeful, as "At best" allows.
   every week is compared with the archive's stamps, over randomly drawn games.
 - That every button and question hands the rules the game that the player saw, and that no screen
   carries anything over when another tab changes telescopes.
-- That the launch question names the mirrors that it's given, once each, and gives the all-clear only
-  if there are none. It's compared with the archive and the picture, over randomly drawn games.
+- That the launch question warns of the mirrors that it's given, once each, and gives the all-clear
+  only if there are none. It's compared with the archive and the picture, over randomly drawn games.
+- That the question gives the forecast and its cover-ups as the rules have them, afresh each time,
+  and that "Hold" changes nothing. One with 13 cover-ups, the most that there can be, has to fit a
+  phone either way up. Random games' forecasts are also compared with the director's notebook.
 - That no button, line of talk or Help promises money that isn't docked.
 - That the offer and the receipt for a repair show the right advice about a delay.
 - Dealing out the faults, saving and reloading, damaged saves, full storage, the best score, double
