@@ -62,90 +62,110 @@ your papers. It's then too hopeful, as "At best" allows.
 
 ## The rules, which are proved
 
+These are proved of the game's rules. What the page shows of them is only tested, and
+[Where the proofs stop](#where-the-proofs-stop) has the other gaps that they share.
+
+### Managers
+
 - **Each manager softens a report by its severity and their own fear.** A fault comes out milder at
   every level, until it's left out. More fear never lets more through. Of two faults that are passed
   on, the worse loses at least as much, and a much worse one loses more. Nobody invents a fault or
   changes its kind, and three fearless managers always admit one.
-- **A manager's fear comes from their own memories,** and from where it began. A word with one
-  manager changes nobody else. Blame raises fear, and so does praise for anything but bad news.
-  Praise for bad news lowers it, and so does forgiving bad news or a hidden fault. Fear stops at 0
-  and 10.
-- **A word is recorded as it happened,** with that manager's fear before and after it. Before the
-  week of the launch, blame docks $3M from one who was caught or sent bad news. No other word docks
-  anything, so none changes the reserve in the launch week. A week has two words at most, with
-  different managers, and each remembers every word that they were given, and no other.
-- **A visit shows the true state of that mirror,** and there's one a week. Every earlier visit stays
-  as it was, and the one that's given as a mirror's last is its latest.
+- **Only a manager's own memories move their fear.** They remember each word that you had with them,
+  each time that you passed one of their mirrors at a hearing, and nothing else. Blame raises fear,
+  and so does praise for anything but bad news. Praise for bad news lowers it, and so does forgiving
+  bad news or a hidden fault. Fear stays between 0 and 10.
+- **You have two words a week at most, with different managers.** Each is recorded with that
+  manager's fear before and after it, and changes nobody else. Before the launch week, blaming one
+  who was caught or sent bad news adds $3M to your reserve. No other word moves any money.
 - **Only a manager who hid a fault is caught.** When this week's visit finds a fault, each of that
-  mirror's managers is judged by their own paper for the week. They're caught if they were told of
-  it, even by a hint, and stamped it Ready, whatever other bad news they sent. They sent bad news
-  about it if they stamped it Minor or worse. Every other mirror is judged by the memos alone.
-  Anyone who isn't caught has brought bad news just when there's a mirror to name, and those are
-  named once each, in order. Nobody remembers hiding a fault unless that week's papers in the
-  archive show that they hid one.
-- **A visit that finds a fault that the memo stamped Ready catches at least one manager.**
-- **A manager's occasion (good news, bad news or caught) gives nothing else away.** It depends only
-  on this week's memos, this week's visit and the visited mirror's papers.
-- **Nor does anything else that the rules tell the desk.** Take two projects with the same managers,
-  decisions, visits and memos. Whatever their faults, the map, the margins, the agenda, the
-  estimates, the managers' files, a hearing and the question before the launch get the same answers.
-  If the faults that the memos admit are the same too, so is every refusal, and only a visit, a new
-  memo or the debrief can tell the two apart.
-- **A hearing lists just the faults that you know of:** each mirror that was seen faulty or stamped
-  Minor or worse and isn't back from repair, once and in order. The visit or memo that's given for a
-  line really found or admitted that fault. A hearing is due just in weeks 3, 6 and 9 before the
-  launch week, and no new move can end such a week without it.
-- **Testimony does what the rules said that it would.** The grant, the cut and each fear are those
-  that were worked out beforehand, by the rules under Hearings. A disclosed mirror can't be passed
-  or cut for again. Apart from words, a manager remembers just the passes of their own mirrors, and
-  the next memos are written with those in mind.
-- **You're charged only for cover-ups, and once for each.** They're just the flaws whose mirror you
-  passed and never disclosed. Each had been seen or stamped by the week that you passed it, and
-  none was promised back by the launch. Each takes 12 months, down to 0.
-- **A fault costs more each week** until its repair is ordered, and the bill is for the fault as it
-  really is. Each repair has one receipt, whose estimate is never more than its bill. The reserve is
-  never overdrawn, and always equals the budget, less the schedule, the receipts and the committee's
-  cuts, plus what was docked and granted.
-- **Every flaw in the picture's list matches one recorded, unrepaired fault,** in its mirror, kind
-  and severity, and every such fault is listed exactly once. A mirror whose receipt promised it back
-  by the launch has no flaw. Every fault has a worried note in the archive, and the week that's
-  given to unfold is that of its last one.
-- **The warnings before the launch are true.** The launch question is given just the mirrors that
-  will have a flaw and were ever seen faulty or stamped Minor or worse by a memo. Those whose fault
-  was seen, was paid for or is in this week's memo are in one list, and the rest are in another.
-  Given the week that a mirror is due back, a delay is advised just when it's needed and enough can
-  be bought.
-- **The forecast comes true.** The launch charges for just the cover-ups that were forecast, and
-  gives just those months. Its sharpness and galaxies are never better, and are the same if you've
-  seen every flaw. Each named mirror counts: in full if you've seen its fault, and otherwise as at
-  least a Minor one. Its exact size from a memo or a bill is only tested. Two projects with the same
-  managers, decisions, receipts, visits and memos get the same forecast, whatever their faults.
-- **The score follows from the flaws and the project's own reserve and hearings.** The debrief has
-  the real launch week too. A worse picture, a smaller reserve or another cover-up never scores
-  more.
-- **The record isn't rewritten.** A fault changes only when its repair is ordered. Each week's
-  papers are written from the real faults of that Monday, and never change. Only a delay moves the
-  launch, and no move changes anything after it.
-- **Replaying a game gives the project that its moves made.** A move is added if the rules allow it
-  and the game is still the one that it was chosen in. Otherwise the game is left as it was. Every
-  saved move either shows in the project's record or is counted as left out. That the notice gives
-  this count is only tested. No list of moves can crash the replay.
+  mirror's managers is judged by their own report for the week. They're caught if they were told of
+  it, even by a hint, and stamped it Ready. If the memo stamped it Ready, at least one is caught.
+  Nobody remembers hiding a fault unless the archive shows that they did.
+- **A manager who isn't caught gets credit for their bad news.** That's the fault that you found, if
+  they stamped it Minor or worse, and any other mirror of theirs that this week's memo stamps so.
+  Each is named once, in order.
+
+### Visits, repairs and money
+
+- **A visit shows the true state of that mirror,** and there's one a week. Earlier visits stay as
+  they were, and a mirror's file is given the latest.
+- **A fault costs more each week** until its repair is ordered. You pay once, for the fault as it
+  really is, which is never less than the estimate.
+- **A delay is advised only if the repair needs one and you can buy it,** and then it always is.
+  That goes by today's reserve, and by the week that the mirror is expected back. For a fault that
+  you haven't seen, the offer takes that week from the memo, so it can be too early.
+- **The reserve is never overdrawn, and always adds up.** It's the budget, less the booking, delays,
+  repairs and the committee's cuts, plus its grants and what blame brought in.
+
+### The committee
+
+- **A hearing is due in weeks 3, 6 and 9, unless that's the launch week.** You can't end such a week
+  without it, though a save from before hearings, or one edited by hand, can.
+- **It lists just the faults that you know of:** each mirror that was seen faulty or stamped Minor
+  or worse and isn't back from repair, once and in order. The visit or memo that a line cites really
+  found or admitted that fault.
+- **Testifying does just what was worked out beforehand.** The grant, the cut and each fear follow
+  the rules under Hearings, and the next memos are written with those fears. Once a mirror is
+  disclosed, it can't be passed or cost you another cut.
+- **You're charged for each cover-up once,** at 12 months, down to 0. A cover-up is a flaw whose
+  mirror you passed and never disclosed. Its fault had always been seen, or admitted by a memo, by
+  the week that you passed it.
+
+### The launch
+
+- **The launch warns of every flaw that you knew of, and no other mirror.** Those are the mirrors
+  that will fly flawed, and were ever seen faulty or stamped Minor or worse by a memo. One list has
+  those that you saw, paid to repair or can read of in this week's memo, and another has the rest.
+- **The launch never beats the forecast.** Its cover-ups and months are exactly as forecast. Its
+  sharpness and galaxies are the same if you've seen every flaw, and otherwise can be far worse.
+- **The forecast counts every mirror that you're warned of.** A fault that you've seen counts in
+  full, and any other as at least a Minor one. Its exact size from a memo or a bill is only tested.
+- **Every flaw matches one recorded, unrepaired fault,** in its mirror, kind and severity, and every
+  such fault is a flaw exactly once. A mirror whose receipt promised it back by the launch has none.
+  Every fault has a worried note in the archive, and unfolds from the week of its last one.
+- **The score follows from your flaws, reserve and cover-ups.** A worse picture, a smaller reserve
+  or another cover-up never scores more.
+
+### Hidden faults
+
+- **The desk gives no hidden fault away.** Take two telescopes with different faults, but the same
+  managers, moves, receipts, memos and findings on visits. Before the launch, the rules give both
+  the same map, margin notes, agenda, estimates, managers' files, hearings, warnings and forecast.
+- **No move or refusal gives away a fault that this week's memo hides,** except by what a visit
+  finds, a new memo says or the launch shows. If the memo admits a fault, trying to repair it does
+  tell you its real bill.
+- **What you're told of a manager** (good news, bad news or caught) depends only on this week's
+  memos, this week's visit and the reports on the mirror that you visited.
+
+### The record and the save
+
+- **The record isn't rewritten.** A fault's record changes only when its repair is ordered. Each
+  week's reports start from the real faults of that Monday, and never change. Only a delay moves the
+  launch date, and after the launch no move changes anything.
+- **Replaying the saved moves gives the game that you played.** A move is added only if the rules
+  allow it, and the game hasn't changed since you chose it. Otherwise the game stays as it was. No
+  list of moves can crash the replay, and any that the rules refuse are counted as left out.
 - **No button launches, pays for a delay or puts a game away until a question has had a yes.** This
-  one rests on Stet's experimental model of a page. What the question says, and that booking a
-  rocket leaves a game in progress alone, are only tested.
+  one is about the page, and rests on Stet's experimental model of one. What the question says, and
+  that booking a rocket leaves a game in progress alone, are only tested.
 
 ### Where the proofs stop
 
-- They're about what the rules give the views, and not about what a view draws.
-- The proofs about hidden faults, in rules/secrecy.stet, name each question that the desk asks of a
-  project. package.stet lets the page ask only those, so a new one doesn't compile until it's listed
-  there. Nothing checks that it was given a proof first, and the list doesn't cover public fields.
-- They take the sizes of things from the code: the budget, the prices of weeks and repairs, how long
-  a repair takes, how much is softened and how far a word moves fear. The committee's sums, the fear
-  of a pass and the months for a cover-up are spelled out in the claims.
-- The proofs about a game stop short of its JSON, the browser's storage and other tabs.
-- Apart from replaying a game and ordering a repair, they don't rule out a panic. The other indexes
-  and sums are checked as the page runs, where the compiler couldn't show them safe.
+- They cover what the rules give the page, and not what it draws or says, such as the picture, the
+  launch question or the notice of moves left out.
+- They don't cover the way from a button to its rule. That a press makes the right move, and that
+  the move reaches the mirror or manager that you chose, is only tested.
+- They don't show that your game gets saved. Its JSON, the browser's storage and other tabs are only
+  tested, and REVIEWS.md has a case in which a game is lost.
+- They don't check most amounts: the budget, the prices of weeks and repairs, how long a repair
+  takes, how much is softened and how far a word moves fear. They do check the committee's sums,
+  what blame brings in, the fear from a pass and the score's formula.
+- The proofs about hidden faults, in rules/secrecy.stet, cover a list of things that the page may
+  ask the rules. package.stet lets it ask only those. Nothing checks that an addition to the list
+  has a proof, and the list doesn't cover public fields, such as the reserve.
+- They rule out a crash in replaying a game and in ordering a repair, but not everywhere. Other
+  indexes and sums are checked as the page runs, where the compiler couldn't show them safe.
 
 ## What's only tested
 
