@@ -51,3 +51,42 @@ rule in 22 of the 40 games, and at worst gave nearly twice the galaxies. The lau
 
 The other gaps that README.md names, a repair's price from a memo and a save that skips a hearing,
 behaved as it says, and the owner has already settled them.
+
+## 2027-01-09, of commit 891695c
+
+No new bug. The one above is still there, and there are three small things for the owner to decide.
+
+### What was tried
+
+All of it was on the built site, in Chromium, and mostly on what the last review left alone.
+
+- In 30 whole games of random moves, the inquiry was compared with what the desk had shown. Every
+  week's memos, corrections and bars, the share of the truth heard, and the records of faults and
+  hearings agreed. So did the map in each week.
+- The picture's flaws were picked by mouse and by touch at five screen sizes, and after zooming and
+  dragging. Each kind of flaw can be seen in each ring at its mildest, severity 24 to 26.
+- Each column of the record of faults was sorted both ways. The unfolding's weeks were stepped past
+  both ends with bursts of clicks, on a slowed processor too.
+- A whole game by keyboard alone, Escape in a question over Help, and a reload during the liftoff.
+- Coming back by the Back button, a frozen tab, cleared storage, and a launch or a new telescope in
+  another tab while a dialog was open. Storage that filled at the launch and at a booking.
+- Tablet widths, text at 150% and 200%, reduced motion and forced colors.
+
+### For the owner to decide
+
+**Once the notice of a failed save is dismissed, later failures are silent.** This needs just one
+tab. With the storage full, make a visit and press "Dismiss". Order a repair and testify: neither is
+saved, the page says nothing, and a reload takes all three moves back. The player was warned once,
+but can't tell whether saving has begun again.
+
+**The newspaper ignores what you disclosed.** In the ticket's case 6, the director sees all twelve
+faults and discloses nine, and the headline is "Nobody could have known". On seed 2, with all ten
+faults repaired and five of them disclosed, the story is "All mirrors were reported ready". The
+record of hearings on the same page says otherwise. It may be meant as the agency's spin.
+
+**Some display settings spoil parts of the page.**
+
+- With forced colors on a light theme, the climb's mirror names are nearly white on white. The
+  legends lose their colors, and only the chosen week has bars, though the numbers stay.
+- With text at 150% on a screen 360 pixels wide, the desk and a hearing scroll sideways.
+- In a zoomed picture, Tab goes to flaws that are outside the frame, and doesn't bring them in.
