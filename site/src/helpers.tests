@@ -24,6 +24,14 @@ pub fn open_game(moves: [Move] = [], booked_week: LaunchWeek = 10, seed: u32 = 7
   open_save(json.encode(Saved { game: Game { seed, booked_week, moves } }))
 }
 
+pub fn saved_in(tab: BrowserTab) -> Saved {
+  json.decode<Saved>(tab.stored(:local, "all-mirrors") else panic("nothing is saved"))
+}
+
+pub fn resign(tab: BrowserTab) {
+  for button in ["Help", "Resign and start over", "Resign"] { tab.click(button) }
+}
+
 pub fn reserve(tab: BrowserTab) -> Text { tab.texts(css(".figures dd"))[1] }
 
 // This gets past the question about a missed visit, and leaves any hearing open.

@@ -1,11 +1,7 @@
 import test_tabs { BrowserTab, css, open_tab, wait }
-import ./helpers { ask_to_end_week, launched, open_game, open_save, weeks_pass }
+import ./helpers { ask_to_end_week, launched, open_game, open_save, resign, saved_in, weeks_pass }
 
 with test_tabs
-
-fn saved_in(tab: BrowserTab) -> Saved {
-  json.decode<Saved>(tab.stored(:local, "all-mirrors") else panic("nothing is saved"))
-}
 
 fn seventh(moves: [Move]) -> Saved { Saved { game: Game { seed: 7, booked_week: 10, moves } } }
 
@@ -298,10 +294,6 @@ fn damaged_saves() -> List<(Text, Int)> {
   wrecks = ["", "[]", `{"best_score":5000,"game":{`, `{"best_score":"high"}`]
   games.map(game => ("\{\"game\":{game},\"best_score\":5000}", 5_000))
     + wrecks.map(text => (Text(text), 0))
-}
-
-fn resign(tab: BrowserTab) {
-  for button in ["Help", "Resign and start over", "Resign"] { tab.click(button) }
 }
 
 // How the first screen comes upon a damaged save. In the last, it hasn't heard of the damage.
