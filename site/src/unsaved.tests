@@ -1,7 +1,9 @@
 // What becomes of moves that the browser's storage had no room for.
-import test_tabs { BrowserTab, css }
-import ./helpers { end_week, open_game, reserve, weeks_pass }
+import test_tabs { BrowserTab, css, role }
+import ./helpers { end_week, open_game, reserve, saved_in, weeks_pass }
 import ./rules/chart { Mirror }
+import ./rules/game { Game, Move }
+import ./session { Saved }
 
 with test_tabs
 
@@ -33,4 +35,124 @@ test "each move that isn't saved brings the notice back, until a save takes them
   tab.reload()
   expect tab.texts(css("h1")) == ["Week 4"] and reserve(tab) == "$145M"
   expect tab.texts(css("#line-c2 .stamp")) == ["In repair"] and tab.is_visible("Visited B1")
+}
+
+// What the player feels like doing. If it isn't on offer, they move on to the next week or screen.
+type Wish = visit | repair | word | delay | resignation | none_of_those
+
+type Change = booking | move(Move) | leaving
+
+fn change_for(wish: Wish, saved: Saved) -> Change {
+  game = saved.game else return :booking
+  project = game.replay()
+  if project.has_launched { return :leaving }
+  match wish {
+    :visit if project.this_weeks_visit() is none => :move(:visit(:b1))
+    :repair if game.seed == 7 and project.awaiting_repair().has(:c2) => :move(:order_repair(:c2))
+    :word if project.this_weeks_words().is_empty() => :move(:react(:suki, :praise))
+    :delay if project.launch_week == 8 => :move(:delay_launch)
+    :resignation => :leaving
+    _ if project.week == project.launch_week => :move(:launch)
+    _ if project.hearing_is_due() => :move(:testify([]))
+    else => :move(:end_week)
+  }
+}
+
+// A booking draws its seed, so the model calls every telescope but the seventh number 0.
+fn after(change: Change, saved: Saved) -> Saved {
+  game = saved.game else return Saved { ..saved, game: Game { seed: 0, booked_week: 11 } }
+  if change is :move(move) {
+    return Saved { ..saved, game: Game { ..game, moves: game.moves + [move] } }
+  }
+
+  Saved { best_score: max(saved.best_score, game.replay().debrief()?.galaxies() else 0) }
+}
+
+fn in_storage(tab: BrowserTab) -> Saved {
+  var saved = saved_in(tab)
+  if edit saved.game is some(game) and game.seed != 7 { game.seed = 0 }
+  saved
+}
+
+fn press_for(change: Change, tab: BrowserTab) {
+  buttons: List<Text> = match change {
+    :booking => ["Book the rocket"]
+    :move(:visit(mirror)) => [css("#line-{mirror.name}"), "Visit the workshop"]
+    :move(:order_repair(mirror)) => [css("#line-{mirror.name}"), "Order the repair"]
+    :move(:react(_, _)) => [css("#person-suki"), "Praise Suki"]
+    :move(:delay_launch) => ["Delay", "Pay $7M"]
+    :move(:end_week | :testify(_)) => ["End the week"]
+    :move(:launch) => [css("button", text: "Launch"), "Go"]
+    :leaving if tab.is_visible("Help") => ["Help", "Resign and start over", "Resign"]
+    :leaving => ["Build a new telescope", "Start again"]
+  }
+
+  for button in buttons { tab.click(button) }
+  for button in ["End it anyway", "Testify", "Skip to first light", "Close"] {
+    if tab.is_visible(role(:button, button)) { tab.click(button) }
+  }
+}
+
+// What the storage and the tab should hold, and what the tab should be saying.
+data Model { stored: Saved, shown: Saved, is_full: Bool = true, has_notice: Bool = false }
+
+fn Model.make(edit self, change: Change) {
+  @shown = after(change, @shown)
+  @has_notice = @is_full
+  if not @is_full { @stored = @shown }
+}
+
+fn Model.reload(edit self) {
+  @shown = @stored
+  @has_notice = false
+}
+
+type Interlude = nothing | dismissal | storage_fills_or_empties | reload
+
+fn take_turn(tab: BrowserTab, edit model: Model, wish: Wish, interlude: Interlude) {
+  change = change_for(wish, model.shown)
+  press_for(change, tab)
+  model.make(change)
+  expect_as_modeled(tab, model)
+  match interlude {
+    :nothing => {}
+    :dismissal => if model.has_notice {
+      tab.click("Dismiss")
+      model.has_notice = false
+    }
+    :storage_fills_or_empties => {
+      model.is_full = not model.is_full
+      tab.set_storage_full(model.is_full)
+    }
+    :reload => {
+      tab.reload()
+      model.reload()
+    }
+  }
+
+  expect_as_modeled(tab, model)
+}
+
+fn expect_as_modeled(tab: BrowserTab, model: Model) {
+  expect in_storage(tab) == model.stored
+  expect tab.is_visible(not_saved) == model.has_notice
+  match model.shown.game?.replay() {
+    none => expect tab.is_visible("Book the rocket")
+    some(project) if project.has_launched => expect tab.is_visible("Build a new telescope")
+    some(project) => expect tab.texts(css("h1")) == ["Week {project.week}"]
+  }
+}
+
+type WeeksEnded = Int where 4 <= it <= 7
+
+test "every change is saved with all those before it, or the page says that it isn't" (
+  weeks_ended: WeeksEnded,
+  turns: [(Wish, Interlude); 6],
+) {
+  set_time_limit(240s)
+  moves = [Move.visit(:c2)] + weeks_pass(weeks_ended)
+  tab = open_game(moves, booked_week: 8)
+  tab.set_storage_full(true)
+  var model = Model { stored: saved_in(tab), shown: saved_in(tab) }
+  for (wish, interlude) in turns { take_turn(tab, edit model, wish, interlude) }
 }
