@@ -25,6 +25,12 @@ ticket asks for the score of the named mirrors, and the score goes by their real
 desk must never give away what the managers hid, so for those mirrors alone, the forecast goes by
 your papers. It's then too hopeful, as "At best" allows.
 
+## When a save fails
+
+- **The notice.** Each change that can't be saved brings up "Your changes couldn't be saved on this
+  device.", even if that was dismissed before. The tab plays on. The notice goes by itself once a
+  save works, and that save holds all of the unsaved moves.
+
 ## Hearings
 
 - **When.** In weeks 3, 6 and 9, "End the week" opens a hearing, after any question about a missed
@@ -258,6 +264,7 @@ saves the moves.
 The page uses Stet's look, icons, dialogs, toasts, data table and zoomable frame. Three parts that
 might have fitted were left out. The unfolding isn't a diff_view, since each level rewrites the
 sentence and doesn't edit it. The managers aren't a tree_view, since the memos show all of them at
-once. The archive's weeks aren't tabs, since they're the bars of a chart. The notices about a save
-are the look's alerts and not toasts, since a toast that stayed would cover buttons. The chair's
-answer isn't one for the same reason. A hearing's lines aren't a data table, since they're a form.
+once. The archive's weeks aren't tabs, since they're the bars of a chart. The notices about an old
+or damaged save are the look's alerts and not toasts, since a toast that stayed would cover buttons.
+The chair's answer isn't one for the same reason. The notice of a failed save is one, since it has
+to show over a dialog. A hearing's lines aren't a data table, since they're a form.

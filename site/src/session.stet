@@ -13,7 +13,7 @@ pub Saved is Json
 
 const save_key = "all-mirrors"
 
-live saved = storage.slot(save_key, Saved {})
+live saved = storage.slot(save_key, Saved {}, shows_notice: false)
 
 // The same text, read without its game, in case that's the only part that's damaged.
 data Score is Json { best_score: Int = 0 }
@@ -44,6 +44,16 @@ fn change_save<E>(make_change: pure fn(edit Saved) fails E) fails E {
     it.best_score = max(it.best_score, best)
     make_change(edit it)
   })
+
+  if @saved.has_failed { warn_of_failed_save() } else { warn_of_failed_save.stop() }
+}
+
+// The slot's own notice would stay away, once it was dismissed, until a save had worked.
+action warn_of_failed_save() {
+  restart if running
+
+  warning = "Your changes couldn't be saved on this device."
+  _ = await toasts.show_with_button(warning, "Dismiss", kind: :error, duration: 0s)
 }
 
 // If another tab has started a game meanwhile, this one joins it.

@@ -98,8 +98,8 @@ data Model { stored: Saved, shown: Saved, is_full: Bool = true, has_notice: Bool
 
 fn Model.make(edit self, change: Change) {
   @shown = after(change, @shown)
-  @has_notice = @is_full
   if not @is_full { @stored = @shown }
+  @has_notice = @stored != @shown
 }
 
 fn Model.reload(edit self) {
