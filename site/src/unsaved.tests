@@ -1,6 +1,7 @@
 // What becomes of moves that the browser's storage had no room for.
-import test_tabs { BrowserTab, css, role }
-import ./helpers { end_week, open_game, reserve, saved_in, weeks_pass }
+import json
+import test_tabs { BrowserTab, css, open_tab, role, wait }
+import ./helpers { ask_to_end_week, end_week, open_game, reserve, resign, saved_in, weeks_pass }
 import ./rules/chart { Mirror }
 import ./rules/game { Game, Move }
 import ./session { Saved }
@@ -8,6 +9,7 @@ import ./session { Saved }
 with test_tabs
 
 const not_saved = "Your changes couldn't be saved on this device."
+const dropped = "The game has changed in another tab, so your unsaved moves were dropped."
 
 fn visit(tab: BrowserTab, mirror: Mirror) {
   for button in [css("#line-{mirror.name}"), "Visit the workshop"] { tab.click(button) }
@@ -35,6 +37,73 @@ test "each move that isn't saved brings the notice back, until a save takes them
   tab.reload()
   expect tab.texts(css("h1")) == ["Week 4"] and reserve(tab) == "$145M"
   expect tab.texts(css("#line-c2 .stamp")) == ["In repair"] and tab.is_visible("Visited B1")
+}
+
+fn launch(tab: BrowserTab) {
+  while tab.is_visible("End the week") { end_week(tab) }
+  for button in [css("button", text: "Launch"), "Go", "Skip to first light"] { tab.click(button) }
+}
+
+fn start_again(tab: BrowserTab) {
+  for button in ["Build a new telescope", "Start again"] { tab.click(button) }
+}
+
+fn seventh(moves: [Move]) -> Saved { Saved { game: Game { seed: 7, booked_week: 8, moves } } }
+
+// The storage is freed, and another tab visits B1 in week 1. A frozen tab doesn't hear of that.
+fn another_tab_visits_b1(tab: BrowserTab, is_frozen: Bool) {
+  tab.set_storage_full(false)
+  if is_frozen {
+    tab.store(:local, "all-mirrors", json.encode(seventh([:visit(:b1)])), is_heard: false)
+  } else {
+    visit(open_tab("/"), :b1)
+  }
+}
+
+test "a tab with unsaved moves takes up another tab's save, says so, and saves as usual" {
+  set_time_limit(240s)
+  is_frozen = each(false, true)
+  tab = open_game(booked_week: 8)
+  tab.set_storage_full(true)
+  visit(tab, :c2)
+  dismiss_notice(tab)
+  tab.click("Close")
+  another_tab_visits_b1(tab, is_frozen)
+  if is_frozen { tab.click("End the week") }
+
+  // The player may be a while coming back from the other tab.
+  wait(1h)
+  expect tab.is_visible(dropped) and saved_in(tab) == seventh([:visit(:b1)])
+  expect tab.texts(css("h1, .agenda .done b")) == ["Week 1", "Visited B1"]
+  tab.click("Dismiss")
+  for _ in 0..2 { end_week(tab) }
+  ask_to_end_week(tab)
+  expect tab.texts(css(".item .label")) == ["B1"]
+  tab.click("Testify")
+  launch(tab)
+  expect tab.texts(css(".score dd"))[..3] == ["2,083", "39%", "137"]
+  tab.reload()
+  expect tab.texts(css(".score dd"))[..3] == ["2,083", "39%", "137"]
+  start_again(tab)
+  tab.reload()
+  expect tab.is_visible("Your best telescope found 2,083 galaxies.")
+}
+
+test "a best score that wasn't saved outlasts the moves that led to it" {
+  set_time_limit(240s)
+  is_frozen = each(false, true)
+  tab = open_game(booked_week: 8)
+  tab.set_storage_full(true)
+  launch(tab)
+  start_again(tab)
+  another_tab_visits_b1(tab, is_frozen)
+  if is_frozen { tab.click("Book the rocket") }
+  expect tab.texts(css("h1, .agenda .done b")) == ["Week 1", "Visited B1"]
+  expect saved_in(tab) == Saved { ..seventh([:visit(:b1)]), best_score: 2_175 }
+  tab.click("End the week")
+  tab.reload()
+  resign(tab)
+  expect tab.is_visible("Your best telescope found 2,175 galaxies.")
 }
 
 // What the player feels like doing. If it isn't on offer, they move on to the next week or screen.
