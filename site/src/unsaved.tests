@@ -15,19 +15,19 @@ fn visit(tab: BrowserTab, mirror: Mirror) {
   for button in [css("#line-{mirror.name}"), "Visit the workshop"] { tab.click(button) }
 }
 
-fn dismiss_notice(tab: BrowserTab) {
-  expect tab.is_visible(not_saved)
+fn dismiss_only(tab: BrowserTab, notice: Str) {
+  expect tab.texts(css(".toast span")) == [notice]
   tab.click("Dismiss")
-  expect not tab.is_visible(not_saved)
+  expect not tab.is_visible(notice)
 }
 
 test "each move that isn't saved brings the notice back, until a save takes them all" {
   tab = open_game(weeks_pass(2), booked_week: 8)
   tab.set_storage_full(true)
   visit(tab, :c2)
-  dismiss_notice(tab)
+  dismiss_only(tab, not_saved)
   tab.click("Order the repair")
-  dismiss_notice(tab)
+  dismiss_only(tab, not_saved)
   tab.click("Close")
   end_week(tab)
   expect tab.is_visible(not_saved)
@@ -66,16 +66,16 @@ test "a tab with unsaved moves takes up another tab's save, says so, and saves a
   tab = open_game(booked_week: 8)
   tab.set_storage_full(true)
   visit(tab, :c2)
-  dismiss_notice(tab)
+  dismiss_only(tab, not_saved)
   tab.click("Close")
   another_tab_visits_b1(tab, is_frozen)
   if is_frozen { tab.click("End the week") }
 
   // The player may be a while coming back from the other tab.
   wait(1h)
-  expect tab.is_visible(dropped) and saved_in(tab) == seventh([:visit(:b1)])
+  dismiss_only(tab, dropped)
+  expect saved_in(tab) == seventh([:visit(:b1)])
   expect tab.texts(css("h1, .agenda .done b")) == ["Week 1", "Visited B1"]
-  tab.click("Dismiss")
   for _ in 0..2 { end_week(tab) }
   ask_to_end_week(tab)
   expect tab.texts(css(".item .label")) == ["B1"]
@@ -127,9 +127,8 @@ fn change_for(wish: Wish, saved: Saved) -> Change {
   }
 }
 
-// A booking draws its seed, so the model calls every telescope but the seventh number 0.
-fn after(change: Change, saved: Saved) -> Saved {
-  game = saved.game else return Saved { ..saved, game: Game { seed: 0, booked_week: 11 } }
+fn after(change: Change, saved: Saved, new_seed: u32) -> Saved {
+  game = saved.game else return Saved { ..saved, game: Game { seed: new_seed, booked_week: 11 } }
   if change is :move(move) {
     return Saved { ..saved, game: Game { ..game, moves: game.moves + [move] } }
   }
@@ -137,8 +136,8 @@ fn after(change: Change, saved: Saved) -> Saved {
   Saved { best_score: max(saved.best_score, game.replay().debrief()?.galaxies() else 0) }
 }
 
-fn in_storage(tab: BrowserTab) -> Saved {
-  var saved = saved_in(tab)
+// The model can't know which seed a booking drew.
+fn without_drawn_seed(take saved: Saved) -> Saved {
   if edit saved.game is some(game) and game.seed != 7 { game.seed = 0 }
   saved
 }
@@ -163,30 +162,70 @@ fn press_for(change: Change, tab: BrowserTab) {
 }
 
 // What the storage and the tab should hold, and what the tab should be saying.
-data Model { stored: Saved, shown: Saved, is_full: Bool = true, has_notice: Bool = false }
+data Model {
+  stored: Saved,
+  shown: Saved,
+  is_full: Bool = true,
+  has_unsaved_moves: Bool = false,
+  has_missed_a_save: Bool = false,
+  has_notice: Bool = false,
+  says_dropped: Bool = false,
+  latest_seed: u32 = 100,
+}
 
-fn Model.make(edit self, change: Change) {
-  @shown = after(change, @shown)
+fn Model.new_seed(edit self) -> u32 {
+  @latest_seed += 1
+  @latest_seed
+}
+
+fn Model.save(edit self) {
   if not @is_full { @stored = @shown }
   @has_notice = @stored != @shown
 }
 
+fn Model.make(edit self, change: Change) {
+  if @has_missed_a_save { return @take_up_the_save() }
+  new_seed = @new_seed()
+  @shown = after(change, @shown, new_seed)
+  @save()
+  @has_unsaved_moves = @stored != @shown
+}
+
+fn Model.take_up_the_save(edit self) {
+  @says_dropped = @has_unsaved_moves
+  @has_unsaved_moves = false
+  @has_missed_a_save = false
+  @shown = Saved { game: @stored.game, best_score: max(@stored.best_score, @shown.best_score) }
+  @save()
+}
+
 fn Model.reload(edit self) {
   @shown = @stored
+  @has_unsaved_moves = false
   @has_notice = false
 }
 
-type Interlude = nothing | dismissal | storage_fills_or_empties | reload
+type Interlude =
+  | nothing
+  | dismissal
+  | storage_fills_or_empties
+  | reload
+  | another_tab_saves(wish: Wish, is_frozen: Bool)
+
+fn dismiss(tab: BrowserTab, notice: Str) {
+  kind = if notice == not_saved { "error" } else { "warning" }
+  tab.click(css(".toast[data-kind={kind}] button", text: "Dismiss"))
+}
 
 fn take_turn(tab: BrowserTab, edit model: Model, wish: Wish, interlude: Interlude) {
   change = change_for(wish, model.shown)
   press_for(change, tab)
   model.make(change)
-  expect_as_modeled(tab, model)
+  expect_as_modeled(tab, edit model)
   match interlude {
-    :nothing => {}
+    :nothing => return
     :dismissal => if model.has_notice {
-      tab.click("Dismiss")
+      dismiss(tab, not_saved)
       model.has_notice = false
     }
     :storage_fills_or_empties => {
@@ -197,24 +236,40 @@ fn take_turn(tab: BrowserTab, edit model: Model, wish: Wish, interlude: Interlud
       tab.reload()
       model.reload()
     }
+    :another_tab_saves(its_wish, is_frozen) => {
+      new_seed = model.new_seed()
+      model.stored = after(change_for(its_wish, model.stored), model.stored, new_seed)
+
+      // session.tests has the frozen tabs with nothing unsaved.
+      model.has_missed_a_save = is_frozen and model.has_unsaved_moves
+      is_heard = not model.has_missed_a_save
+      tab.store(:local, "all-mirrors", json.encode(model.stored), is_heard: is_heard)
+      if is_heard { model.take_up_the_save() }
+    }
   }
 
-  expect_as_modeled(tab, model)
+  expect_as_modeled(tab, edit model)
 }
 
-fn expect_as_modeled(tab: BrowserTab, model: Model) {
-  expect in_storage(tab) == model.stored
+fn expect_as_modeled(tab: BrowserTab, edit model: Model) {
+  expect without_drawn_seed(saved_in(tab)) == without_drawn_seed(model.stored)
   expect tab.is_visible(not_saved) == model.has_notice
+  expect tab.is_visible(dropped) == model.says_dropped
   match model.shown.game?.replay() {
     none => expect tab.is_visible("Book the rocket")
     some(project) if project.has_launched => expect tab.is_visible("Build a new telescope")
     some(project) => expect tab.texts(css("h1")) == ["Week {project.week}"]
   }
+
+  if model.says_dropped {
+    dismiss(tab, dropped)
+    model.says_dropped = false
+  }
 }
 
 type WeeksEnded = Int where 4 <= it <= 7
 
-test "every change is saved with all those before it, or the page says that it isn't" (
+test "every change is saved or the page says that it isn't, and none replaces another tab's save" (
   weeks_ended: WeeksEnded,
   turns: [(Wish, Interlude); 6],
 ) {
@@ -224,4 +279,73 @@ test "every change is saved with all those before it, or the page says that it i
   tab.set_storage_full(true)
   var model = Model { stored: saved_in(tab), shown: saved_in(tab) }
   for (wish, interlude) in turns { take_turn(tab, edit model, wish, interlude) }
+}
+
+// Each way to be part of the way through a change, after these unsaved buttons in week 2 or 8.
+data Pending { week: Size, unsaved: List<Text>, opening: List<Text>, yes: Text }
+
+fn pending_changes() -> List<Pending> {
+  word: List<Text> = [css("#person-suki"), "Praise Suki", "Close"]
+  week: List<Text> = ["End the week", "End it anyway"]
+  go: List<Text> = [css("button", text: "Launch"), "Go", "Skip to first light"]
+  [
+    Pending { week: 2, unsaved: word, opening: ["Delay"], yes: "Pay $7M" },
+    Pending { week: 2, unsaved: word, opening: ["End the week"], yes: "End it anyway" },
+    Pending { week: 2, unsaved: week, opening: ["End the week"], yes: "End it anyway" },
+    Pending { week: 2, unsaved: word, opening: ["Help", "Resign and start over"], yes: "Resign" },
+    Pending { week: 8, unsaved: word, opening: go[..1], yes: "Go" },
+    Pending { week: 8, unsaved: go, opening: ["Build a new telescope"], yes: "Start again" },
+  ]
+}
+
+// The other tab has the same telescope, and may even have made the same move.
+test "a yes that was asked for in a dropped game does nothing, and the page says why" {
+  set_time_limit(240s)
+  pending = each(pending_changes())
+  is_heard = each(true, false)
+  newer = seventh(weeks_pass(pending.week - 1) + [each(Move.visit(:b1), :react(:suki, :praise))])
+  tab = open_game(weeks_pass(pending.week - 1), booked_week: 8)
+  tab.set_storage_full(true)
+  for button in pending.unsaved + pending.opening { tab.click(button) }
+  tab.set_storage_full(false)
+  tab.store(:local, "all-mirrors", json.encode(newer), is_heard: is_heard)
+  if is_heard { dismiss_only(tab, dropped) }
+  tab.click(pending.yes)
+  expect saved_in(tab) == newer and tab.count(css("dialog")) == 0
+  dismiss_only(tab, dropped)
+  shown = tab.screen()
+  tab.reload()
+  expect tab.screen() == shown
+}
+
+test "a hearing that was open in a dropped game doesn't open by itself when its week comes again" {
+  tab = open_game([:end_week], booked_week: 8)
+  tab.set_storage_full(true)
+  end_week(tab)
+  ask_to_end_week(tab)
+  tab.set_storage_full(false)
+  tab.store(:local, "all-mirrors", json.encode(seventh([:end_week, :visit(:b1)])))
+  tab.click("End the week")
+  expect tab.texts(css("h1")) == ["Week 3"] and tab.count(css("dialog")) == 0
+}
+
+test "an inquiry that was dropped gives way to that of an earlier launch" {
+  tab = open_game(weeks_pass(7), booked_week: 8)
+  tab.set_storage_full(true)
+  for button in ["Delay", "Pay $7M"] { tab.click(button) }
+  launch(tab)
+  expect tab.is_visible("How week 9's news climbed")
+  tab.store(:local, "all-mirrors", json.encode(seventh(weeks_pass(7) + [:launch])))
+  expect tab.is_visible("How week 8's news climbed")
+}
+
+test "unsaved moves outlast a save that's erased or damaged, since no tab saved that" {
+  tab = open_game(booked_week: 8)
+  tab.set_storage_full(true)
+  visit(tab, :c2)
+  tab.store(:local, "all-mirrors", each(none, some("[]")), is_heard: each(true, false))
+  tab.set_storage_full(false)
+  tab.click("Order the repair")
+  expect saved_in(tab) == seventh([:visit(:c2), :order_repair(:c2)])
+  expect tab.count(css(".toast")) == 0
 }
