@@ -30,6 +30,13 @@ your papers. It's then too hopeful, as "At best" allows.
 - **The notice.** Each change that can't be saved brings up "Your changes couldn't be saved on this
   device.", even if that was dismissed before. The tab plays on. The notice goes by itself once a
   save works, and that save holds all of the unsaved moves.
+- **Another tab's save wins.** A tab with unsaved moves takes it up as soon as it hears of it, or at
+  its next move if it was frozen. It says "The game has changed in another tab, so your unsaved
+  moves were dropped." until that's dismissed, even if the other tab made the same moves. Any open
+  file or hearing closes, and a move or a yes that was chosen in the dropped game isn't made.
+- **The higher best score is kept,** and is saved at once. A telescope counts toward it when it's
+  put away, so a launch that's dropped before then doesn't.
+- **A save that's erased or can't be read** isn't another tab's save, and drops nothing.
 
 ## Hearings
 
@@ -163,7 +170,7 @@ These are proved of the game's rules. What the page shows of them is only tested
 - They don't cover the way from a button to its rule. That a press makes the right move, and that
   the move reaches the mirror or manager that you chose, is only tested.
 - They don't show that your game gets saved. Its JSON, the browser's storage and other tabs are only
-  tested, and REVIEWS.md has a case in which a game is lost.
+  tested. So is that dropping unsaved moves, which asks nothing, leaves the saved game as it is.
 - They don't check most amounts: the budget, the prices of weeks and repairs, how long a repair
   takes, how much is softened and how far a word moves fear. They do check the committee's sums,
   what blame brings in, the fear from a pass and the score's formula.
@@ -204,6 +211,10 @@ These are proved of the game's rules. What the page shows of them is only tested
   phone either way up. Random games' forecasts are also compared with the director's notebook.
 - That no button, line of talk or Help promises money that isn't docked.
 - That the offer and the receipt for a repair show the right advice about a delay.
+- That every change is saved or the page says that it isn't, and that unsaved moves never replace
+  another tab's save. Random changes, dismissals, reloads, full storage and another tab's saves,
+  heard or missed, are compared with a model. A browser has no lock on its storage, so if two tabs
+  save within a few milliseconds, one save can still be lost.
 - Dealing out the faults, saving and reloading, damaged saves, full storage, the best score, double
   clicks, and fitting a phone.
 - That the game teaches its lesson. Over 20 telescopes, a director who listens scores more on

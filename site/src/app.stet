@@ -10,12 +10,18 @@ import ./screens/liftoff { Liftoff }
 import ./session
 
 // Nothing launches the telescope, pays for a delay or puts a game away until the player says yes.
-claim before session.save_move(move, _) {
+claim before session.save_move(move, _, _) {
   if move is :launch | :delay_launch { dialog.confirm returned true }
 }
 
-claim before session.leave(_) { dialog.confirm returned true }
-claim never uses Storage.set except [session.start, session.save_move, session.leave]
+claim before session.leave(_, _) { dialog.confirm returned true }
+
+claim never uses Storage.set except [
+  session.start,
+  session.save_move,
+  session.leave,
+  session.give_way_to_the_save,
+]
 
 // The game can change while a question is open. Only these ask one, as they note what it's about.
 claim never uses dialog.confirm except [
@@ -47,12 +53,14 @@ view Screen() {
   if session.moves_left_out > @moves_dismissed and not liftoff.climb.running {
     <LeftOut count={session.moves_left_out} on.dismiss={@moves_dismissed = session.moves_left_out}/>
   }
+
+  // Dropping moves can take the weeks back, past one that was picked or had its hearing open.
   match session.project {
     none => <Briefing/>
     some(project) => match project.debrief() {
-      none => <Desk project={project}/>
+      none => <Desk key={session.drops} project={project}/>
       some(_) if liftoff.climb.running => <Liftoff/>
-      some(debrief) => <Inquiry debrief={debrief}/>
+      some(debrief) => <Inquiry key={session.drops} debrief={debrief}/>
     }
   }
 }
