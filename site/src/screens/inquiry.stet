@@ -16,7 +16,7 @@ import ./unfolding { Unfolding }
 pub view Inquiry(debrief: Debrief) {
   var shows_mirrors = false
   var open_line: (Mirror, Week)? = none
-  live news = verdict(debrief.sharpness(), debrief.cover_ups())
+  live news = verdict(debrief)
 
   fn trace_fault(mirror: Mirror) {
     @open_line = (mirror, debrief.last_worry(mirror) else panic("a fault has no note"))

@@ -1,10 +1,43 @@
 // What the newspapers make of the first picture.
 import ../rules/chart { Mirror }
+import ../rules/debrief { Debrief }
 import ./terms { labels }
 
 pub data Verdict { headline: Text, story: Text }
 
-pub fn verdict(sharpness: Int, cover_ups: [Mirror]) -> Verdict {
+spec fn was_told_of_flaw(mirror: Mirror, debrief: Debrief) -> Bool {
+  any flaw in debrief.flaws { flaw.mirror == mirror }
+    and any hearing in debrief.hearings { hearing.disclosed.has(mirror) }
+}
+
+const all_were_ready =
+  "All mirrors were reported ready, and to general astonishment, all of them were."
+
+pub fn verdict(debrief: Debrief) -> Verdict {
+  // The paper never contradicts the record of hearings.
+  claim if result.headline == "Nobody could have known" {
+    every mirror: Mirror { not was_told_of_flaw(mirror, debrief) }
+  }
+
+  claim if result.headline == "A perfect star" {
+    (result.story == all_were_ready) == every hearing in debrief.hearings {
+      hearing.disclosed.is_empty() and hearing.already_disclosed.is_empty()
+    }
+  }
+
+  // A cover-up comes first. Then a bad picture names just the flaws that were disclosed.
+  spec has_cover_up = any mirror: Mirror { debrief.is_covered_up(mirror) }
+  spec told = Mirror.all.filter(mirror => was_told_of_flaw(mirror, debrief))
+  claim (result.headline == "The director knew") == has_cover_up
+  claim (result.headline == "A perfect star") == (not has_cover_up and debrief.sharpness() == 100)
+  claim (result.headline == "The committee was told")
+    == (not has_cover_up and debrief.sharpness() < 45 and not told.is_empty())
+  claim if result.headline == "The committee was told" {
+    result.story
+      == "The director disclosed {labels(told)}, and launched anyway. It's all in the minutes."
+  }
+
+  cover_ups = debrief.cover_ups()
   if not cover_ups.is_empty() {
     return Verdict {
       headline: "The director knew",
@@ -12,11 +45,8 @@ pub fn verdict(sharpness: Int, cover_ups: [Mirror]) -> Verdict {
     }
   }
 
-  (headline, story) = match sharpness {
-    100 => (
-      "A perfect star",
-      "All mirrors were reported ready, and to general astonishment, all of them were.",
-    )
+  (headline, story) = match debrief.sharpness() {
+    100 => ("A perfect star", all_were_ready)
     85..=99 => (
       "Nearly flawless",
       "Astronomers are thrilled, and have agreed not to look at one part of the picture.",
