@@ -73,6 +73,16 @@ your papers. It's then too hopeful, as "At best" allows.
 - **A fault that you haven't seen** counts as the latest memo that admitted it had it, plus 4 for
   each week since. If you've paid for its repair, it counts as the mildest fault with that bill.
 
+## The newspaper
+
+It goes by the sharpness, apart from these.
+
+- **A cover-up comes first,** as "The director knew".
+- **Below 45% sharpness,** the headline is "The committee was told" if any flaw in the picture was
+  disclosed. The story names just those mirrors.
+- **A perfect star after any disclosure** keeps its headline, and its story is that the director
+  reported trouble, and had it fixed.
+
 ## The rules, which are proved
 
 These are proved of the game's rules. What the page shows of them is only tested, and
@@ -139,6 +149,10 @@ These are proved of the game's rules. What the page shows of them is only tested
   Every fault has a worried note in the archive, and unfolds from the week of its last one.
 - **The score follows from your flaws, reserve and cover-ups.** A worse picture, a smaller reserve
   or another cover-up never scores more.
+- **The newspaper agrees with the record of hearings.** It never says "Nobody could have known" if
+  a flaw was disclosed, and a perfect star's story says that all were reported ready only if every
+  hearing was told so. The three headlines under The newspaper come just when it says. The rest of
+  the wording, and joining the mirrors' names, are only tested.
 
 ### Hidden faults
 

@@ -40,6 +40,20 @@ pub spec fn Debrief.is_covered_up(self, mirror: Mirror) -> Bool {
     and every hearing in @hearings { not hearing.disclosed.has(mirror) }
 }
 
+// The flawed mirrors that the committee was told of, in the memos' order.
+pub fn Debrief.disclosed_flaws(self) -> List<Mirror> {
+  claim result == Mirror.all.filter(mirror => @is_disclosed_flaw(mirror))
+
+  Mirror.all.filter(
+    mirror => @flaws.any(flaw => flaw.mirror == mirror) and was_disclosed(mirror, @hearings)
+  )
+}
+
+pub spec fn Debrief.is_disclosed_flaw(self, mirror: Mirror) -> Bool {
+  any flaw in @flaws { flaw.mirror == mirror }
+    and any hearing in @hearings { hearing.disclosed.has(mirror) }
+}
+
 pub fn Debrief.months(self) -> Int {
   claim result == max(60 + @reserve / 2 - 12 * Mirror.all.count(it => @is_covered_up(it)), 0)
 

@@ -5,18 +5,13 @@ import ./terms { labels }
 
 pub data Verdict { headline: Text, story: Text }
 
-spec fn was_told_of_flaw(mirror: Mirror, debrief: Debrief) -> Bool {
-  any flaw in debrief.flaws { flaw.mirror == mirror }
-    and any hearing in debrief.hearings { hearing.disclosed.has(mirror) }
-}
-
 const all_were_ready =
   "All mirrors were reported ready, and to general astonishment, all of them were."
 
 pub fn verdict(debrief: Debrief) -> Verdict {
   // The paper never contradicts the record of hearings.
   claim if result.headline == "Nobody could have known" {
-    every mirror: Mirror { not was_told_of_flaw(mirror, debrief) }
+    every mirror: Mirror { not debrief.is_disclosed_flaw(mirror) }
   }
 
   claim if result.headline == "A perfect star" {
@@ -27,7 +22,7 @@ pub fn verdict(debrief: Debrief) -> Verdict {
 
   // A cover-up comes first. Then a bad picture names just the flaws that were disclosed.
   spec has_cover_up = any mirror: Mirror { debrief.is_covered_up(mirror) }
-  spec told = Mirror.all.filter(mirror => was_told_of_flaw(mirror, debrief))
+  spec told = Mirror.all.filter(mirror => debrief.is_disclosed_flaw(mirror))
   claim (result.headline == "The director knew") == has_cover_up
   claim (result.headline == "A perfect star") == (not has_cover_up and debrief.sharpness() == 100)
   claim (result.headline == "The committee was told")
@@ -45,8 +40,20 @@ pub fn verdict(debrief: Debrief) -> Verdict {
     }
   }
 
+  disclosed = debrief.disclosed_flaws()
+  if debrief.sharpness() < 45 and not disclosed.is_empty() {
+    return Verdict {
+      headline: "The committee was told",
+      story: "The director disclosed {labels(disclosed)}, and launched anyway. It's all in the minutes.",
+    }
+  }
+
   (headline, story) = match debrief.sharpness() {
-    100 => ("A perfect star", all_were_ready)
+    100 if debrief.hearings.all(it => it.reports_all_ready()) => ("A perfect star", all_were_ready)
+    100 => (
+      "A perfect star",
+      "The director reported trouble, and had it fixed. Historians are looking for a precedent.",
+    )
     85..=99 => (
       "Nearly flawless",
       "Astronomers are thrilled, and have agreed not to look at one part of the picture.",
