@@ -1,45 +1,126 @@
 #!/usr/bin/env python3
-"""Checks that the page fits a phone when the browser's text is at 150%, which a page test can't set."""
+"""Checks that the page fits a phone when the browser's text is at 150%, which a page test can't set.
+
+On every screen, file and question, nothing may stick out of the window or of the box that it's in,
+and all of the text has to be half as large again as usual.
+"""
 import sys
 
 from chromium import Tab, open_browser
 
 WIDTH = 360
 
+# The charts and tables may scroll in their own frames, and the drawings are scaled to fit theirs.
+MEASURE = """(() => {
+    const frames = '.scroller, .weeks, .data-table'
+    const all = [...document.querySelectorAll('html, body *:not(svg *)')].filter(it => it.checkVisibility())
+    const name = it => [it.localName, ...it.classList].join('.')
+    const scrolls = it => it?.matches(frames) && getComputedStyle(it).overflowX == 'auto'
+    const sticks_out = it => {
+        const box = it.getBoundingClientRect()
+        if (box.width <= 1) return false  // It's only for a screen reader.
+        if ((box.left < 0 || box.right > innerWidth) && !scrolls(it.parentElement?.closest(frames))) return true
 
-def phone(browser, text_size):
+        // A data table's frame is meant to reach into the page's margins.
+        if (scrolls(it) || it.matches('svg, :has(> .data-table)')) return false
+        return it.clientWidth > 0 && it.scrollWidth > it.clientWidth
+    }
+    const has_text = it => [...it.childNodes].some(node => node.data?.trim())
+    return {
+        misfits: [...new Set(all.filter(sticks_out).map(name))],
+        sizes: all.filter(has_text).map(it => [name(it), parseFloat(getComputedStyle(it).fontSize)]),
+    }
+})()"""
+
+MIRRORS = [ring + bay for bay in "123456" for ring in "abc"]
+MANAGERS = ["conrad", "ingrid", "desmond", "nkechi", "tomas", "suki", "pilar", "rafiq", "walt", "odile"]
+
+
+def weeks(*turns):
+    """Each turn is a week's moves, and those of every week but the last are ended."""
+    moves = []
+    for week, turn in enumerate(turns, 1):
+        moves += turn
+        if week < len(turns):
+            moves.append({"testify": ["c2"]} if week in (3, 6, 9) else "end_week")
+    return moves
+
+
+def screens(tab):
+    """Shows each screen in turn, and gives its name."""
+    tab.open_save({"game": "damaged", "best_score": 12_725})
+    yield "briefing"
+
+    week_3 = [[{"visit": "c2"}], [], [{"visit": "b1"}]]
+    tab.open_game(weeks(*week_3))
+    yield "desk"
+    for name, buttons in [
+        ("file", ["#line-b1"]),
+        ("words", ["Order the repair", "Blame Conrad"]),
+        ("hearing", ["Close", "End the week"]),
+        ("passing", ["#pass-c2"]),
+        ("minutes", ["Testify"]),
+        ("unvisited", ["#line-c2"]),
+        ("no-visit", ["Close", "End the week"]),
+        ("delay", ["Cancel", "Delay"]),
+        ("help", ["Cancel", "Help"]),
+        ("resigning", ["Resign and start over"]),
+    ]:
+        tab.click(*buttons)
+        yield name
+
+    tab.open_game(weeks(*week_3, [], [], [], [], []))
+    tab.click("Launch")
+    yield "launch"
+    tab.click("Go")
+    yield "liftoff"
+    tab.click("Skip to first light")
+    yield "inquiry"
+
+    # This has the longest timeline, every stamp, a move that's left out, and a failed save.
+    busy = [[{"visit": mirror}, {"react": ["conrad", "forgive"]}] for mirror in ["c2", "c4", "b1", "c1", "a2"]]
+    busy += [[{"order_repair": "b1"}, "launch"], [], [], [{"order_repair": "c1"}, {"visit": "c5"}]]
+    tab.open_game(weeks(*busy), booked_week=16)
+    for mirror in MIRRORS:
+        tab.click(f"#line-{mirror}")
+        yield f"file-{mirror}"
+        tab.click("Close")
+    for manager in MANAGERS:
+        tab.click(f"#person-{manager}")
+        yield f"manager-{manager}"
+        tab.click("Close")
+    tab.run("Storage.prototype.setItem = () => { throw new DOMException('', 'QuotaExceededError') }")
+    tab.click("End the week", "#pass-c2")
+    yield "long-hearing"
+    tab.click("Testify")
+    yield "failed-save"
+
+    tab.open_game(weeks(*busy, *[[]] * 7) + ["launch"], booked_week=16)
+    yield "long-inquiry"
+    for week, mirror in [(9, "c2"), (9, "c4"), (16, "c2")]:
+        tab.click(f"#week-{week}", f"#line-{mirror}", *["Unfold"] * (4 if week == 9 else 3))
+        yield f"unfolding-{mirror}-{week}"
+        tab.click("Close")
+    tab.click("Build a new telescope")
+    yield "starting-again"
+
+
+def measure(browser, text_size):
     tab = Tab(browser, WIDTH, 740)
     tab.call("Page.setFontSizes", fontSizes={"standard": text_size})
-    return tab
+    return {name: tab.run(MEASURE) for name in screens(tab)}
 
 
-def scrolls_sideways(tab):
-    return tab.run("""[...document.querySelectorAll('html, dialog')]
-        .some(it => it.scrollWidth > it.clientWidth)""")
+def problems(browser):
+    usual, large = measure(browser, 16), measure(browser, 24)
+    for name, screen in large.items():
+        if screen["misfits"]:
+            yield f"In {name}, these don't fit: {', '.join(screen['misfits'])}"
+        sizes = zip(usual[name]["sizes"], screen["sizes"], strict=True)
+        if small := {element for (element, before), (_, after) in sizes if after < 1.49 * before}:
+            yield f"In {name}, the text of these isn't enlarged: {', '.join(sorted(small))}"
 
 
-def check_two_visits(tab):
-    week_3 = [{"visit": "c2"}, "end_week", "end_week", {"visit": "b1"}]
-    tab.open_game(week_3)
-    whole_mirrors = tab.run(f"""[...document.querySelectorAll('.tile')]
-        .map(it => it.getBoundingClientRect()).filter(it => it.left >= 0 && it.right <= {WIDTH}).length""")
-    if whole_mirrors != 18:
-        yield f"The map shows {whole_mirrors} mirrors whole."
-
-    week_8 = week_3 + [{"testify": []}, "end_week", "end_week", {"testify": []}, "end_week"]
-    for name, moves, buttons in [
-        ("The desk", week_3, []),
-        ("B1's file", week_3, ["#line-b1"]),
-        ("The hearing", week_3, ["End the week"]),
-        ("The launch question", week_8, ["Launch"]),
-    ]:
-        tab.open_game(moves)
-        tab.click(*buttons)
-        if scrolls_sideways(tab):
-            yield f"{name} scrolls sideways."
-
-
-with open_browser() as browser:
-    problems = list(check_two_visits(phone(browser, 24)))
-
-sys.exit("\n".join(problems) or None)
+if __name__ == "__main__":
+    with open_browser() as browser:
+        sys.exit("\n".join(problems(browser)) or None)
