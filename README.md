@@ -12,7 +12,7 @@ move.
     stet run --watch       # serves it at http://127.0.0.1:8080
     stet prove             # proves the claims
     stet test              # runs the tests, some of them in Chromium
-    stet test --scripts    # also checks the picture's pixels, which needs Python 3
+    stet test --scripts    # also checks pixels and display settings, which needs Python 3
     stet release           # writes the site to site/dist
 
 It's written in Stet, whose pages are experimental. It needs Node 22.15 or later, and has only been
@@ -201,6 +201,9 @@ These are proved of the game's rules. What the page shows of them is only tested
   mirrors is measured where it lands.
 - That a flaw can be seen. A script reads the pixels of one telescope's settled picture, which has
   all six kinds of flaw. Its 12 flawed mirrors' places have to be lit, and the other six dark.
+- That large text fits a phone. A script sets the browser's text to 150% on a screen 360 pixels
+  wide, and opens each screen, file and question on one telescope. Nothing may stick out, and all
+  text outside the drawings has to be enlarged. The inquiry's charts scroll in their own frames.
 - That the page shows the visit and the unfolding that the rules give it, over many telescopes. The
   memos, the charts and the fault record are read back from one, whose numbers were worked out
   separately.
@@ -284,7 +287,7 @@ The animations and the colors have only been looked at, in still pictures.
 
 It's all in site/src. rules/ has the game and its claims, with no page in it, and words/ composes
 what everyone says. drawings/ has the SVG, screens/ and parts/ have the views, and session.stet
-saves the moves.
+saves the moves. The styles for widths under 20rem are for phones with large text.
 
 The page uses Stet's look, icons, dialogs, toasts, data table and zoomable frame. Three parts that
 might have fitted were left out. The unfolding isn't a diff_view, since each level rewrites the

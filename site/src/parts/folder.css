@@ -13,3 +13,7 @@
 .heading { display: flex; gap: 1rem; align-items: start; justify-content: space-between; }
 .heading h2 { font: 500 1.7rem / 1.15 var(--font-heading); }
 .contents { display: grid; grid-template-columns: minmax(0, 1fr); gap: 0.8rem; }
+
+@media (width < 20rem) {
+  .folder { padding-inline: 0.7rem; }
+}

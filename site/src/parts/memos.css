@@ -80,3 +80,8 @@
 @media (width < 48rem) {
   .post { grid-template-columns: minmax(0, 1fr); }
 }
+
+@media (width < 20rem) {
+  .line { grid-template-columns: minmax(0, 1fr) auto; row-gap: 0.1rem; padding-block: 0.4rem; }
+  .words { grid-area: 2 / 1 / 3 / -1; }
+}

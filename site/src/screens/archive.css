@@ -79,3 +79,8 @@ h3 { margin-top: 1.2rem; font: 500 1.35rem var(--font-heading); }
 @media (width < 48rem) {
   .bars small { display: none; }
 }
+
+@media (width < 20rem) {
+  .weeks { overflow-x: auto; }
+  .weeks button { min-width: 1.3rem; }
+}

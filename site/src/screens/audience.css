@@ -56,3 +56,9 @@
   .chain { grid-template-columns: minmax(0, 1fr); }
   .chain li { min-height: 0; }
 }
+
+@media (width < 20rem) {
+  .profile { --portrait-size: 5rem; flex-direction: column; gap: 0.6rem; }
+  .spelled-out button { flex-wrap: wrap; justify-content: space-between; padding-block: 0.4rem; }
+  .spelled-out q { flex-basis: 100%; order: 1; }
+}

@@ -44,3 +44,10 @@ h1 { min-width: 7rem; font: 500 2rem / 1 var(--font-heading); white-space: nowra
   .bar { column-gap: 0.5rem; }
   .timeline, .figures { order: 1; flex-basis: 100%; justify-content: space-between; }
 }
+
+@media (width < 20rem) {
+  h1 { margin-right: auto; }
+  .decisions { display: contents; }
+  .decisions .primary { flex-basis: 100%; }
+  .timeline { display: grid; grid-template-columns: repeat(8, minmax(0, 1fr)); }
+}

@@ -99,3 +99,9 @@
   .choice label { flex: 1; min-height: 2.75rem; }
   .settled { grid-column: 2; }
 }
+
+@media (width < 20rem) {
+  .choice label { flex-basis: 100%; }
+  .watching li { flex-wrap: wrap; gap: 0; }
+  .rise { flex-basis: 100%; }
+}

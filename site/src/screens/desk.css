@@ -13,10 +13,10 @@
 
 aside { display: grid; gap: 0.9rem; align-content: start; }
 
-.person { display: block; padding: 0; border-radius: 4px; cursor: pointer; }
+.person { display: block; max-width: 100%; padding: 0; border-radius: 4px; cursor: pointer; }
 .person:hover { background: #f0c45944; }
 
 @media (width < 68rem) {
   .desk { grid-template-columns: minmax(0, 1fr); padding-inline: 0.75rem; }
-  aside { grid-template-columns: repeat(auto-fit, minmax(16rem, 1fr)); align-items: center; }
+  aside { grid-template-columns: repeat(auto-fit, minmax(min(16rem, 100%), 1fr)); align-items: center; }
 }

@@ -70,3 +70,10 @@
   .fold { grid-template-columns: minmax(0, 1fr); }
   .note .gauge { margin-left: 0; }
 }
+
+@media (width < 20rem) {
+  .stepper b { flex: 1; min-width: 0; }
+  .gauge { grid-template-columns: minmax(0, 1fr) auto; padding-right: 0.2rem; }
+  .track { grid-column: 1 / -1; }
+  .stamp-only > :global(.stamp) { grid-column: 2; }
+}

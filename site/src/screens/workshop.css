@@ -37,3 +37,7 @@ cite { display: block; color: var(--dim); font: 0.8rem / 1.8 var(--font-sans); }
 @media (width < 40rem) {
   .scene { grid-template-columns: minmax(0, 1fr); }
 }
+
+@media (width < 20rem) {
+  .excerpt { flex-wrap: wrap; gap: 0.3rem 1rem; }
+}
