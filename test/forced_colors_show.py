@@ -11,6 +11,7 @@ import json
 import sys
 
 from chromium import Tab, open_browser
+from tour import screens
 
 # These are the least contrasts that WCAG allows.
 TEXT_CONTRAST, MARK_CONTRAST = 4.5, 3
@@ -25,7 +26,9 @@ FIND = """(() => {
         const name = [it.closest('[id]').id, it.localName, ...it.classList, it.textContent].join(' ').trim()
         const thing = {name, group: groups.get(it.parentElement), box: () => it.getBoundingClientRect()}
         const [style, before] = [getComputedStyle(it), getComputedStyle(it, '::before')]
-        if (!thing.box().width) return []
+
+        // A workshop's door slides out of its drawing, and takes its number along.
+        if (!thing.box().width || it.closest('.open .door')) return []
         if (it.matches('svg text')) return [{...thing, kind: 'text'}]
         if (it.matches('.marker polygon')) return [{...thing, kind: 'shape', usual: style.fill}]
         if (it.matches('i, span:empty') && is_painted(style)) {
@@ -104,6 +107,11 @@ def problems(browser):
         assert bar in names, f"{bar} wasn't looked at"
     for part, count in [(" i ", 16), ("text mirror", 18), ("text level", 4), ("archive span", 8)]:
         assert sum(part in name for name in names) == count, f"not every '{part}' was looked at"
+
+    # The first mirror's file and the first manager's stand for the rest.
+    for screen in screens(tab):
+        if screen in ("file-a1", "manager-conrad") or not screen.startswith(("file-", "manager-")):
+            yield from check(tab, screen)
 
 
 with open_browser() as browser:
