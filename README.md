@@ -204,6 +204,9 @@ These are proved of the game's rules. What the page shows of them is only tested
 - That large text fits a phone. A script sets the browser's text to 150% on a screen 360 pixels
   wide, and opens each screen, file and question on one telescope. Nothing may stick out, and all
   text outside the drawings has to be enlarged. The inquiry's charts scroll in their own frames.
+- That forced colors hide nothing. On a light and a dark theme, a script reads the pixels of the
+  drawings' text, the bars, the legends' marks, the gauges and the fear meters. Each has to stand
+  out, and a legend's marks have to match its chart and differ from each other.
 - That the page shows the visit and the unfolding that the rules give it, over many telescopes. The
   memos, the charts and the fault record are read back from one, whose numbers were worked out
   separately.
@@ -238,7 +241,7 @@ These are proved of the game's rules. What the page shows of them is only tested
   average than one who blames, flatters, says nothing or never visits. All of them disclose what
   they know.
 
-The animations and the colors have only been looked at, in still pictures.
+The animations and the ordinary colors have only been looked at, in still pictures.
 
 ## Decisions where the brief is silent
 

@@ -12,3 +12,9 @@ text { font: 13px var(--font-sans); user-select: none; }
 
 .marker polygon { fill: var(--stamp-glow); }
 .marker text { fill: var(--night); font-weight: 700; }
+
+/* A drawing keeps its colors, so what has only the page behind it has to follow the theme. */
+@media (forced-colors: active) {
+  .level, .mirror { fill: CanvasText; }
+  .marker polygon { stroke: CanvasText; }
+}

@@ -33,3 +33,8 @@
   .chair { --portrait-size: 3.4rem; }
   .chair q { font-size: 1.05rem; }
 }
+
+@media (forced-colors: active) {
+  .pips i { border: 1px solid; }
+  .pips .lit { background: CanvasText; }
+}

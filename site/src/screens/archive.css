@@ -84,3 +84,18 @@ h3 { margin-top: 1.2rem; font: 500 1.35rem var(--font-heading); }
   .weeks { overflow-x: auto; }
   .weeks button { min-width: 1.3rem; }
 }
+
+/* Forced colors would erase these backgrounds. The red stands out from both black and white. */
+@media (forced-colors: active) {
+  .written { --stamp-glow: #e02b1d; }
+  .told { --stamp-glow: CanvasText; }
+  .bars i, .legend span::before { forced-color-adjust: none; }
+  .bars small { color: CanvasText; }
+  .legend span::before { border: 1px solid CanvasText; }
+
+  .weeks button[aria-pressed="true"] {
+    background: Canvas;
+    box-shadow: 0 0 0 3px Highlight inset;
+    color: CanvasText;
+  }
+}

@@ -77,3 +77,8 @@
   .track { grid-column: 1 / -1; }
   .stamp-only > :global(.stamp) { grid-column: 2; }
 }
+
+@media (forced-colors: active) {
+  .track { outline: 1px solid; }
+  .track i { background: CanvasText; }
+}
