@@ -16,14 +16,8 @@ move.
     stet release           # writes the site to site/dist
 
 It's written in Stet, whose pages are experimental. It needs Node 22.15 or later, and has only been
-tried in Chromium.
-
-## An open question for the owner
-
-Should the forecast tell you how bad a fault really is, when you've only read of it in a memo? Its
-ticket asks for the score of the named mirrors, and the score goes by their real severity. But the
-desk must never give away what the managers hid, so for those mirrors alone, the forecast goes by
-your papers. It's then too hopeful, as "At best" allows.
+tried in Chromium. It has one known limit: in a zoomed picture, Tab can reach a flaw that's outside
+the frame.
 
 ## When a save fails
 
@@ -72,6 +66,7 @@ your papers. It's then too hopeful, as "At best" allows.
   is ordered.
 - **A fault that you haven't seen** counts as the latest memo that admitted it had it, plus 4 for
   each week since. If you've paid for its repair, it counts as the mildest fault with that bill.
+  It never goes by its real severity, which the desk mustn't give away, so it can be too hopeful.
 
 ## The newspaper
 
