@@ -50,14 +50,15 @@ pub live seed = @current.game?.seed
 pub live best_score = max(@current.best_score, @salvaged.value.best_score)
 
 fn write(value: Saved, has_moves: Bool) {
+  // This comes first, since `stored` hears this tab's save as it would another's.
   @unsaved = none
   @writer.set(value)
-  @stored.read_again()
   if @writer.has_failed {
     @unsaved = Unsaved { value, has_moves }
     warn_of_failed_save()
   } else {
     warn_of_failed_save.stop()
+    @stored.read_again()
   }
 }
 
