@@ -9,6 +9,7 @@ import json
 import test_tabs { BrowserTab, css, open_blank_tab }
 import ./rules/budget { LaunchWeek }
 import ./rules/chart { Mirror }
+import ./rules/fault { Week }
 import ./rules/game { Game, Move }
 import ./session { Saved }
 
@@ -57,52 +58,43 @@ pub fn pass_everything(tab: BrowserTab) {
 // These have no hearings, like the weeks of a save from before there were any.
 pub fn weeks_pass(count: Size) -> List<Move> { List.filled(count, Move.end_week) }
 
-// These nine weeks have no visit and no word, and end with a hearing that lists just C2.
-pub fn three_hearings(passed_last: List<Mirror>) -> List<Move> {
-  [Move.end_week, :end_week, :testify([]), :end_week, :end_week, :testify([])]
-    + [:end_week, :end_week, :testify(passed_last)]
-}
-
-// In week 3, B1 is back from repair, C1 has been seen, and C2 is being repaired.
-pub const three_visits: List<Move> = [
-  :visit(:b1), :order_repair(:b1), :end_week, :visit(:c1), :end_week, :visit(:c2),
-  :order_repair(:c2),
-]
-
-// Those visits and all three hearings, at each of which these mirrors are passed.
-pub fn visits_and_hearings(
-  first: List<Mirror>,
-  second: List<Mirror>,
-  third: List<Mirror>,
+// The moves up to that week's Friday. `weeks` has what's done in each week from the first, and
+// `passed` has what's passed at each hearing, which discloses the rest. Both may stop short.
+pub fn moves_until(
+  last: Week,
+  weeks: [List<Move>] = [],
+  passed: [List<Mirror>] = [],
 ) -> List<Move> {
-  three_visits + [
-    :testify(first),
-    :end_week,
-    :end_week,
-    :testify(second),
-    :end_week,
-    :end_week,
-    :testify(third),
-  ]
-}
-
-// With week 8 booked, these put the launch off to week 16, and find a fault in each of nine weeks.
-// They stop before week 9's hearing.
-pub fn nine_visits(is_passing: Bool = false) -> List<Move> {
-  visited = [Mirror.c2, :c4, :b1, :c1, :a2, :c5, :c3, :c6, :a4]
-  var moves = List.filled(8, Move.delay_launch)
-  for ended, mirror in visited {
-    if ended is 3 | 6 {
-      moves.push(:testify(if is_passing { visited[..ended].list() } else { [] }))
-    } else if ended > 0 {
-      moves.push(:end_week)
-    }
-
-    moves.push(:visit(mirror))
+  var moves = List<Move>()
+  for week in 1..=last {
+    moves.extend(weeks.get(week - 1) else [])
+    if week == last { break }
+    moves.push(
+      if week is 3 | 6 | 9 { :testify(passed.get(week / 3 - 1) else []) } else { :end_week }
+    )
   }
 
   moves
 }
+
+// A week for each of these mirrors, with a visit to it.
+pub fn visiting(mirrors: [Mirror]) -> List<List<Move>> {
+  mirrors.map(mirror => [Move.visit(mirror)].list())
+}
+
+// The same, with each repair ordered at once.
+pub fn mending(mirrors: [Mirror]) -> List<List<Move>> {
+  mirrors.map(mirror => [Move.visit(mirror), :order_repair(mirror)].list())
+}
+
+pub fn delays(count: Size) -> List<Move> { List.filled(count, Move.delay_launch) }
+
+// In week 3, B1 is back from repair, C1 has been seen, and C2 is being repaired.
+pub const three_visits: List<List<Move>> = mending([:b1]) + visiting([:c1]) + mending([:c2])
+
+// A visit a week finds a fault in each of these, if they're taken in order.
+pub const nine_faults: List<Mirror> = [:c2, :c4, :b1, :c1, :a2, :c5, :c3, :c6, :a4]
+pub const twelve_faults: List<Mirror> = [:b1, :c1, :c2, :c3, :c4, :a2, :c6, :c5, :a4, :a5, :b6, :a1]
 
 // Launches in week 10. C2 was repaired in good time, and C4 too late.
 pub fn launched() -> BrowserTab {

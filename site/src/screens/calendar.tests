@@ -1,5 +1,5 @@
 import test_tabs { css, open_tab }
-import ../helpers { open_game, three_hearings, weeks_pass }
+import ../helpers { moves_until, open_game, weeks_pass }
 
 with test_tabs
 
@@ -45,7 +45,7 @@ test "two tabs share one game, and so one visit" {
 
 test "the timeline marks the hearings that were held and are to come, by the date as it stands" {
   marked = css(".timeline [title=Hearing]:has(svg)")
-  tab = open_game(three_hearings([])[..4], booked_week: 9)
+  tab = open_game(moves_until(5), booked_week: 9)
   expect tab.texts(marked) == ["3", "6"]
   for button in ["Delay", "Pay $7M"] { tab.click(button) }
   expect tab.texts(marked) == ["3", "6", "9"]

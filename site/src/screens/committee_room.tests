@@ -1,6 +1,7 @@
 import test_tabs { BrowserTab, css }
 import ../helpers {
-  end_week, nine_visits, open_game, reserve, three_hearings, three_visits, ask_to_end_week,
+  ask_to_end_week, delays, end_week, moves_until, nine_faults, open_game, reserve, three_visits,
+  visiting,
 }
 import ../rules/game { Move }
 
@@ -15,9 +16,6 @@ fn open_hearing(moves: [Move]) -> BrowserTab {
 fn listed(tab: BrowserTab) -> List<Text> { tab.texts(css(".item .label")) }
 
 fn rises(tab: BrowserTab) -> List<Text> { tab.texts(css(".watching b, .rise")) }
-
-// Ends eight weeks, and opens week 9's hearing.
-fn ninth_hearing() -> BrowserTab { open_hearing(three_hearings([])[..8]) }
 
 test "with nothing to list, all mirrors are reported ready, and the committee grants $4M" {
   tab = open_game([:end_week, :end_week])
@@ -36,7 +34,7 @@ test "with nothing to list, all mirrors are reported ready, and the committee gr
 }
 
 test "a disclosure starts out chosen, costs $3M and frightens nobody" {
-  tab = ninth_hearing()
+  tab = open_hearing(moves_until(9))
   expect tab.texts(css(".item .label, .evidence")) == ["C2", "Week 9's memo stamped it Minor."]
   expect tab.is_checked("Disclose") and not tab.is_checked("Pass as ready")
   for choice in ["Pass as ready", "Disclose"] { tab.click(choice) }
@@ -51,7 +49,7 @@ test "a disclosure starts out chosen, costs $3M and frightens nobody" {
 }
 
 test "a pass wins the grant and frightens its three managers, just as was shown" {
-  tab = ninth_hearing()
+  tab = open_hearing(moves_until(9))
   tab.click("Pass as ready")
   expect tab.texts(css(".testimony q, .money"))
     == ["All mirrors reported ready.", "A grant of $4M."]
@@ -72,7 +70,7 @@ test "a pass wins the grant and frightens its three managers, just as was shown"
 }
 
 test "a mirror in repair is listed until it's back, and one that was passed is offered again" {
-  tab = open_hearing(three_visits)
+  tab = open_hearing(moves_until(3, three_visits))
   expect reserve(tab) == "$134M" and listed(tab) == ["C1", "C2"]
   expect tab.texts(css(".evidence")) == [
     "You saw its fault in week 2.",
@@ -102,7 +100,7 @@ test "a mirror in repair is listed until it's back, and one that was passed is o
 }
 
 test "one disclosure loses the grant, and is paid for once" {
-  tab = open_hearing(three_visits)
+  tab = open_hearing(moves_until(3, three_visits))
   tab.click(css("#pass-c2"))
   expect tab.texts(css(".money, .balance"))
     == ["No grant, and a cut of $3M.", "That leaves $131M in reserve."]
@@ -124,7 +122,7 @@ test "one disclosure loses the grant, and is paid for once" {
 }
 
 test "the launch week has no hearing until it's put off, and closing one changes nothing" {
-  tab = open_game(three_hearings([])[..8], booked_week: 9)
+  tab = open_game(moves_until(9), booked_week: 9)
   expect reserve(tab) == "$162M" and not tab.is_visible("End the week")
   for button in ["Delay", "Pay $7M"] { tab.click(button) }
   (desk, save) = (tab.screen(), tab.stored(:local, "all-mirrors"))
@@ -147,7 +145,7 @@ test "the chair answers the testimony, and her answer stays on the desk for a we
     ),
     ([], ["The committee values your candor, and has worked out by how much.", "$6M cut"]),
   )
-  tab = open_hearing(three_visits)
+  tab = open_hearing(moves_until(3, three_visits))
   expect tab.has_text(css("dialog .chair"), "Senator Edith Crane")
     and tab.count(css(".minutes")) == 0
   for mirror in passed { tab.click(css("#pass-{mirror.name}")) }
@@ -160,7 +158,7 @@ test "the chair answers the testimony, and her answer stays on the desk for a we
 
 // Week 9's memo stamps C2 Minor, and its repair then takes two weeks.
 test "a line gives both a visit and a memo, and says when a repair will be too late" {
-  tab = open_hearing(three_hearings([])[..8] + [:visit(:c2), :order_repair(:c2)])
+  tab = open_hearing(moves_until(9) + [:visit(:c2), :order_repair(:c2)])
   expect tab.texts(css(".evidence")) == [
     "You saw its fault in week 9. Week 9's memo stamped it Minor. Its repair is due back in week 11, after the launch.",
   ]
@@ -168,7 +166,7 @@ test "a line gives both a visit and a memo, and says when a repair will be too l
 
 test "a double click opens a hearing and leaves it open, and gives one testimony" {
   set_time_limit(240s)
-  tab = open_game(three_visits)
+  tab = open_game(moves_until(3, three_visits))
   tab.resize(each(1280, 360), 720)
   tab.double_click("End the week")
   expect tab.texts(css("h1, dialog h2")) == ["Week 3", "The committee's hearing"]
@@ -178,7 +176,7 @@ test "a double click opens a hearing and leaves it open, and gives one testimony
 
 test "a long hearing, the chair's answer and the inquiry's list all fit a phone" {
   set_time_limit(240s)
-  tab = open_game(nine_visits(), booked_week: 8)
+  tab = open_game(delays(8) + moves_until(9, visiting(nine_faults)), booked_week: 8)
   tab.resize(360, 640)
   ask_to_end_week(tab)
   for mirror in ["c3", "a4", "c6"] { tab.click(css("#pass-{mirror}")) }

@@ -1,8 +1,8 @@
 import test_tabs { BrowserTab, css }
-import ../helpers { launched, open_game, three_hearings, visits_and_hearings }
-import ../rules/budget { LaunchWeek }
+import ../helpers {
+  launched, mending, moves_until, open_game, three_visits, twelve_faults, visiting,
+}
 import ../rules/chart { Mirror }
-import ../rules/game { Game, Move }
 
 with test_tabs
 
@@ -40,14 +40,14 @@ test "the score follows from the flaws and the reserve" {
 }
 
 test "a flaw that was disclosed costs no months, and there's no line for cover-ups" {
-  tab = open_game(three_hearings([]) + [:launch])
+  tab = open_game(moves_until(10) + [:launch])
   expect news(tab) == ["The committee was told", disclosed_anyway("C2")]
   expect tab.texts(css(".score dd")) == ["1,775", "36%", "137", "4 of 12"]
   expect not tab.screen().contains("Cover-ups")
 }
 
 test "a flaw that was passed as ready costs 12 months, and makes the headline" {
-  tab = open_game(three_hearings([:c2]) + [:launch])
+  tab = open_game(moves_until(10, passed: [[], [], [:c2]]) + [:launch])
   expect tab.texts(css("h1")) == ["The director knew"]
   expect tab.has_text(css(".story"), "passed C2 as ready")
   expect tab.texts(css(".cover-ups > *")) == ["Cover-ups, at 12 months each", "1"]
@@ -58,57 +58,31 @@ test "a flaw that was passed as ready costs 12 months, and makes the headline" {
 
 // C2 is passed in all of these, and is repaired in time.
 test "a mirror is charged once however often it's passed, and not at all if it's ever disclosed" {
-  (moves, reserve, galaxies, months, cover_ups): (List<Move>, Str, Str, Str, List<Text>) = each(
-    (visits_and_hearings([:c1, :c2], [:c1], [:c1]), "$146M", "2,034", "121", ["1"]),
-    (visits_and_hearings([:c1, :c2], [:c1], []), "$139M", "2,168", "129", []),
-    (visits_and_hearings([:c2], [], []), "$131M", "2,101", "125", []),
-  )
-  tab = open_game(moves + [:launch])
-  expect tab.is_visible("Months of observing, with {reserve} left")
+  (passed, left, galaxies, months, cover_ups): (List<List<Mirror>>, Str, Str, Str, List<Text>) =
+    each(
+      ([[:c1, :c2], [:c1], [:c1]], "$146M", "2,034", "121", ["1"]),
+      ([[:c1, :c2], [:c1], []], "$139M", "2,168", "129", []),
+      ([[:c2], [], []], "$131M", "2,101", "125", []),
+    )
+  tab = open_game(moves_until(10, three_visits, passed: passed) + [:launch])
+  expect tab.is_visible("Months of observing, with {left} left")
   expect tab.texts(css(".score dd"))[..3] == [galaxies, "41%", months]
   expect tab.texts(css(".cover-ups dd")) == cover_ups
   expect tab.is_visible("The director knew") == not cover_ups.is_empty()
 }
 
-// Plays to the launch, with these moves in the first weeks. Each hearing passes what it can of
-// `passed`, and discloses the rest.
-fn play_out(
-  booked_week: LaunchWeek,
-  weeks: [List<Move>],
-  passed: [Mirror] = [],
-  seed: u32 = 7,
-) -> BrowserTab {
-  var game = Game { seed, booked_week }
-  for ended in 0..booked_week {
-    game.moves.extend(weeks.get(ended) else [])
-    project = game.replay()
-    game.moves.push(
-      if project.hearing_is_due() {
-        :testify(project.hearing_if(passed).passed)
-      } else if project.week == booked_week {
-        :launch
-      } else {
-        :end_week
-      }
-    )
-  }
-
-  open_game(game.moves, booked_week: booked_week, seed: seed)
-}
-
 fn galaxies_and_sharpness(tab: BrowserTab) -> List<Text> { tab.texts(css(".score dd"))[..2] }
 
 test "a perfect star's story goes by whether anything was disclosed" {
-  weeks: List<List<Move>> = [Mirror.a2, :a1, :b2, :c4, :c5, :b3, :a4, :c6, :b1, :c2].map(
-    mirror => [Move.visit(mirror), :order_repair(mirror)].list()
-  )
-  frank = play_out(12, weeks, seed: 2)
+  weeks = mending([:a2, :a1, :b2, :c4, :c5, :b3, :a4, :c6, :b1, :c2])
+  frank = open_game(moves_until(12, weeks) + [:launch], booked_week: 12, seed: 2)
   expect galaxies_and_sharpness(frank) == ["7,600", "100%"]
   expect news(frank) == [
     "A perfect star",
     "The director reported trouble, and had it fixed. Historians are looking for a precedent.",
   ]
-  cheerful = play_out(12, weeks, passed: Mirror.all, seed: 2)
+  all_passed = moves_until(12, weeks, passed: [[:b2], [:b3, :c5], [:b1, :c6]])
+  cheerful = open_game(all_passed + [:launch], booked_week: 12, seed: 2)
   expect galaxies_and_sharpness(cheerful) == ["8,900", "100%"]
   expect news(cheerful) == [
     "A perfect star",
@@ -117,21 +91,22 @@ test "a perfect star's story goes by whether anything was disclosed" {
 }
 
 test "a bad picture's story names the disclosed mirrors that flew flawed, in the memos' order" {
-  visited = [Mirror.b1, :c1, :c2, :c3, :c4, :a2, :c6, :c5, :a4, :a5, :b6, :a1]
-  tab = play_out(12, visited.map(mirror => [Move.visit(mirror)].list()))
+  tab = open_game(moves_until(12, visiting(twelve_faults)) + [:launch], booked_week: 12)
   expect galaxies_and_sharpness(tab) == ["1,274", "33%"]
   expect news(tab)
     == ["The committee was told", disclosed_anyway("B1, C1, A2, C2, C3, A4, C4, C5 and C6")]
 }
 
 test "a disclosure makes no headline if its mirror was mended, or another was covered up" {
-  unvisited = play_out(8, [])
+  unvisited = open_game(moves_until(8) + [:launch], booked_week: 8)
   expect galaxies_and_sharpness(unvisited)[1] == "39%"
   expect news(unvisited)[0] == "Nobody could have known"
-  mended = play_out(8, [[], [], [:visit(:c2), :order_repair(:c2)]])
+  mended_in_week_3 = moves_until(8, [[], [], [:visit(:c2), :order_repair(:c2)]])
+  mended = open_game(mended_in_week_3 + [:launch], booked_week: 8)
   expect galaxies_and_sharpness(mended)[1] == "42%"
   expect news(mended)[0] == "Nobody could have known"
-  covered_up = play_out(8, [[:visit(:c2)], [:visit(:b1)]], passed: [:c2])
+  c2_passed = moves_until(8, visiting([:c2, :b1]), passed: [[:c2], [:c2]])
+  covered_up = open_game(c2_passed + [:launch], booked_week: 8)
   expect galaxies_and_sharpness(covered_up) == ["1,901", "39%"]
   expect news(covered_up)[0] == "The director knew"
 }

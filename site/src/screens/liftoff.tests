@@ -1,5 +1,8 @@
 import test_tabs { BrowserTab, css, open_tab, wait }
-import ../helpers { end_week, nine_visits, open_game, reserve, weeks_pass }
+import ../helpers {
+  delays, end_week, moves_until, nine_faults, open_game, reserve, twelve_faults, visiting,
+  weeks_pass,
+}
 import ../rules/budget { LaunchWeek }
 import ../rules/chart { Manager }
 import ../rules/game { Game, Move }
@@ -75,7 +78,7 @@ test "a mirror that's known to fly unrepaired isn't also recalled" {
 data Turn { visited: Mirror?, repaired: Mirror, spoken_to: Manager, reaction: Reaction }
 
 // Conrad is forgiven and then blamed, so that the memos admit faults and then take them back.
-fn moves_until_launch(booked_week: LaunchWeek, turns: [Turn]) -> List<Move> {
+fn moves_with_retractions(booked_week: LaunchWeek, turns: [Turn]) -> List<Move> {
   var moves = List<Move>()
   for i, turn in turns[..booked_week] {
     if i > 0 { moves.push(:end_week) }
@@ -93,7 +96,7 @@ test "the launch names each mirror that flies flawed and was ever seen or report
   turns: [Turn; 16],
 ) {
   set_time_limit(240s)
-  moves = moves_until_launch(booked_week, turns)
+  moves = moves_with_retractions(booked_week, turns)
   project = Game { seed, booked_week, moves: moves + [:launch] }.replay()
   debrief = project.debrief() else panic("it didn't launch")
   expected = Mirror.all.filter(mirror => {
@@ -130,19 +133,6 @@ fn ending(sharpness: Int, months: Int, galaxies: Str) -> Text {
   "At best, expect {sharpness}% sharpness, {months} months of observing and {galaxies} galaxies. Nothing can be fixed in space."
 }
 
-// From week 1, these make a visit a week while the list lasts, and pass these mirrors at each
-// hearing.
-fn weeks_until(last: Int, visited: [Mirror], passed: [List<Mirror>]) -> List<Move> {
-  var moves = List<Move>()
-  for week in 1..=last {
-    if visited.get(week - 1) is some(mirror) { moves.push(:visit(mirror)) }
-    if week == last { break }
-    moves.push(if week is 3 | 6 | 9 { :testify(passed[week / 3 - 1]) } else { :end_week })
-  }
-
-  moves
-}
-
 test "a director who knows of nothing is told to expect a perfect star" {
   tab = open_game(booked_week: 8)
   for _ in 1..8 { end_week(tab) }
@@ -152,10 +142,10 @@ test "a director who knows of nothing is told to expect a perfect star" {
 }
 
 test "a disclosed mirror is no cover-up, even if it was passed first" {
-  early = open_game(weeks_until(8, [:c2], [[], []]), booked_week: 8)
+  early = open_game(moves_until(8, visiting([:c2])), booked_week: 8)
   expect reserve(early) == "$155M"
   expect ask(early) == "You know that C2 will fly unrepaired. {ending(86, 137, "10,132")}"
-  late = open_game(weeks_until(8, [:c2], [[:c2], []]), booked_week: 8)
+  late = open_game(moves_until(8, visiting([:c2]), passed: [[:c2], []]), booked_week: 8)
   expect reserve(late) == "$159M"
   expect ask(late) == "You know that C2 will fly unrepaired. {ending(86, 139, "10,280")}"
 }
@@ -164,7 +154,7 @@ const c2_covered_up =
   "You know that C2 will fly unrepaired. C2 would be a cover-up, which costs 12 months."
 
 test "the question names a cover-up, and holding changes nothing" {
-  tab = open_game(weeks_until(8, [:c2], [[:c2], [:c2]]), booked_week: 8)
+  tab = open_game(moves_until(8, visiting([:c2]), passed: [[:c2], [:c2]]), booked_week: 8)
   (desk, save) = (tab.screen(), tab.stored(:local, "all-mirrors"))
   question = "{c2_covered_up} {ending(86, 131, "9,688")}"
   expect ask(tab) == question
@@ -177,7 +167,7 @@ test "the question names a cover-up, and holding changes nothing" {
 }
 
 test "a mirror in repair is a cover-up, until a delay brings it back in time" {
-  moves = weeks_until(7, [:c2], [[:c2], [:c2]]) + [:order_repair(:c2), :end_week]
+  moves = moves_until(7, visiting([:c2]), passed: [[:c2], [:c2]]) + [:order_repair(:c2), :end_week]
   tab = open_game(moves, booked_week: 8)
   expect reserve(tab) == "$152M"
   expect ask(tab) == "{c2_covered_up} {ending(87, 124, "9,385")}"
@@ -188,7 +178,8 @@ test "a mirror in repair is a cover-up, until a delay brings it back in time" {
 }
 
 test "the question follows a repair that was ordered since it was last opened, in any tab" {
-  tab = open_game(weeks_until(8, [:c2, :b1], [[:c2, :b1], [:c2, :b1]]), booked_week: 8)
+  moves = moves_until(8, visiting([:c2, :b1]), passed: [[:c2, :b1], [:c2, :b1]])
+  tab = open_game(moves, booked_week: 8)
   both = "You know that B1 and C2 will fly unrepaired. B1 and C2 would be cover-ups, which cost 12 months each."
   expect reserve(tab) == "$166M"
   expect ask(tab) == "{both} {ending(77, 119, "7,055")}"
@@ -200,8 +191,7 @@ test "the question follows a repair that was ordered since it was last opened, i
 }
 
 test "a director who has seen every fault gets just what was forecast" {
-  visited = [Mirror.b1, :c1, :c2, :c3, :c4, :a2, :c6, :c5, :a4, :a5, :b6, :a1]
-  tab = open_game(weeks_until(12, visited, [[], [], []]), booked_week: 12)
+  tab = open_game(moves_until(12, visiting(twelve_faults)), booked_week: 12)
   twelve = "A1, B1, C1, A2, C2, C3, A4, C4, A5, C5, B6 and C6"
   expect reserve(tab) == "$115M"
   expect ask(tab) == "You know that {twelve} will fly unrepaired. {ending(33, 117, "1,274")}"
@@ -209,11 +199,9 @@ test "a director who has seen every fault gets just what was forecast" {
 }
 
 fn nine_cover_ups() -> BrowserTab {
-  testimony = Move.testify([:c2, :c4, :b1, :c1, :a2, :c5, :c3, :c6, :a4])
-  open_game(
-    nine_visits(is_passing: true) + [testimony] + weeks_pass(6) + [:order_repair(:c2)],
-    booked_week: 8,
-  )
+  passed: List<List<Mirror>> = [nine_faults[..3], nine_faults[..6], nine_faults]
+  moves = moves_until(16, visiting(nine_faults), passed: passed) + [:order_repair(:c2)]
+  open_game(delays(8) + moves, booked_week: 8)
 }
 
 test "nine cover-ups take the forecast down to nothing, and no further" {

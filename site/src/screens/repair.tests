@@ -1,5 +1,5 @@
 import test_tabs { css }
-import ../helpers { open_game, weeks_pass }
+import ../helpers { delays, open_game, weeks_pass }
 import ../rules/game { Game, Move }
 
 with test_tabs
@@ -72,7 +72,7 @@ test "a repair that would end after the last launch date doesn't suggest a delay
 // Five delays and five repairs leave $26M. C1 takes $18M of that, and needs three more delays.
 test "nor does one that would leave too little to pay for it" {
   repairs = [Mirror.b1, :a2, :c2, :c4, :c5].map(mirror => Move.order_repair(mirror))
-  moves = List.filled(5, Move.delay_launch) + weeks_pass(12) + repairs + [:visit(:c1)]
+  moves = delays(5) + weeks_pass(12) + repairs + [:visit(:c1)]
   tab = open_game(moves, booked_week: 8)
   tab.click(css("#line-c1"))
   expect tab.texts(css(".repair b")) == ["$18M and 3 weeks"]
@@ -91,14 +91,14 @@ test "the offer and the receipt suggest a delay just when one is needed and woul
   launch_week = each(11..=16)
   week = launch_week - each(0..=3)
   other_repairs = Mirror.all.filter(it => it != :c1)[..each(0, 17)]
-  moves = List.filled(launch_week - 8, Move.delay_launch)
+  moves = delays(launch_week - 8)
     + weeks_pass(week - 1)
     + other_repairs.map(mirror => Move.order_repair(mirror))
     + [:visit(:c1)]
 
   ordered = moves + [:order_repair(:c1)]
-  is_saved_by_delay = flies_with_flaw(:c1, ordered)
-    and not flies_with_flaw(:c1, ordered + List.filled(8, Move.delay_launch))
+  is_saved_by_delay =
+    flies_with_flaw(:c1, ordered) and not flies_with_flaw(:c1, ordered + delays(8))
 
   tab = open_game(moves, booked_week: 8)
   tab.click(css("#line-c1"))

@@ -1,7 +1,7 @@
 import test_tabs { BrowserTab, css }
 import ../helpers {
-  ask_to_end_week, end_week, nine_visits, open_game, open_save, pass_everything, reserve,
-  visits_and_hearings,
+  ask_to_end_week, delays, end_week, moves_until, nine_faults, open_game, open_save,
+  pass_everything, reserve, three_visits, visiting,
 }
 import ../rules/game { Move }
 
@@ -14,7 +14,7 @@ fn launch(tab: BrowserTab) {
 }
 
 test "the inquiry lists each hearing, with what was disclosed and passed, and the money" {
-  expect cells(open_game(visits_and_hearings([:c1, :c2], [], []) + [:launch])) == [
+  expect cells(open_game(moves_until(10, three_visits, passed: [[:c1, :c2]]) + [:launch])) == [
     "Week 3", "Nothing", "C1 and C2", "$4M granted",
     "Week 6", "C1", "Nothing", "$3M cut",
     "Week 9", "Nothing new (C1 already disclosed)", "Nothing", "No money moved",
@@ -23,7 +23,7 @@ test "the inquiry lists each hearing, with what was disclosed and passed, and th
 
 test "a cut takes what's in the reserve, and no more is owed" {
   repairs = [Mirror.c2, :c4, :a2, :c5, :b1].map(mirror => Move.order_repair(mirror))
-  tab = open_game(nine_visits(is_passing: false) + repairs, booked_week: 8)
+  tab = open_game(delays(8) + moves_until(9, visiting(nine_faults)) + repairs, booked_week: 8)
   expect reserve(tab) == "$7M"
   ask_to_end_week(tab)
   expect tab.count(css(".item:has(input)")) == 3
@@ -42,7 +42,8 @@ test "a cut takes what's in the reserve, and no more is owed" {
 }
 
 test "nine cover-ups leave no months, and a repair that's too late excuses none" {
-  tab = open_game(nine_visits(is_passing: true), booked_week: 8)
+  moves = moves_until(9, visiting(nine_faults), passed: [nine_faults[..3], nine_faults[..6]])
+  tab = open_game(delays(8) + moves, booked_week: 8)
   ask_to_end_week(tab)
   pass_everything(tab)
   for _ in 10..16 { end_week(tab) }

@@ -1,6 +1,6 @@
 import random
 import test_tabs { BrowserTab, css, wait }
-import ../helpers { launched, open_game, three_hearings, visits_and_hearings }
+import ../helpers { launched, moves_until, open_game, three_visits }
 import ../rules/fault { draw_faults }
 import ../rules/game { Game, Move }
 import ../rules/mind { Reaction }
@@ -56,7 +56,7 @@ test "a flaw that was being repaired opens at its team's last worried note" {
 fn papers(tab: BrowserTab) -> List<Text> { tab.texts(css(".fold h3")) }
 
 test "in a hearing's week, a mirror that it listed unfolds from what the committee was told" {
-  tab = open_game(three_hearings([:c2]) + [:launch])
+  tab = open_game(moves_until(10, passed: [[], [], [:c2]]) + [:launch])
   for button in [css("#week-9"), css("#line-c2")] { tab.click(button) }
   expect papers(tab) == ["What you told the committee"]
   for _ in 0..4 { tab.click("Unfold") }
@@ -79,7 +79,7 @@ test "in a hearing's week, a mirror that it listed unfolds from what the committ
 
 test "each hearing's stamp is its own, and a mirror that was already disclosed is stamped so" {
   (week, stamp) = each((3, "Ready"), (6, "Disclosed"), (9, "Disclosed"))
-  tab = open_game(visits_and_hearings([:c1], [], []) + [:launch])
+  tab = open_game(moves_until(10, three_visits, passed: [[:c1]]) + [:launch])
   for button in [css("#week-{week}"), css("#line-c1")] { tab.click(button) }
   expect tab.texts(css(".fold h3, .fold .stamp")) == ["What you told the committee", stamp]
 }
