@@ -1,5 +1,8 @@
 import test_tabs { BrowserTab, css, open_tab, wait }
-import ./helpers { launched, open_game, pass_everything, weeks_pass }
+import ./helpers {
+  launch, launched, open_game, open_save, pass_everything, reserve, resign, start_again, store_text,
+  visit, weeks_pass,
+}
 import ./rules/chart { Mirror }
 
 with test_tabs
@@ -19,19 +22,16 @@ test "a new telescope is asked about first, and the best score outlasts a resign
   tab.click("Build a new telescope")
   tab.click("Cancel")
   expect tab.count(css(".flaw")) == 11
-  tab.click("Build a new telescope")
-  tab.click("Start again")
+  start_again(tab)
   expect tab.is_visible("Your best telescope found 1,776 galaxies.")
   tab.click("Book the rocket")
-  tab.click("Help")
-  tab.click("Resign and start over")
-  tab.click("Resign")
+  resign(tab)
   expect tab.is_visible("Your best telescope found 1,776 galaxies.")
 }
 
 test "a saved game that can't be read gives a fresh start" {
   tab = open_game()
-  tab.store(:local, "all-mirrors", `{"game": {"seed": 7, "booked_week": 99}}`)
+  store_text(tab, `{"game": {"seed": 7, "booked_week": 99}}`)
   tab.reload()
   tab.click("Book the rocket")
   expect tab.texts(css("h1")) == ["Week 1"]
@@ -39,19 +39,13 @@ test "a saved game that can't be read gives a fresh start" {
 
 // When this was saved, forgiving Tomas took his fear to 4, and so week 6's memo admitted A2.
 test "an earlier save is replayed by today's rules, without the moves that they refuse" {
-  tab = open_game()
   moves = """
     "end_week", "end_week", "end_week",
     \{"visit": "c2"}, \{"react": ["tomas", "forgive"]}, \{"react": ["conrad", "forgive"]},
     "end_week", "end_week", \{"order_repair": "a2"}, "end_week"
     """
-  tab.store(
-    :local,
-    "all-mirrors",
-    `{"game": {"seed": 7, "booked_week": 12, "moves": [` + moves + "]}}",
-  )
-  tab.reload()
-  expect tab.texts(css("h1")) == ["Week 7"] and tab.texts(css(".figures dd"))[1] == "$142M"
+  tab = open_save(`{"game": {"seed": 7, "booked_week": 12, "moves": [` + moves + "]}}")
+  expect tab.texts(css("h1")) == ["Week 7"] and reserve(tab) == "$142M"
   tab.click(css("#person-tomas"))
   expect tab.texts(css(".memories li")) == ["Forgiven for bad news in week 4"]
   expect tab.count(css(".pips .lit")) == 6
@@ -67,8 +61,7 @@ test "on a phone, the desk opens at its top" {
 
 // The director visits a mirror, forgives whoever was caught, and repairs all that's known.
 fn direct_one_week(tab: BrowserTab, mirror: Mirror) {
-  tab.click(css("#line-{mirror.name}"))
-  tab.click("Visit the workshop")
+  visit(tab, mirror)
   for manager in [mirror.supervisor, mirror.head] { tab.click("Forgive {manager.first_name}") }
   tab.click("Order the repair")
   tab.click("Close")
@@ -87,9 +80,7 @@ test "a director who finds every fault in time gets a perfect star" {
 
   tab.click("End the week")
   tab.click("End it anyway")
-  tab.click(css("button", text: "Launch"))
-  tab.click("Go")
-  tab.click("Skip to first light")
+  launch(tab)
   expect tab.texts(css("h1")) == ["A perfect star"] and tab.count(css(".flaw")) == 0
   expect tab.texts(css(".score dd"))[..3] == ["6,800", "100%", "68"]
 }

@@ -1,27 +1,22 @@
 import test_tabs { BrowserTab, css, open_tab, wait }
-import ./helpers { ask_to_end_week, launched, open_game, open_save, resign, saved_in, weeks_pass }
+import ./helpers {
+  another_tab_saves, ask_to_end_week, delay, launch, launch_button, launched, open_game, open_save,
+  reserve, resign, saved_game, saved_in, start_again, store_text, visit, weeks_pass,
+}
 
 with test_tabs
 
-fn seventh(moves: [Move]) -> Saved { Saved { game: Game { seed: 7, booked_week: 10, moves } } }
-
-// Another tab saves this while the page is frozen, so the page goes on showing what it had.
-fn save_unheard(tab: BrowserTab, newer: Saved) {
-  tab.store(:local, "all-mirrors", json.encode(newer), is_heard: false)
-}
-
 test "each move is saved as it's made, and a reload shows the same desk" {
   tab = open_game()
-  tab.click(css("#line-c2"))
-  tab.click("Visit the workshop")
+  visit(tab, :c2)
   tab.click("Blame Tomas")
   tab.click("Order the repair")
   tab.click("Close")
-  tab.click("Delay")
-  tab.click("Pay $7M")
+  delay(tab)
   tab.click("End the week")
-  expect saved_in(tab)
-    == seventh([:visit(:c2), :react(:tomas, :blame), :order_repair(:c2), :delay_launch, :end_week])
+  expect saved_in(tab) == saved_game([
+    :visit(:c2), :react(:tomas, :blame), :order_repair(:c2), :delay_launch, :end_week,
+  ])
   shown = tab.screen()
   tab.reload()
   expect tab.screen() == shown
@@ -30,28 +25,28 @@ test "each move is saved as it's made, and a reload shows the same desk" {
 test "a tab that missed another's visit is refused a second, and saves nothing" {
   tab = open_game()
   tab.click(css("#line-c2"))
-  save_unheard(tab, seventh([:visit(:a1)]))
+  another_tab_saves(tab, saved_game([:visit(:a1)]), is_heard: false)
   tab.click("Visit the workshop")
   expect tab.is_visible("You've made this week's visit.")
   expect tab.count(css(".finding")) == 0
-  expect saved_in(tab) == seventh([:visit(:a1)])
+  expect saved_in(tab) == saved_game([:visit(:a1)])
   expect tab.is_visible("This week's visit went to A1.")
 }
 
 test "a tab that missed another's move catches up first, and then adds its own after it" {
   tab = open_game()
   tab.click(css("#person-suki"))
-  save_unheard(tab, seventh([:visit(:a1)]))
+  another_tab_saves(tab, saved_game([:visit(:a1)]), is_heard: false)
   tab.click("Praise Suki")
   expect tab.is_visible("The game has changed in another tab, so nothing was done.")
-  expect saved_in(tab) == seventh([:visit(:a1)])
+  expect saved_in(tab) == saved_game([:visit(:a1)])
   tab.click("Praise Suki")
-  expect saved_in(tab) == seventh([:visit(:a1), :react(:suki, :praise)])
+  expect saved_in(tab) == saved_game([:visit(:a1), :react(:suki, :praise)])
 }
 
 test "a tab that missed another's resignation says so, and saves nothing" {
   tab = open_game([:visit(:a1)])
-  save_unheard(tab, Saved {})
+  another_tab_saves(tab, Saved {}, is_heard: false)
   tab.click("End the week")
   expect tab.is_visible("The game has changed in another tab, so nothing was done.")
   expect saved_in(tab) == Saved {} and tab.is_visible("Book the rocket")
@@ -60,20 +55,19 @@ test "a tab that missed another's resignation says so, and saves nothing" {
 test "moves that couldn't be saved still count, and are saved once there's room" {
   tab = open_game()
   tab.set_storage_full(true)
-  tab.click(css("#line-c2"))
-  tab.click("Visit the workshop")
+  visit(tab, :c2)
   tab.click("Order the repair")
   expect tab.is_visible("Your changes couldn't be saved on this device.")
   tab.set_storage_full(false)
   tab.click("Forgive Tomas")
-  expect saved_in(tab) == seventh([:visit(:c2), :order_repair(:c2), :react(:tomas, :forgive)])
+  expect saved_in(tab) == saved_game([:visit(:c2), :order_repair(:c2), :react(:tomas, :forgive)])
 }
 
 test "a tab that missed another's new game doesn't book over it" {
   tab = open_tab("/")
-  save_unheard(tab, seventh([:visit(:a1), :end_week]))
+  another_tab_saves(tab, saved_game([:visit(:a1), :end_week]), is_heard: false)
   tab.click("Book the rocket")
-  expect saved_in(tab) == seventh([:visit(:a1), :end_week])
+  expect saved_in(tab) == saved_game([:visit(:a1), :end_week])
   expect tab.texts(css("h1")) == ["Week 2"]
 }
 
@@ -82,7 +76,7 @@ test "a tab that missed another's launch keeps its score on resigning" {
   tab = open_game(weeks_pass(9))
   tab.click("Help")
   tab.click("Resign and start over")
-  save_unheard(tab, seventh(weeks_pass(9) + [:launch]))
+  another_tab_saves(tab, saved_game(weeks_pass(9) + [:launch]), is_heard: false)
   tab.click("Resign")
   expect saved_in(tab) == Saved { best_score: 1_749 }
 }
@@ -92,7 +86,7 @@ test "a yes puts away only the game that was asked about" {
   tab = launched()
   tab.click("Build a new telescope")
   newer = Saved { game: Game { seed: 8, booked_week: 12, moves: [:end_week] }, best_score: 1_776 }
-  tab.store(:local, "all-mirrors", json.encode(newer), is_heard: is_heard)
+  another_tab_saves(tab, newer, is_heard: is_heard)
   tab.click("Start again")
   expect saved_in(tab) == newer
   expect tab.texts(css("h1")) == ["Week 2"]
@@ -102,17 +96,15 @@ test "a yes to a delay doesn't pay for one on a telescope that another tab has b
   first = open_game()
   second = open_tab("/")
   first.click("Delay")
-  for button in ["Help", "Resign and start over", "Resign", "Book the rocket"] {
-    second.click(button)
-  }
-
+  resign(second)
+  second.click("Book the rocket")
   first.click("Pay $7M")
   expect first.texts(css(".figures dd")) == ["21 March, week 11", "$146M"]
 }
 
 test "a tab that missed the end of a week doesn't throw the next week away unasked" {
   tab = open_game([:visit(:a1)])
-  save_unheard(tab, seventh([:visit(:a1), :end_week]))
+  another_tab_saves(tab, saved_game([:visit(:a1), :end_week]), is_heard: false)
   tab.click("End the week")
   expect tab.texts(css("h1")) == ["Week 2"]
 }
@@ -130,7 +122,7 @@ fn decisions() -> List<Decision> {
     Decision { move: :delay_launch, buttons: ["Delay", "Pay $7M"], is_asked: true },
     Decision {
       move: :launch,
-      buttons: [css("button", text: "Launch"), "Go"],
+      buttons: [launch_button, "Go"],
       earlier: [:end_week],
       is_asked: true,
     },
@@ -156,7 +148,7 @@ test "a move is made in the game that it was decided in, and in no other" {
   tab = open_game(moves, booked_week: 8)
   last = decision.buttons.size - 1
   for button in decision.buttons[..last] { tab.click(button) }
-  tab.store(:local, "all-mirrors", json.encode(Saved { game: newest }), is_heard: is_heard)
+  another_tab_saves(tab, Saved { game: newest }, is_heard: is_heard)
   tab.click(decision.buttons[last])
   expect saved_in(tab).game
     == if newest == seen { Game { ..seen, moves: moves + [decision.move] } } else { newest }
@@ -179,7 +171,7 @@ test "testimony is given in the game that it was chosen in, and in no other" {
   tab = open_game(before_a_hearing)
   ask_to_end_week(tab)
   tab.click("Pass as ready")
-  save_unheard(tab, Saved { game: newest })
+  another_tab_saves(tab, Saved { game: newest }, is_heard: false)
   tab.click("Testify")
   expect saved_in(tab).game
     == if newest == seen {
@@ -204,30 +196,23 @@ test "two tabs that open one hearing share it, and only one can testify" {
   second.click("Testify")
   expect first.count(css("dialog")) == 0
     and first.texts(css("h1, .ruling b")) == ["Week 4", "$6M cut"]
-  first.store(
-    :local,
-    "all-mirrors",
-    json.encode(seventh(before_a_hearing + [:testify([]), :end_week, :end_week])),
-  )
+  another_tab_saves(first, saved_game(before_a_hearing + [:testify([]), :end_week, :end_week]))
   expect first.texts(css("h1")) == ["Week 6"] and first.count(css("dialog")) == 0
 }
 
 test "a yes to missing the visit opens no hearing in a game that has changed since" {
   tab = open_game(before_a_hearing)
   tab.click("End the week")
-  newer = each(seventh(before_a_hearing + [:visit(:c1)]), Saved {
-    game: Game { seed: 8, booked_week: 10, moves: before_a_hearing },
-  })
-
-  tab.store(:local, "all-mirrors", json.encode(newer), is_heard: each(true, false))
+  newer = each(saved_game(before_a_hearing + [:visit(:c1)]), saved_game(before_a_hearing, seed: 8))
+  another_tab_saves(tab, newer, is_heard: each(true, false))
   tab.click("End it anyway")
   expect tab.is_visible(has_changed) and tab.count(css("dialog")) == 0 and saved_in(tab) == newer
 }
 
 test "a tab that missed the way to a hearing's week doesn't skip the hearing" {
   tab = open_game([:end_week, :visit(:a1)])
-  newer = seventh([:end_week, :visit(:a1), :end_week])
-  save_unheard(tab, newer)
+  newer = saved_game([:end_week, :visit(:a1), :end_week])
+  another_tab_saves(tab, newer, is_heard: false)
   tab.click("End the week")
   expect tab.is_visible(has_changed) and saved_in(tab) == newer
 }
@@ -236,7 +221,7 @@ test "a tab that missed the way to a hearing's week doesn't skip the hearing" {
 test "an inquiry that's left open shows the archive of the next telescope, which launched sooner" {
   tab = open_game(weeks_pass(15) + [:launch], booked_week: 16)
   next = Game { seed: 8, booked_week: 8, moves: weeks_pass(7) + [:launch] }
-  tab.store(:local, "all-mirrors", json.encode(Saved { game: next }))
+  another_tab_saves(tab, Saved { game: next })
   expect tab.is_visible("How week 8's news climbed")
 }
 
@@ -259,7 +244,7 @@ test "a tab that finds another telescope in the save shows just what a reload wo
   tab = open_game(played_for(12, 7, is_launched).moves, booked_week: 12)
   for button in buttons { tab.click(button) }
   next = played_for(each(8, 16), 8, each(true, false))
-  tab.store(:local, "all-mirrors", json.encode(Saved { game: next }))
+  another_tab_saves(tab, Saved { game: next })
   shown = tab.screen()
   tab.reload()
   expect shown == tab.screen()
@@ -278,7 +263,7 @@ test "a game that can't be read is owned up to, and the best score is kept" {
 test "a save that's cut short has the notice and no best score, and no save has no notice" {
   tab = open_tab("/")
   expect tab.is_visible("Book the rocket") and not tab.is_visible(fresh_start)
-  tab.store(:local, "all-mirrors", `{"game":{"seed":7,`)
+  store_text(tab, `{"game":{"seed":7,`)
   tab.reload()
   expect tab.is_visible(fresh_start) and not tab.screen().contains("Your best telescope")
 }
@@ -302,7 +287,7 @@ type Encounter = opening | hearing | booking
 fn come_upon(damaged: Str, encounter: Encounter) -> BrowserTab {
   if encounter == :opening { return open_save(damaged) }
   tab = open_tab("/")
-  tab.store(:local, "all-mirrors", damaged, is_heard: encounter == :hearing)
+  store_text(tab, damaged, is_heard: encounter == :hearing)
   tab
 }
 
@@ -328,10 +313,10 @@ test "any damaged save is owned up to until a booking, which keeps what can be k
 
 test "a tab that still has its game plays on over a damaged save, and keeps the best score" {
   tab = open_game([:visit(:a1)])
-  tab.store(:local, "all-mirrors", unreadable_game, is_heard: each(true, false))
+  store_text(tab, unreadable_game, is_heard: each(true, false))
   is_resigning = each(true, false)
   if is_resigning { resign(tab) } else { tab.click("End the week") }
-  game = if is_resigning { none } else { seventh([:visit(:a1), :end_week]).game }
+  game = if is_resigning { none } else { saved_game([:visit(:a1), :end_week]).game }
   expect saved_in(tab) == Saved { game, best_score: 5_000 }
 }
 
@@ -355,7 +340,7 @@ const older_moves: List<Move> = [:order_repair(:c2), :visit(:c1), :visit(:c2), :
 
 test "the desk says how many saved moves were left out, if any were" {
   tab = open_game(older_moves)
-  expect tab.texts(css("h1")) == ["Week 2"] and tab.texts(css(".figures dd"))[1] == "$150M"
+  expect tab.texts(css("h1")) == ["Week 2"] and reserve(tab) == "$150M"
   expect tab.is_visible(two_left_out)
   expect not open_game([:visit(:c1), :end_week]).screen().contains("left out")
 }
@@ -390,9 +375,9 @@ test "the notice outlasts time, moves and the launch, and goes with its telescop
   tab.click(css("#person-suki"))
   for button in ["Praise Suki", "Close"] { tab.click(button) }
   expect tab.is_visible(two_left_out)
-  for button in [css("button", text: "Launch"), "Go", "Skip to first light"] { tab.click(button) }
+  launch(tab)
   expect tab.is_visible(two_left_out)
-  for button in ["Build a new telescope", "Start again"] { tab.click(button) }
+  start_again(tab)
   expect not tab.is_visible(two_left_out)
   tab.click("Book the rocket")
   expect not tab.is_visible(two_left_out)
@@ -404,11 +389,11 @@ test "a dismissal lasts until more is left out, the telescope changes or the pag
   tab.click("Dismiss")
   for button in ["End the week", "End it anyway"] { tab.click(button) }
   expect tab.count(css(".left-out")) == 0
-  tab.store(:local, "all-mirrors", json.encode(seventh(older_moves)))
+  another_tab_saves(tab, saved_game(older_moves))
   expect tab.is_visible(two_left_out)
   tab.click("Dismiss")
   next = Game { seed: 8, booked_week: 10, moves: [:launch] }
-  tab.store(:local, "all-mirrors", json.encode(Saved { game: next }))
+  another_tab_saves(tab, Saved { game: next })
   expect tab.is_visible(one_left_out)
   tab.click("Dismiss")
   tab.reload()

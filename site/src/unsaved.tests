@@ -1,7 +1,9 @@
 // What becomes of moves that the browser's storage had no room for.
-import json
 import test_tabs { BrowserTab, css, open_tab, role, wait }
-import ./helpers { ask_to_end_week, end_week, open_game, reserve, resign, saved_in, weeks_pass }
+import ./helpers {
+  another_tab_saves, ask_to_end_week, delay, end_week, end_weeks_and_launch, launch_button,
+  open_game, reserve, resign, saved_game, saved_in, start_again, store_text, visit, weeks_pass,
+}
 import ./rules/chart { Mirror }
 import ./rules/game { Game, Move }
 import ./session { Saved }
@@ -10,10 +12,6 @@ with test_tabs
 
 const not_saved = "Your changes couldn't be saved on this device."
 const dropped = "The game has changed in another tab, so your unsaved moves were dropped."
-
-fn visit(tab: BrowserTab, mirror: Mirror) {
-  for button in [css("#line-{mirror.name}"), "Visit the workshop"] { tab.click(button) }
-}
 
 fn dismiss_only(tab: BrowserTab, notice: Str) {
   expect tab.texts(css(".toast span")) == [notice]
@@ -39,22 +37,11 @@ test "each move that isn't saved brings the notice back, until a save takes them
   expect tab.texts(css("#line-c2 .stamp")) == ["In repair"] and tab.is_visible("Visited B1")
 }
 
-fn launch(tab: BrowserTab) {
-  while tab.is_visible("End the week") { end_week(tab) }
-  for button in [css("button", text: "Launch"), "Go", "Skip to first light"] { tab.click(button) }
-}
-
-fn start_again(tab: BrowserTab) {
-  for button in ["Build a new telescope", "Start again"] { tab.click(button) }
-}
-
-fn seventh(moves: [Move]) -> Saved { Saved { game: Game { seed: 7, booked_week: 8, moves } } }
-
 // The storage is freed, and another tab visits B1 in week 1. A frozen tab doesn't hear of that.
 fn another_tab_visits_b1(tab: BrowserTab, is_frozen: Bool) {
   tab.set_storage_full(false)
   if is_frozen {
-    tab.store(:local, "all-mirrors", json.encode(seventh([:visit(:b1)])), is_heard: false)
+    another_tab_saves(tab, saved_game([:visit(:b1)], booked_week: 8), is_heard: false)
   } else {
     visit(open_tab("/"), :b1)
   }
@@ -74,13 +61,13 @@ test "a tab with unsaved moves takes up another tab's save, says so, and saves a
   // The player may be a while coming back from the other tab.
   wait(1h)
   dismiss_only(tab, dropped)
-  expect saved_in(tab) == seventh([:visit(:b1)])
+  expect saved_in(tab) == saved_game([:visit(:b1)], booked_week: 8)
   expect tab.texts(css("h1, .agenda .done b")) == ["Week 1", "Visited B1"]
   for _ in 0..2 { end_week(tab) }
   ask_to_end_week(tab)
   expect tab.texts(css(".item .label")) == ["B1"]
   tab.click("Testify")
-  launch(tab)
+  end_weeks_and_launch(tab)
   expect tab.texts(css(".score dd"))[..3] == ["2,083", "39%", "137"]
   tab.reload()
   expect tab.texts(css(".score dd"))[..3] == ["2,083", "39%", "137"]
@@ -94,12 +81,12 @@ test "a best score that wasn't saved outlasts the moves that led to it" {
   is_frozen = each(false, true)
   tab = open_game(booked_week: 8)
   tab.set_storage_full(true)
-  launch(tab)
+  end_weeks_and_launch(tab)
   start_again(tab)
   another_tab_visits_b1(tab, is_frozen)
   if is_frozen { tab.click("Book the rocket") }
   expect tab.texts(css("h1, .agenda .done b")) == ["Week 1", "Visited B1"]
-  expect saved_in(tab) == Saved { ..seventh([:visit(:b1)]), best_score: 2_175 }
+  expect saved_in(tab) == Saved { ..saved_game([:visit(:b1)], booked_week: 8), best_score: 2_175 }
   tab.click("End the week")
   tab.reload()
   resign(tab)
@@ -150,7 +137,7 @@ fn press_for(change: Change, tab: BrowserTab) {
     :move(:react(_, _)) => [css("#person-suki"), "Praise Suki"]
     :move(:delay_launch) => ["Delay", "Pay $7M"]
     :move(:end_week | :testify(_)) => ["End the week"]
-    :move(:launch) => [css("button", text: "Launch"), "Go"]
+    :move(:launch) => [launch_button, "Go"]
     :leaving if tab.is_visible("Help") => ["Help", "Resign and start over", "Resign"]
     :leaving => ["Build a new telescope", "Start again"]
   }
@@ -243,7 +230,7 @@ fn take_turn(tab: BrowserTab, edit model: Model, wish: Wish, interlude: Interlud
       // session.tests has the frozen tabs with nothing unsaved.
       model.has_missed_a_save = is_frozen and model.has_unsaved_moves
       is_heard = not model.has_missed_a_save
-      tab.store(:local, "all-mirrors", json.encode(model.stored), is_heard: is_heard)
+      another_tab_saves(tab, model.stored, is_heard: is_heard)
       if is_heard { model.take_up_the_save() }
     }
   }
@@ -287,14 +274,14 @@ data Pending { week: Size, unsaved: List<Text>, opening: List<Text>, yes: Text }
 fn pending_changes() -> List<Pending> {
   word: List<Text> = [css("#person-suki"), "Praise Suki", "Close"]
   week: List<Text> = ["End the week", "End it anyway"]
-  go: List<Text> = [css("button", text: "Launch"), "Go", "Skip to first light"]
+  liftoff: List<Text> = [launch_button, "Go", "Skip to first light"]
   [
     Pending { week: 2, unsaved: word, opening: ["Delay"], yes: "Pay $7M" },
     Pending { week: 2, unsaved: word, opening: ["End the week"], yes: "End it anyway" },
     Pending { week: 2, unsaved: week, opening: ["End the week"], yes: "End it anyway" },
     Pending { week: 2, unsaved: word, opening: ["Help", "Resign and start over"], yes: "Resign" },
-    Pending { week: 8, unsaved: word, opening: go[..1], yes: "Go" },
-    Pending { week: 8, unsaved: go, opening: ["Build a new telescope"], yes: "Start again" },
+    Pending { week: 8, unsaved: word, opening: [launch_button], yes: "Go" },
+    Pending { week: 8, unsaved: liftoff, opening: ["Build a new telescope"], yes: "Start again" },
   ]
 }
 
@@ -303,12 +290,13 @@ test "a yes that was asked for in a dropped game does nothing, and the page says
   set_time_limit(240s)
   pending = each(pending_changes())
   is_heard = each(true, false)
-  newer = seventh(weeks_pass(pending.week - 1) + [each(Move.visit(:b1), :react(:suki, :praise))])
+  its_move = each(Move.visit(:b1), :react(:suki, :praise))
+  newer = saved_game(weeks_pass(pending.week - 1) + [its_move], booked_week: 8)
   tab = open_game(weeks_pass(pending.week - 1), booked_week: 8)
   tab.set_storage_full(true)
   for button in pending.unsaved + pending.opening { tab.click(button) }
   tab.set_storage_full(false)
-  tab.store(:local, "all-mirrors", json.encode(newer), is_heard: is_heard)
+  another_tab_saves(tab, newer, is_heard: is_heard)
   if is_heard { dismiss_only(tab, dropped) }
   tab.click(pending.yes)
   expect saved_in(tab) == newer and tab.count(css("dialog")) == 0
@@ -324,7 +312,7 @@ test "a hearing that was open in a dropped game doesn't open by itself when its 
   end_week(tab)
   ask_to_end_week(tab)
   tab.set_storage_full(false)
-  tab.store(:local, "all-mirrors", json.encode(seventh([:end_week, :visit(:b1)])))
+  another_tab_saves(tab, saved_game([:end_week, :visit(:b1)], booked_week: 8))
   tab.click("End the week")
   expect tab.texts(css("h1")) == ["Week 3"] and tab.count(css("dialog")) == 0
 }
@@ -332,10 +320,10 @@ test "a hearing that was open in a dropped game doesn't open by itself when its 
 test "an inquiry that was dropped gives way to that of an earlier launch" {
   tab = open_game(weeks_pass(7), booked_week: 8)
   tab.set_storage_full(true)
-  for button in ["Delay", "Pay $7M"] { tab.click(button) }
-  launch(tab)
+  delay(tab)
+  end_weeks_and_launch(tab)
   expect tab.is_visible("How week 9's news climbed")
-  tab.store(:local, "all-mirrors", json.encode(seventh(weeks_pass(7) + [:launch])))
+  another_tab_saves(tab, saved_game(weeks_pass(7) + [:launch], booked_week: 8))
   expect tab.is_visible("How week 8's news climbed")
 }
 
@@ -343,9 +331,9 @@ test "unsaved moves outlast a save that's erased or damaged, since no tab saved 
   tab = open_game(booked_week: 8)
   tab.set_storage_full(true)
   visit(tab, :c2)
-  tab.store(:local, "all-mirrors", each(none, some("[]")), is_heard: each(true, false))
+  store_text(tab, each(none, some("[]")), is_heard: each(true, false))
   tab.set_storage_full(false)
   tab.click("Order the repair")
-  expect saved_in(tab) == seventh([:visit(:c2), :order_repair(:c2)])
+  expect saved_in(tab) == saved_game([:visit(:c2), :order_repair(:c2)], booked_week: 8)
   expect tab.count(css(".toast")) == 0
 }

@@ -1,5 +1,5 @@
 import test_tabs { BrowserTab, css }
-import ../helpers { open_game, open_save, reserve, weeks_pass }
+import ../helpers { delay, launch, open_game, open_save, reserve, weeks_pass }
 import ../rules/bulletin { Bulletin }
 import ../rules/fault { Week }
 import ../words/terms { stamp_of }
@@ -35,7 +35,7 @@ test "blaming the messenger pays three million, and the bad news goes away" {
   expect tab.texts(css(".memories li")) == ["Blamed for bad news in week 10"]
   expect tab.count(css(".pips .lit")) == 10
   tab.click("Close")
-  expect tab.texts(css(".figures dd"))[1] == "$145M"
+  expect reserve(tab) == "$145M"
   expect tab.count(css("#person-tomas .sweat")) == 2 and tab.count(css("#person-suki .sweat")) == 0
   expect tab.texts(css("#person-tomas small")) == ["Bay 2 · Beaming"]
   tab.click("End the week")
@@ -54,10 +54,6 @@ test "praise for good news teaches a manager to hide more, and can't be given tw
   expect tab.is_visible("Praise Pilar") and not tab.is_visible("Praise Suki")
 }
 
-fn delay(tab: BrowserTab) {
-  for button in ["Delay", "Pay $7M"] { tab.click(button) }
-}
-
 fn blame_conrad(tab: BrowserTab) {
   for button in [css("#person-conrad"), "Blame Conrad", "Close"] { tab.click(button) }
 }
@@ -71,7 +67,7 @@ test "blame in the launch week frightens as much as ever, and docks nothing" {
   expect tab.texts(css(".effect")) == ["Fear rises from 5 to 9.", "Fear rises from 7 to 10."]
   tab.click("Close")
   expect reserve(tab) == "$150M"
-  for button in [css("button", text: "Launch"), "Go", "Skip to first light"] { tab.click(button) }
+  launch(tab)
   expect tab.texts(css(".score dd"))[0] == "1,749"
 }
 
@@ -133,7 +129,7 @@ fn open_file(mirror: Mirror, week: Week) -> BrowserTab {
   tab
 }
 
-fn visit(mirror: Mirror, week: Week) -> BrowserTab {
+fn visited_file(mirror: Mirror, week: Week) -> BrowserTab {
   tab = open_file(mirror, week)
   tab.click("Visit the workshop")
   tab
@@ -150,7 +146,7 @@ fn memories_of(manager: Manager, tab: BrowserTab) -> List<Text> {
 
 // C2 is 47 in the note, 30 in the bay's report, 20 in the wing's summary and 8 in the memo.
 test "a visit catches only the manager who passed the fault as ready, even after its repair" {
-  tab = visit(:c2, 4)
+  tab = visited_file(:c2, 4)
   expected: List<Text> = [
     "Sent bad news about C2.",
     "Sent bad news about C2.",
@@ -158,12 +154,12 @@ test "a visit catches only the manager who passed the fault as ready, even after
   ]
   expect occasions(tab) == expected
   tab.click("Order the repair")
-  expect tab.texts(css(".figures dd"))[1] == "$131M"
+  expect reserve(tab) == "$131M"
   expect occasions(tab) == expected
 }
 
 test "a word follows from the manager's own paper, and the visit counts only in its week" {
-  tab = visit(:c2, 4)
+  tab = visited_file(:c2, 4)
   tab.click("Praise Tomas")
   tab.click("Forgive Conrad")
   expect tab.texts(css(".reply"))
@@ -181,25 +177,25 @@ test "a word follows from the manager's own paper, and the visit counts only in 
 
 // C2 is 35, 20, 11 and 0.
 test "a manager who drops a hint is caught, and the one who spoke up is blamed for bad news" {
-  tab = visit(:c2, 1)
+  tab = visited_file(:c2, 1)
   expect occasions(tab)
     == ["Sent bad news about C2.", "Caught passing C2 as ready.", "Caught passing C2 as ready."]
-  expect tab.texts(css(".figures dd"))[1] == "$142M"
+  expect reserve(tab) == "$142M"
   tab.click("Blame Tomas")
   expect tab.texts(css(".effect")) == ["Fear rises from 7 to 10. You dock $3M."]
-  expect tab.texts(css(".figures dd"))[1] == "$145M"
+  expect reserve(tab) == "$145M"
   expect memories_of(:tomas, tab) == ["Blamed for bad news in week 1"]
 }
 
 // B1 is 26, 13, 0 and 0.
 test "a manager who was told nothing isn't caught, and has nothing to be docked for" {
-  tab = visit(:b1, 1)
+  tab = visited_file(:b1, 1)
   expect occasions(tab)
     == ["Caught passing B1 as ready.", "Caught passing B1 as ready.", only_good_news]
   expect tab.count(css(".choices small")) == 2
   tab.click("Blame Conrad")
   expect tab.texts(css(".effect")) == ["Fear rises from 7 to 9."]
-  expect tab.texts(css(".figures dd"))[1] == "$142M"
+  expect reserve(tab) == "$142M"
 }
 
 // The memos admit A2, C2, C4 and C5. B1 and C1 are both 62, 42, 30 and 16.
@@ -216,7 +212,7 @@ test "the visited mirror joins the memos' bad news, and no other paper is given 
 
 // C2 is 71, 49, 36 and 21.
 test "a visit to a fault that the memo admits catches nobody, and names the mirror once" {
-  expect occasions(visit(:c2, 10)) == [
+  expect occasions(visited_file(:c2, 10)) == [
     "Sent bad news about A2 and C2.",
     "Sent bad news about A2 and C2.",
     "Sent bad news about A2, C2, C4 and C5.",
@@ -224,7 +220,7 @@ test "a visit to a fault that the memo admits catches nobody, and names the mirr
 }
 
 test "a visit to a sound mirror says nothing of the fault next door" {
-  expect occasions(visit(:b2, 4)) == List.filled(3, Text(only_good_news))
+  expect occasions(visited_file(:b2, 4)) == List.filled(3, Text(only_good_news))
 }
 
 // What should have been said of a manager, going by the stamps that the archive shows.

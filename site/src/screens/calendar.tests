@@ -1,5 +1,5 @@
 import test_tabs { css, open_tab }
-import ../helpers { moves_until, open_game, weeks_pass }
+import ../helpers { delay, moves_until, open_game, weeks_pass }
 
 with test_tabs
 
@@ -16,8 +16,7 @@ test "a delay costs seven million once it's agreed to, and week 16 is the last" 
   tab.click("Delay")
   tab.press("escape")
   expect tab.texts(css(".figures dd")) == ["18 April, week 15", "$130M"]
-  tab.click("Delay")
-  tab.click("Pay $7M")
+  delay(tab)
   expect tab.texts(css(".figures dd")) == ["25 April, week 16", "$123M"]
   expect tab.count(css(".timeline li")) == 16 and tab.is_disabled("Delay")
 }
@@ -47,7 +46,7 @@ test "the timeline marks the hearings that were held and are to come, by the dat
   marked = css(".timeline [title=Hearing]:has(svg)")
   tab = open_game(moves_until(5), booked_week: 9)
   expect tab.texts(marked) == ["3", "6"]
-  for button in ["Delay", "Pay $7M"] { tab.click(button) }
+  delay(tab)
   expect tab.texts(marked) == ["3", "6", "9"]
   expect open_game(weeks_pass(4)).texts(marked) == ["6", "9"]
 }

@@ -1,7 +1,7 @@
 import test_tabs { BrowserTab, css }
 import ../helpers {
-  ask_to_end_week, delays, end_week, moves_until, nine_faults, open_game, reserve, three_visits,
-  visiting,
+  ask_to_end_week, delay, delays, end_week, launch, moves_until, nine_faults, open_game, reserve,
+  stored_text, three_visits, visiting,
 }
 import ../rules/game { Move }
 
@@ -124,13 +124,13 @@ test "one disclosure loses the grant, and is paid for once" {
 test "the launch week has no hearing until it's put off, and closing one changes nothing" {
   tab = open_game(moves_until(9), booked_week: 9)
   expect reserve(tab) == "$162M" and not tab.is_visible("End the week")
-  for button in ["Delay", "Pay $7M"] { tab.click(button) }
-  (desk, save) = (tab.screen(), tab.stored(:local, "all-mirrors"))
+  delay(tab)
+  (desk, save) = (tab.screen(), stored_text(tab))
   ask_to_end_week(tab)
   expect listed(tab) == ["C2"]
   tab.click("Pass as ready")
   if each(true, false) { tab.click("Close") } else { tab.press("escape") }
-  expect tab.screen() == desk and tab.stored(:local, "all-mirrors") == save
+  expect tab.screen() == desk and stored_text(tab) == save
   if each(true, false) { tab.reload() }
   expect tab.texts(css("h1")) == ["Week 9"] and reserve(tab) == "$155M"
   ask_to_end_week(tab)
@@ -185,6 +185,6 @@ test "a long hearing, the chair's answer and the inquiry's list all fit a phone"
   tab.click("Testify")
   expect tab.count(css(".minutes")) == 1 and not tab.overflows_horizontally(css("html"))
   for _ in 10..16 { end_week(tab) }
-  for button in [css("button", text: "Launch"), "Go", "Skip to first light"] { tab.click(button) }
+  launch(tab)
   expect tab.count(css(".transcript")) == 1 and not tab.overflows_horizontally(css("html"))
 }

@@ -1,7 +1,7 @@
 // These play the same moves on two telescopes that have the same managers and different faults.
 // A search found pairs of seeds whose memos stay the same, so any difference on the page is a leak.
 import test_tabs { BrowserTab, css }
-import ../helpers { ask_to_end_week, open_game }
+import ../helpers { ask_to_end_week, go, launch_button, open_game, store_text, stored_text }
 import ../rules/game { Move }
 
 with test_tabs
@@ -19,7 +19,7 @@ fn markup(tab: BrowserTab, path: Str) -> List<Text> {
 
 // Help, and the question that each of the bar's decisions asks. The game is left as it was.
 fn help_and_questions(tab: BrowserTab) -> List<Text> {
-  save = tab.stored(:local, "all-mirrors")
+  save = stored_text(tab)
   tab.click("Help")
   var shown = tab.texts(css("dialog")) + markup(tab, ".help .contents")
   tab.click("Resign and start over")
@@ -28,7 +28,7 @@ fn help_and_questions(tab: BrowserTab) -> List<Text> {
   for i in 2..=tab.count(css(".decisions > button")) {
     tab.click(css(".decisions > button:nth-child({i})"))
     shown.append(tab.texts(css("dialog")))
-    tab.store(:local, "all-mirrors", save)
+    store_text(tab, save)
     tab.reload()
   }
 
@@ -127,10 +127,9 @@ test "the twins ask the same question before the launch, and only the picture te
   var questions = List<Text>(), pictures = List<List<Text>>()
   for seed in twins {
     tab = open_game(twins_moves(), booked_week: 8, seed: seed)
-    tab.click(css("button", text: "Launch"))
+    tab.click(launch_button)
     questions.push(tab.screen())
-    tab.click("Go")
-    tab.click("Skip to first light")
+    go(tab)
     pictures.push(tab.texts(css(".flaw text")))
   }
 
@@ -167,7 +166,7 @@ test "the forecast goes by the memo alone, although the real faults differ" {
   moves = until_b1_is_admitted() + weeks_of_blame([(:conrad, :ingrid)])
   for seed in [u32(1_877_035), 4_426_329] {
     tab = open_game(moves, booked_week: 8, seed: seed)
-    tab.click(css("button", text: "Launch"))
+    tab.click(launch_button)
     expect tab.texts(css("dialog p")) == [
       "Trouble was reported earlier with B1, and no repair was ordered. At best, expect 93% sharpness, 142 months of observing and 12,281 galaxies. Nothing can be fixed in space.",
     ]

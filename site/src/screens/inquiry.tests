@@ -1,6 +1,6 @@
 import test_tabs { BrowserTab, css }
 import ../helpers {
-  launched, mending, moves_until, open_game, three_visits, twelve_faults, visiting,
+  launched, mending, moves_until, open_game, start_again, three_visits, twelve_faults, visiting,
 }
 import ../rules/chart { Mirror }
 
@@ -52,7 +52,7 @@ test "a flaw that was passed as ready costs 12 months, and makes the headline" {
   expect tab.has_text(css(".story"), "passed C2 as ready")
   expect tab.texts(css(".cover-ups > *")) == ["Cover-ups, at 12 months each", "1"]
   expect tab.texts(css(".score dd")) == ["1,671", "36%", "129", "1", "1 of 12"]
-  for button in ["Build a new telescope", "Start again"] { tab.click(button) }
+  start_again(tab)
   expect tab.is_visible("Your best telescope found 1,671 galaxies.")
 }
 

@@ -1,7 +1,7 @@
 import test_tabs { BrowserTab, css, open_tab, wait }
 import ../helpers {
-  delays, end_week, moves_until, nine_faults, open_game, reserve, twelve_faults, visiting,
-  weeks_pass,
+  delay, delays, end_week, go, launch_button, moves_until, nine_faults, open_game, reserve,
+  stored_text, twelve_faults, visiting, weeks_pass,
 }
 import ../rules/budget { LaunchWeek }
 import ../rules/chart { Manager }
@@ -16,19 +16,18 @@ test "the launch names the faults that the director knows of, and can be held" {
     [Move.visit(:b1)] + weeks_pass(7) + [:visit(:c4), :order_repair(:c4)],
     booked_week: 8,
   )
-  tab.click(css("button", text: "Launch"))
+  tab.click(launch_button)
   expect tab.is_visible(
     "You know that B1 and C4 will fly unrepaired. At best, expect 77% sharpness, 131 months of observing and 7,766 galaxies. Nothing can be fixed in space."
   )
   tab.click("Hold")
-  tab.click("Delay")
-  tab.click("Pay $7M")
+  delay(tab)
   expect tab.is_visible("End the week")
 }
 
 test "the rocket climbs, and then the picture comes" {
   tab = open_game(weeks_pass(7), booked_week: 8)
-  tab.click(css("button", text: "Launch"))
+  tab.click(launch_button)
   expect tab.is_visible(
     "You know of nothing wrong with any mirror. At best, expect 100% sharpness, 139 months of observing and 13,900 galaxies. Nothing can be fixed in space."
   )
@@ -40,7 +39,7 @@ test "the rocket climbs, and then the picture comes" {
 
 test "the climb can be skipped, and a reload doesn't take the launch back" {
   tab = open_game(weeks_pass(7), booked_week: 8)
-  tab.click(css("button", text: "Launch"))
+  tab.click(launch_button)
   tab.click("Go")
   if each(true, false) { tab.click("Skip to first light") } else { tab.reload() }
   expect tab.texts(css("h1")) == ["Nobody could have known"]
@@ -49,11 +48,11 @@ test "the climb can be skipped, and a reload doesn't take the launch back" {
 // Week 9's memo stamps C2 Minor, at 20, and week 10's stamps it Ready. The forecast makes it 24.
 test "the launch recalls a fault that a memo took back" {
   tab = open_game(weeks_pass(8) + [:react(:conrad, :blame)])
-  expect tab.texts(css(".figures dd"))[1] == "$153M"
+  expect reserve(tab) == "$153M"
   tab.click("End the week")
   tab.click("End it anyway")
   tab.click("Testify")
-  tab.click(css("button", text: "Launch"))
+  tab.click(launch_button)
   expect tab.is_visible(
     "Trouble was reported earlier with C2, and no repair was ordered. At best, expect 94% sharpness, 135 months of observing and 11,928 galaxies. Nothing can be fixed in space."
   )
@@ -69,7 +68,7 @@ test "a mirror that's known to fly unrepaired isn't also recalled" {
     weeks_pass(9) + [:react(:conrad, :blame), :order_repair(:c5), :end_week, :visit(:c4)],
     booked_week: 11,
   )
-  tab.click(css("button", text: "Launch"))
+  tab.click(launch_button)
   expect tab.is_visible(
     "You know that C4 and C5 will fly unrepaired. Trouble was reported earlier with A2 and C2, and no repair was ordered. At best, expect 68% sharpness, 126 months of observing and 5,826 galaxies. Nothing can be fixed in space."
   )
@@ -107,7 +106,7 @@ test "the launch names each mirror that flies flawed and was ever seen or report
   })
 
   tab = open_game(moves, booked_week: booked_week, seed: seed)
-  tab.click(css("button", text: "Launch"))
+  tab.click(launch_button)
   question = tab.texts(css("dialog")).join("")
   for mirror in Mirror.all {
     times_named = question.split_text(mirror.label).list().size - 1
@@ -119,13 +118,13 @@ test "the launch names each mirror that flies flawed and was ever seen or report
 
 // Opens the launch question, and reads all that's under its title.
 fn ask(tab: BrowserTab) -> Text {
-  tab.click(css("button", text: "Launch"))
+  tab.click(launch_button)
   tab.texts(css("dialog p")).join(" ")
 }
 
-// Says yes, and reads the score: its galaxies, its sharpness, its months and any cover-ups.
-fn go(tab: BrowserTab) -> List<Text> {
-  for button in ["Go", "Skip to first light"] { tab.click(button) }
+// The score is its galaxies, its sharpness, its months and any cover-ups.
+fn go_and_read_score(tab: BrowserTab) -> List<Text> {
+  go(tab)
   tab.texts(css(".score dd"))[..3] + tab.texts(css(".cover-ups dd"))
 }
 
@@ -138,7 +137,7 @@ test "a director who knows of nothing is told to expect a perfect star" {
   for _ in 1..8 { end_week(tab) }
   expect reserve(tab) == "$166M"
   expect ask(tab) == "You know of nothing wrong with any mirror. {ending(100, 143, "14,300")}"
-  expect go(tab) == ["2,175", "39%", "143"]
+  expect go_and_read_score(tab) == ["2,175", "39%", "143"]
 }
 
 test "a disclosed mirror is no cover-up, even if it was passed first" {
@@ -155,15 +154,15 @@ const c2_covered_up =
 
 test "the question names a cover-up, and holding changes nothing" {
   tab = open_game(moves_until(8, visiting([:c2]), passed: [[:c2], [:c2]]), booked_week: 8)
-  (desk, save) = (tab.screen(), tab.stored(:local, "all-mirrors"))
+  (desk, save) = (tab.screen(), stored_text(tab))
   question = "{c2_covered_up} {ending(86, 131, "9,688")}"
   expect ask(tab) == question
   if each(true, false) { tab.click("Hold") } else { tab.press("escape") }
-  expect tab.screen() == desk and tab.stored(:local, "all-mirrors") == save
+  expect tab.screen() == desk and stored_text(tab) == save
   tab.reload()
   expect tab.texts(css("h1")) == ["Week 8"] and reserve(tab) == "$166M"
   expect ask(tab) == question
-  expect go(tab) == ["1,992", "39%", "131", "1"]
+  expect go_and_read_score(tab) == ["1,992", "39%", "131", "1"]
 }
 
 test "a mirror in repair is a cover-up, until a delay brings it back in time" {
@@ -195,7 +194,7 @@ test "a director who has seen every fault gets just what was forecast" {
   twelve = "A1, B1, C1, A2, C2, C3, A4, C4, A5, C5, B6 and C6"
   expect reserve(tab) == "$115M"
   expect ask(tab) == "You know that {twelve} will fly unrepaired. {ending(33, 117, "1,274")}"
-  expect go(tab) == ["1,274", "33%", "117"]
+  expect go_and_read_score(tab) == ["1,274", "33%", "117"]
 }
 
 fn nine_cover_ups() -> BrowserTab {
@@ -210,7 +209,7 @@ test "nine cover-ups take the forecast down to nothing, and no further" {
   expect reserve(tab) == "$91M"
   expect ask(tab)
     == "You know that {nine} will fly unrepaired. {nine} would be cover-ups, which cost 12 months each. {ending(33, 0, "0")}"
-  score = go(tab)
+  score = go_and_read_score(tab)
   expect score[0] == "0" and score[2..] == ["0", "9"]
 }
 
@@ -241,7 +240,7 @@ test "cover-ups come from both lists, in the usual order" {
   expect ask(tab).starts_with(
     "You know that B1, A2, C2, A3, B3, C3, B4, C4 and A6 will fly unrepaired. Trouble was reported earlier with A1, C1, C5 and C6, and no repair was ordered. A1, B1, C1, A2, C2, A3, B3, C3, B4, C4, C5, A6 and C6 would be cover-ups, which cost 12 months each. At best,"
   )
-  expect go(tab)[2..] == ["0", "13"]
+  expect go_and_read_score(tab)[2..] == ["0", "13"]
 }
 
 test "the longest question and both of its buttons fit a phone, either way up, with no scrolling" {

@@ -1,5 +1,5 @@
 import test_tabs { css }
-import ../helpers { delays, open_game, weeks_pass }
+import ../helpers { delays, open_game, reserve, weeks_pass }
 import ../rules/game { Game, Move }
 
 with test_tabs
@@ -13,7 +13,7 @@ test "a fault that was seen is repaired at the price that was offered" {
   tab.click("Order the repair")
   expect tab.texts(css(".repair p")) == ["The repair cost $8M. It will be back in week 3."]
   tab.click("Close")
-  expect tab.texts(css(".figures dd"))[1] == "$142M"
+  expect reserve(tab) == "$142M"
   tab.click("End the week")
   expect tab.texts(css("#line-c2 .stamp")) == ["In repair"]
   expect tab.texts(css(".cover h2")) == ["17 of 18 mirrors reported ready."]
@@ -55,7 +55,7 @@ test "a bill that's more than the reserve is refused, and nothing is spent" {
   tab.click(css("#line-c4"))
   tab.click("Order the repair")
   expect tab.is_visible("The real bill would be $23M, which is more than your reserve.")
-  expect tab.texts(css(".figures dd"))[1] == "$16M"
+  expect reserve(tab) == "$16M"
 }
 
 // In week 14, C2's repair takes until week 17.
@@ -79,7 +79,7 @@ test "nor does one that would leave too little to pay for it" {
   expect tab.texts(css(".repair strong"))
     == ["It won't be back in time, and you wouldn't have enough left for the delay."]
   tab.click("Order the repair")
-  expect tab.texts(css(".figures dd"))[1] == "$8M"
+  expect reserve(tab) == "$8M"
   expect tab.texts(css(".repair strong"))
     == ["That's after the launch, and your reserve won't cover the delay."]
 }

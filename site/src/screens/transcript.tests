@@ -1,6 +1,6 @@
 import test_tabs { BrowserTab, css }
 import ../helpers {
-  ask_to_end_week, delays, end_week, moves_until, nine_faults, open_game, open_save,
+  ask_to_end_week, delays, end_week, launch, moves_until, nine_faults, open_game, open_save,
   pass_everything, reserve, three_visits, visiting,
 }
 import ../rules/game { Move }
@@ -8,10 +8,6 @@ import ../rules/game { Move }
 with test_tabs
 
 fn cells(tab: BrowserTab) -> List<Text> { tab.texts(css(".transcript td")) }
-
-fn launch(tab: BrowserTab) {
-  for button in [css("button", text: "Launch"), "Go", "Skip to first light"] { tab.click(button) }
-}
 
 test "the inquiry lists each hearing, with what was disclosed and passed, and the money" {
   expect cells(open_game(moves_until(10, three_visits, passed: [[:c1, :c2]]) + [:launch])) == [

@@ -1,6 +1,6 @@
 import random
 import test_tabs { BrowserTab, css }
-import ../helpers { open_game, weeks_pass }
+import ../helpers { open_game, reserve, visit, weeks_pass }
 import ../rules/fault { Week, draw_faults }
 import ../words/terms { name_of }
 
@@ -23,10 +23,9 @@ fn middle_band_is_straight(tab: BrowserTab) -> Bool {
 }
 
 test "the mirror is drawn as it is, though the memo leaves its fault out" {
-  (mirror, is_sound) = each(("c2", false), ("b2", true))
+  (mirror, is_sound) = each((Mirror.c2, false), (Mirror.b2, true))
   tab = open_game()
-  tab.click(css("#line-{mirror}"))
-  tab.click("Visit the workshop")
+  visit(tab, mirror)
   expect middle_band_is_straight(tab) == is_sound
 }
 
@@ -45,8 +44,7 @@ test "a visit to any mirror of any telescope shows it as the record has it" (
   var rng = random.new(seed)
   faults = draw_faults(edit rng)
   tab = open_game(weeks_pass(week - 1), booked_week: 16, seed: seed)
-  tab.click(css("#line-{mirror.name}"))
-  tab.click("Visit the workshop")
+  visit(tab, mirror)
   if faults.get(mirror) is some(fault) and fault.began <= week {
     severity = fault.first_severity + 4 * (week - fault.began)
     expect tab.texts(css(".finding b")) == ["{name_of(fault.kind)}, severity {severity}"]
@@ -58,8 +56,7 @@ test "a visit to any mirror of any telescope shows it as the record has it" (
 
 test "a visit before a fault appears finds nothing, and is remembered" {
   tab = open_game()
-  tab.click(css("#line-a1"))
-  tab.click("Visit the workshop")
+  visit(tab, :a1)
   expect tab.texts(css(".finding > *")) == ["Nothing wrong", "Ready"]
   tab.click("Close")
   tab.click("End the week")
@@ -71,8 +68,7 @@ test "opening a file isn't a visit, and a reload doesn't give a second one" {
   tab = open_game()
   tab.click(css("#line-a1"))
   tab.press("escape")
-  tab.click(css("#line-b1"))
-  tab.click("Visit the workshop")
+  visit(tab, :b1)
   tab.reload()
   tab.click(css("#line-c1"))
   expect tab.is_visible("This week's visit went to B1.")
@@ -83,7 +79,7 @@ test "a double click on a button makes its move once" {
   tab = open_game([:visit(:c2)])
   tab.click(css("#line-c2"))
   tab.double_click("Order the repair")
-  expect tab.texts(css(".figures dd"))[1] == "$142M" and tab.count(css(".toast")) == 0
+  expect reserve(tab) == "$142M" and tab.count(css(".toast")) == 0
 }
 
 test "a double click on a memo's line doesn't press the button that appears under it" {
