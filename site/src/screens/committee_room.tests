@@ -3,6 +3,7 @@ import ../helpers {
   ask_to_end_week, delay, delays, end_week, launch, moves_until, nine_faults, open_game, reserve,
   stored_text, three_visits, visiting,
 }
+import ../rules/fault { Week }
 import ../rules/game { Move }
 
 with test_tabs
@@ -16,6 +17,8 @@ fn open_hearing(moves: [Move]) -> BrowserTab {
 fn listed(tab: BrowserTab) -> List<Text> { tab.texts(css(".item .label")) }
 
 fn rises(tab: BrowserTab) -> List<Text> { tab.texts(css(".watching b, .rise")) }
+
+fn minutes(tab: BrowserTab) -> List<Text> { tab.texts(css(".minutes q, .ruling b")) }
 
 test "with nothing to list, all mirrors are reported ready, and the committee grants $4M" {
   tab = open_game([:end_week, :end_week])
@@ -150,10 +153,46 @@ test "the chair answers the testimony, and her answer stays on the desk for a we
     and tab.count(css(".minutes")) == 0
   for mirror in passed { tab.click(css("#pass-{mirror.name}")) }
   tab.click("Testify")
-  expect tab.texts(css(".minutes q, .ruling b")) == answer
-    and tab.count(css(".minutes .portrait")) == 1
+  expect minutes(tab) == answer and tab.count(css(".minutes .portrait")) == 1
   end_week(tab)
   expect tab.count(css(".minutes")) == 0
+}
+
+test "a hearing with nothing new to disclose moves no money, and the chair has heard it before" {
+  tab = open_hearing(moves_until(6, visiting([:c2])))
+  expect tab.texts(css(".testimony q"))
+    == ["You've already heard about C2. The rest are reported ready."]
+  tab.click("Testify")
+  expect minutes(tab)
+    == ["Yes, you told us. We had rather hoped you'd have stopped.", "No money moved"]
+}
+
+test "the chair has new thanks for each hearing's good news" {
+  (week, thanks): (Week, Text) = each(
+    (6, "It's a pleasure to fund a project in which nothing ever happens."),
+    (9, "Splendid. I shall quote you, by name, at the launch."),
+  )
+  tab = open_hearing(moves_until(week, visiting([:c2]), passed: [[:c2], [:c2]]))
+  for button in [css("#pass-c2"), "Testify"] { tab.click(button) }
+  expect minutes(tab) == [thanks, "$4M granted"]
+}
+
+test "an empty reserve buys no delay and no repair, and leaves the committee nothing to cut" {
+  visited = [Mirror.c2, :c4, :a2, :b1, :c1, :c3, :c5, :c6, :a4]
+  repairs = visited[..8].map(mirror => Move.order_repair(mirror))
+  tab = open_game(delays(2) + moves_until(9, visiting(visited)) + repairs)
+  expect reserve(tab) == "$0M" and tab.is_disabled("Delay")
+  tab.click(css("#line-a4"))
+  expect tab.texts(css(".repair b, .repair strong"))
+    == ["$12M and 2 weeks", "That's more than your reserve."]
+  expect tab.is_disabled("Order the repair")
+  for button in ["Close", "End the week"] { tab.click(button) }
+  expect tab.texts(css(".item:has(input) .label")) == ["A4", "C5", "C6"]
+  expect tab.texts(css(".money")) == ["No grant, and there's nothing left to cut."]
+  tab.click("Testify")
+  expect minutes(tab)
+    == ["We'd cut your budget, Director, but somebody has got there first.", "No money moved"]
+  expect reserve(tab) == "$0M"
 }
 
 // Week 9's memo stamps C2 Minor, and its repair then takes two weeks.

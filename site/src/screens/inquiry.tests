@@ -2,6 +2,7 @@ import test_tabs { BrowserTab, css }
 import ../helpers {
   launched, mending, moves_until, open_game, start_again, three_visits, twelve_faults, visiting,
 }
+import ../rules/budget { LaunchWeek }
 import ../rules/chart { Mirror }
 
 with test_tabs
@@ -109,4 +110,42 @@ test "a disclosure makes no headline if its mirror was mended, or another was co
   covered_up = open_game(c2_passed + [:launch], booked_week: 8)
   expect galaxies_and_sharpness(covered_up) == ["1,901", "39%"]
   expect news(covered_up)[0] == "The director knew"
+}
+
+const nobody_knew: List<Text> = [
+  "Nobody could have known",
+  "So says the agency. The engineers have kept copies of their notes.",
+]
+
+const smudge: List<Text> = [
+  "The costliest smudge in history",
+  "An inquiry has been called. It has asked to see the memos.",
+]
+
+const one_star: List<Text> = [
+  "It's meant to be one star",
+  "The agency says that the extra shapes are “an opportunity for software”.",
+]
+
+const nearly_flawless: List<Text> = [
+  "Nearly flawless",
+  "Astronomers are thrilled, and have agreed not to look at one part of the picture.",
+]
+
+test "the headline changes at 45%, 65% and 85%" {
+  (booked_week, mended, score, paper): (LaunchWeek, List<Mirror>, List<Text>, List<Text>) = each(
+    (10, [:c2, :c4, :a2], ["2,361", "44%"], nobody_knew),
+    (8, [:c2, :c4], ["2,652", "45%"], smudge),
+    (9, [:c2, :c4, :a2, :b1, :c1, :c3, :c5], ["3,932", "64%"], smudge),
+    (11, [:c2, :c4, :a2, :c1, :c3, :c5, :c6, :a4], ["3,591", "65%"], one_star),
+    (13, [:c2, :c4, :a2, :c1, :c3, :c5, :c6, :a4, :a5, :b6, :a1], ["4,515", "84%"], one_star),
+    (
+      13,
+      [:c2, :c4, :a2, :b1, :c1, :c3, :c5, :a4, :a5, :b6, :a1],
+      ["4,551", "85%"],
+      nearly_flawless,
+    ),
+  )
+  tab = open_game(moves_until(booked_week, mending(mended)) + [:launch], booked_week: booked_week)
+  expect galaxies_and_sharpness(tab) == score and news(tab) == paper
 }

@@ -1,5 +1,5 @@
 import test_tabs { css }
-import ../helpers { launched }
+import ../helpers { launched, moves_until, open_game }
 
 with test_tabs
 
@@ -29,4 +29,14 @@ test "a repaired fault can be traced too" {
   tab.click("Unfold C2")
   expect tab.has_text(css("dialog .heading"), "Wrong curve from week 1, repaired")
   expect tab.texts(css(".stepper b")) == ["Week 1, 6 January"]
+}
+
+test "the record sorts by the first price either way, with ties in the memos' order" {
+  tab = open_game(moves_until(10) + [:launch])
+  tab.click("Price at first")
+  expect tab.texts(css(".ledger .link"))
+    == ["B1", "C1", "C3", "A5", "B6", "C6", "A4", "C2", "C4", "A1", "A2", "C5"]
+  tab.click("Price at first")
+  expect tab.texts(css(".ledger .link"))
+    == ["A1", "A2", "C5", "C2", "C4", "A4", "B1", "C1", "C3", "A5", "B6", "C6"]
 }

@@ -77,6 +77,17 @@ test "in a hearing's week, a mirror that it listed unfolds from what the committ
   expect papers(tab) == ["The memo you read"] and tab.is_visible("Week 9, 3 March")
 }
 
+test "the testimony on a mirror is quoted, with whom it was given to and when" {
+  (passed, said): (List<Mirror>, Text) = each(
+    ([], "I have to report that there is trouble with C2."),
+    ([:c2], "I am pleased to report that C2 is ready."),
+  )
+  tab = open_game(moves_until(10, passed: [[], [], passed]) + [:launch])
+  for button in [css("#week-9"), css("#line-c2")] { tab.click(button) }
+  expect tab.texts(css(".memory, .said"))
+    == ["To Senator Edith Crane, at the hearing of 7 March.", said]
+}
+
 test "each hearing's stamp is its own, and a mirror that was already disclosed is stamped so" {
   (week, stamp) = each((3, "Ready"), (6, "Disclosed"), (9, "Disclosed"))
   tab = open_game(moves_until(10, three_visits, passed: [[:c1]]) + [:launch])

@@ -1,6 +1,6 @@
 import random
 import test_tabs { BrowserTab, css }
-import ../helpers { open_game, reserve, visit, weeks_pass }
+import ../helpers { mending, moves_until, open_game, reserve, visit, weeks_pass }
 import ../rules/fault { Week, draw_faults }
 import ../words/terms { name_of }
 
@@ -62,6 +62,17 @@ test "a visit before a fault appears finds nothing, and is remembered" {
   tab.click("End the week")
   tab.click(css("#line-a1"))
   expect tab.texts(css(".last-visit")) == ["What you saw in week 1: nothing wrong."]
+}
+
+test "a visit finds a mirror off its stand while it's in repair, and fully repaired once it's back" {
+  away = open_game(moves_until(2, mending([:c2])))
+  visit(away, :c2)
+  expect away.texts(css(".finding b")) == ["In repair until week 3"]
+  expect away.attribute(css(".room"), "aria-label") == "The mirror is off its stand"
+  back = open_game(moves_until(3, mending([:c2])))
+  visit(back, :c2)
+  expect back.texts(css(".finding b")) == ["Fully repaired"]
+  expect back.texts(css(".repair p")) == ["The repair cost $8M. It came back in week 3."]
 }
 
 test "opening a file isn't a visit, and a reload doesn't give a second one" {
