@@ -183,7 +183,7 @@ These are proved of the game's rules. What the page shows of them is only tested
 - They don't check most amounts: the budget, the prices of weeks and repairs, how long a repair
   takes, how much is softened and how far a word moves fear. They do check the committee's sums,
   what blame brings in, the fear from a pass and the score's formula.
-- The proofs about hidden faults, in rules/secrecy.stet, cover a list of things that the page may
+- The proofs about hidden faults, in rules/project/secrecy.stet, cover a list of things that the page may
   ask the rules. package.stet lets it ask only those. Nothing checks that an addition to the list
   has a proof, and the list doesn't cover public fields, such as the reserve.
 - They rule out a crash in replaying a game and in ordering a repair, but not everywhere. Other

@@ -25,19 +25,6 @@ fn Project.is_kept_from_committee(self, mirror: Mirror) -> Bool {
   was_passed(mirror, @hearings) and not was_disclosed(mirror, @hearings)
 }
 
-// Both of the launch question's lists, in the memos' order.
-fn Project.named_at_launch(self) -> List<Mirror> {
-  claim every mirror in result { @has_seen_fault(mirror) or @was_ever_stamped(mirror) }
-  claim if @week == @launch_week { result == Mirror.all.filter(it => @is_warned_of(it)) }
-
-  (known, retracted) = (@known_faults(), @retracted_faults())
-  Mirror.all.filter(mirror => known.has(mirror) or retracted.has(mirror))
-}
-
-spec fn Project.is_warned_of(self, mirror: Mirror) -> Bool {
-  @flaw_to_expect(mirror) is not none and (@has_seen_fault(mirror) or @was_ever_stamped(mirror))
-}
-
 // The real severity of an unseen fault is what the managers hid, so that goes by the director's
 // papers: the receipt if there is one, and otherwise the last memo that admitted it.
 fn Project.severity_at_best(self, mirror: Mirror) -> Int {

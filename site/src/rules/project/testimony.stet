@@ -34,36 +34,6 @@ fn Project.is_on_docket(self, mirror: Mirror) -> Bool {
   (@has_seen_fault(mirror) or @was_ever_admitted(mirror)) and not is_back
 }
 
-// The last week in which a visit found this mirror faulty.
-pub fn Project.last_sighting(self, mirror: Mirror) -> Week? {
-  claim (result is not none) == @has_seen_fault(mirror)
-  claim if result is some(week) {
-    @visits.get(week) is some(visit) and visit.mirror == mirror and visit.found is :faulty(_)
-  }
-
-  var last: Week? = none
-  for week, visit in @visits {
-    invariant (last is not none) == any earlier, made in @visits {
-      not _rest.has(earlier) and made.mirror == mirror and made.found is :faulty(_)
-    }
-
-    if visit.mirror == mirror and visit.found is :faulty(_) { last = week }
-  }
-
-  last
-}
-
-// The last memo that admitted a fault in this mirror: its week, and what it said.
-pub fn Project.last_admission(self, mirror: Mirror) -> (Week, Condition)? {
-  claim (result is not none) == @was_ever_stamped(mirror)
-  claim if result is some((week, said)) {
-    week <= @week and said == @archive[week - 1].trail(mirror).memo and said.severity() >= 20
-  }
-
-  bulletin = try @archive.last_where(it => it.trail(mirror).memo.admits_trouble())
-  (bulletin.week, bulletin.trail(mirror).memo)
-}
-
 // What would go on record, if the director passed these mirrors and disclosed the rest.
 pub fn Project.hearing_if(self, passed: [Mirror]) -> Hearing {
   claim identical(result, Hearing(@week, @docket(), passed, @hearings, @reserve))
