@@ -6,7 +6,7 @@ limits site
 
   // The page may ask a project just these. Each is proved in rules/project/secrecy.stet to give no
   // hidden fault away, apart from the debrief, which is proved to be none until the launch.
-  only site/src/rules/game may use site/src/rules/project.stet except site/src/rules/project.Project.admitted_by, site/src/rules/project.Project.awaiting_repair, site/src/rules/project.Project.belief, site/src/rules/project.Project.caught_over, site/src/rules/project.Project.debrief, site/src/rules/project.Project.docket, site/src/rules/project.Project.forecast, site/src/rules/project.Project.has_seen_fault, site/src/rules/project.Project.hearing_if, site/src/rules/project.Project.hearing_is_due, site/src/rules/project.Project.inbox, site/src/rules/project.Project.known_faults, site/src/rules/project.Project.last_admission, site/src/rules/project.Project.last_sighting, site/src/rules/project.Project.last_visit_to, site/src/rules/project.Project.memo, site/src/rules/project.Project.mind, site/src/rules/project.Project.occasion, site/src/rules/project.Project.order_for, site/src/rules/project.Project.retracted_faults, site/src/rules/project.Project.this_weeks_visit, site/src/rules/project.Project.this_weeks_words, site/src/rules/project.Project.would_dock
+  only site/src/rules/game may use site/src/rules/project.stet except site/src/rules/project.Project.admitted_by, site/src/rules/project.Project.awaiting_repair, site/src/rules/project.Project.belief, site/src/rules/project.Project.caught_over, site/src/rules/project.Project.debrief, site/src/rules/project.Project.docket, site/src/rules/project.Project.forecast, site/src/rules/project.Project.has_seen_fault, site/src/rules/project.Project.hearing_if, site/src/rules/project.Project.hearing_is_due, site/src/rules/project.Project.inbox, site/src/rules/project.Project.last_admission, site/src/rules/project.Project.last_sighting, site/src/rules/project.Project.last_visit_to, site/src/rules/project.Project.memo, site/src/rules/project.Project.mind, site/src/rules/project.Project.occasion, site/src/rules/project.Project.order_for, site/src/rules/project.Project.retracted_faults, site/src/rules/project.Project.standing_faults, site/src/rules/project.Project.this_weeks_visit, site/src/rules/project.Project.this_weeks_words, site/src/rules/project.Project.would_dock
 
   // Nor may it ask by way of the game, or work the faults out again from the seed.
   only site/src/rules/game may use site/src/rules/game.stet except site/src/rules/game.Game.play, site/src/rules/game.Game.replay, site/src/rules/game.Game.replay_and_count

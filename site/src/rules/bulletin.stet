@@ -60,6 +60,10 @@ pub fn Bulletin.trail(self, mirror: Mirror) -> Trail {
   Trail { note, bay_report, wing_summary, memo: retell(wing_summary, @mind(deputy).fear) }
 }
 
+pub fn Bulletin.admits_fault_in(self, mirror: Mirror) -> Bool {
+  @trail(mirror).memo.admits_trouble()
+}
+
 pub fn Bulletin.trails(self) -> List<Trail> { Mirror.all.map(mirror => @trail(mirror)) }
 
 pub fn Bulletin.severity_written(self) -> Int { @trails().sum(trail => Int(trail.note.severity())) }

@@ -85,7 +85,7 @@ pub fn Debrief.truth_heard(self) -> Int {
 }
 
 pub fn Debrief.first_admitted(self, mirror: Mirror) -> Week? {
-  @archive.first_where(bulletin => bulletin.trail(mirror).memo.admits_trouble())?.week
+  @archive.first_where(bulletin => bulletin.admits_fault_in(mirror))?.week
 }
 
 pub fn Debrief.faults_admitted(self) -> Int {

@@ -60,7 +60,7 @@ pub view Calendar(project: Project) {
         <button
           class="primary"
           on.click={liftoff.ask_to_launch(
-            project.known_faults(),
+            project.standing_faults(),
             project.retracted_faults(),
             project.forecast(),
           )}

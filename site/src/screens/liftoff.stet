@@ -6,13 +6,13 @@ import ../session
 import ../words/terms { labels }
 
 // There's no way back from a launch, so the director is told what they know they're launching with.
-pub action ask_to_launch(known: List<Mirror>, retracted: List<Mirror>, forecast: Forecast) {
+pub action ask_to_launch(standing: List<Mirror>, retracted: List<Mirror>, forecast: Forecast) {
   skip if running
 
   if await session.ask_to_play(
     :launch,
     "Go for launch?",
-    detail: "{warnings(known, retracted)} {outlook(forecast)} Nothing can be fixed in space.",
+    detail: "{warnings(standing, retracted)} {outlook(forecast)} Nothing can be fixed in space.",
     accept: "Go",
     decline: "Hold",
   ) {
@@ -20,10 +20,10 @@ pub action ask_to_launch(known: List<Mirror>, retracted: List<Mirror>, forecast:
   }
 }
 
-fn warnings(known: [Mirror], retracted: [Mirror]) -> Text {
+fn warnings(standing: [Mirror], retracted: [Mirror]) -> Text {
   var sentences = List<Text>()
-  if not known.is_empty() {
-    sentences.push("You know that {labels(known)} will fly unrepaired.")
+  if not standing.is_empty() {
+    sentences.push("You know that {labels(standing)} will fly unrepaired.")
   }
 
   if not retracted.is_empty() {

@@ -28,7 +28,7 @@ fn Project.is_kept_from_committee(self, mirror: Mirror) -> Bool {
 // The real severity of an unseen fault is what the managers hid, so that goes by the director's
 // papers: the receipt if there is one, and otherwise the last memo that admitted it.
 fn Project.severity_at_best(self, mirror: Mirror) -> Int {
-  proved require @has_seen_fault(mirror) or @was_ever_stamped(mirror)
+  proved require @is_known(mirror)
   claim @faults.get(mirror) is some(real) and 20 <= result <= real.severity_in(@week)
 
   // A seen fault counts in full, which could be worked out from any visit that found it.
@@ -83,11 +83,7 @@ proof fn cover_ups_are_foreseen(project: Project, debrief: Debrief) {
     == project.named_at_launch().filter(it => project.is_kept_from_committee(it))
 
   spec hearings = project.hearings
-  prove every mirror: Mirror {
-    not was_passed(mirror, hearings)
-      or project.has_seen_fault(mirror)
-      or project.was_ever_stamped(mirror)
-  }
+  prove every mirror: Mirror { not was_passed(mirror, hearings) or project.is_known(mirror) }
 
   prove every mirror: Mirror {
     debrief.flaws.any(flaw => flaw.mirror == mirror) == (project.flaw_to_expect(mirror) is not none)

@@ -28,13 +28,6 @@ spec fn Project.was_ever_stamped(self, mirror: Mirror) -> Bool {
   any bulletin in @archive { bulletin.trail(mirror).memo.severity() >= 20 }
 }
 
-// Whether any memo so far, this week's included, has admitted a fault in this mirror.
-fn Project.was_ever_admitted(self, mirror: Mirror) -> Bool {
-  claim result == @was_ever_stamped(mirror)
-
-  @archive.any(bulletin => bulletin.trail(mirror).memo.admits_trouble())
-}
-
 // The last memo that admitted a fault in this mirror: its week, and what it said.
 pub fn Project.last_admission(self, mirror: Mirror) -> (Week, Condition)? {
   claim (result is not none) == @was_ever_stamped(mirror)
@@ -42,10 +35,16 @@ pub fn Project.last_admission(self, mirror: Mirror) -> (Week, Condition)? {
     week <= @week and said == @archive[week - 1].trail(mirror).memo and said.severity() >= 20
   }
 
-  bulletin = try @archive.last_where(it => it.trail(mirror).memo.admits_trouble())
+  bulletin = try @archive.last_where(it => it.admits_fault_in(mirror))
   (bulletin.week, bulletin.trail(mirror).memo)
 }
 
+// A fault is known for good once it has been seen, or any memo has stamped it Minor or worse.
+spec fn Project.is_known(self, mirror: Mirror) -> Bool {
+  @has_seen_fault(mirror) or @was_ever_stamped(mirror)
+}
+
+// The same as of an earlier week, for the claims on the record.
 spec fn was_known_by(
   week: Int,
   mirror: Mirror,
@@ -60,8 +59,14 @@ spec fn was_known_by(
     }
 }
 
-// The best that the director knows of a mirror. A fault that has been seen in person is known for
-// good, but one that a memo admitted can be taken back by the next.
+fn Project.knows_of_fault(self, mirror: Mirror) -> Bool {
+  claim result == @is_known(mirror)
+
+  @has_seen_fault(mirror) or @last_admission(mirror) is not none
+}
+
+// How the director takes a mirror to be this week. A fault that has been seen is believed until
+// it's repaired, but one that a memo admitted can be taken back by the next.
 pub fn Project.belief(self, mirror: Mirror) -> Condition {
   // An unseen fault is known only by what the memo says of it.
   claim if not @has_seen_fault(mirror) and result is :faulty(_) { result == @memo(mirror) }

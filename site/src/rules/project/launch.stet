@@ -45,9 +45,7 @@ pub fn Project.debrief(self) -> Debrief? {
 
   // Nobody is charged for a fault that they didn't know of, or that was mended in time.
   claim if result is some(it) {
-    every mirror in it.cover_ups() {
-      (@has_seen_fault(mirror) or @was_ever_stamped(mirror)) and @flaw_to_expect(mirror) is not none
-    }
+    every mirror in it.cover_ups() { @is_known(mirror) and @flaw_to_expect(mirror) is not none }
   }
 
   // Every fault, and so every flaw, has a worried note to unfold.
@@ -60,9 +58,7 @@ pub fn Project.debrief(self) -> Debrief? {
     @archive[fault.began - 1].trail(mirror).note is :faulty(_)
   }
 
-  prove every mirror: Mirror {
-    not was_passed(mirror, @hearings) or @has_seen_fault(mirror) or @was_ever_stamped(mirror)
-  }
+  prove every mirror: Mirror { not was_passed(mirror, @hearings) or @is_known(mirror) }
 
   flaws = flaws_at_launch(@faults, @launch_week)
   Debrief {

@@ -22,11 +22,11 @@ pub fn Project.awaiting_repair(self) -> List<Mirror> {
 
 pub fn Project.order_repair(edit self, mirror: Mirror) {
   spec truth = condition_of(mirror, old @faults, old @week)
-  spec is_known = old @has_seen_fault(mirror) or old @memo(mirror).admits_trouble()
+  spec is_believed = old @has_seen_fault(mirror) or old @memo(mirror).admits_trouble()
   claim succeeds
     == (not @has_launched
       and truth is :faulty(_)
-      and is_known
+      and is_believed
       and bill_for(truth.severity()) <= old @reserve)
   claim if fails { identical(self, old self) }
 

@@ -50,7 +50,7 @@ pub proof fn lists_give_nothing_away(one: Project, other: Project) {
   claim one.this_weeks_visit() == other.this_weeks_visit()
   claim one.this_weeks_words() == other.this_weeks_words()
   claim one.awaiting_repair() == other.awaiting_repair()
-  claim one.known_faults() == other.known_faults()
+  claim one.standing_faults() == other.standing_faults()
 
   // Both lists go by what the director believes of each mirror.
   prove every mirror: Mirror { one.belief(mirror) == other.belief(mirror) } by {
@@ -72,16 +72,16 @@ pub proof fn lists_give_nothing_away(one: Project, other: Project) {
 // Each line of a hearing says how the director knows of its fault.
 pub proof fn evidence_gives_nothing_away(one: Project, other: Project, mirror: Mirror) {
   require look_alike(one, other) and have_had_the_same_memos(one, other)
-  claim one.was_ever_admitted(mirror) == other.was_ever_admitted(mirror)
+  claim one.was_ever_stamped(mirror) == other.was_ever_stamped(mirror)
   claim one.last_sighting(mirror) == other.last_sighting(mirror)
   claim one.last_admission(mirror) == other.last_admission(mirror)
 
-  if one.archive.find_last_where(it => it.trail(mirror).memo.admits_trouble()) is some(i) {
-    prove other.archive[i].trail(mirror).memo.admits_trouble()
+  if one.archive.find_last_where(it => it.admits_fault_in(mirror)) is some(i) {
+    prove other.archive[i].admits_fault_in(mirror)
   }
 
-  if other.archive.find_last_where(it => it.trail(mirror).memo.admits_trouble()) is some(i) {
-    prove one.archive[i].trail(mirror).memo.admits_trouble()
+  if other.archive.find_last_where(it => it.admits_fault_in(mirror)) is some(i) {
+    prove one.archive[i].admits_fault_in(mirror)
   }
 }
 
@@ -93,7 +93,7 @@ pub proof fn hearings_give_nothing_away(one: Project, other: Project, passed: [M
   claim identical(one.hearing_if(passed), other.hearing_if(passed))
 
   prove every mirror: Mirror {
-    one.was_ever_admitted(mirror) == other.was_ever_admitted(mirror)
+    one.was_ever_stamped(mirror) == other.was_ever_stamped(mirror)
   } by {
     evidence_gives_nothing_away(one, other, mirror)
   }
@@ -108,19 +108,19 @@ pub proof fn recollections_give_nothing_away(one: Project, other: Project) {
 
   lists_give_nothing_away(one, other)
   prove every mirror: Mirror {
-    one.was_ever_admitted(mirror) == other.was_ever_admitted(mirror)
+    one.was_ever_stamped(mirror) == other.was_ever_stamped(mirror)
   } by {
     evidence_gives_nothing_away(one, other, mirror)
   }
 
   filter_same(
     Mirror.all,
-    it => one.was_ever_admitted(it)
+    it => one.last_admission(it) is not none
       and one.order_for(it) is none
-      and not one.known_faults().has(it),
-    it => other.was_ever_admitted(it)
+      and not one.standing_faults().has(it),
+    it => other.last_admission(it) is not none
       and other.order_for(it) is none
-      and not other.known_faults().has(it),
+      and not other.standing_faults().has(it),
   )
 }
 

@@ -20,8 +20,7 @@ pub fn Project.docket(self) -> List<Mirror> {
 }
 
 spec fn Project.belongs_on_docket(self, mirror: Mirror) -> Bool {
-  (@has_seen_fault(mirror) or @was_ever_stamped(mirror))
-    and not (@faults.get(mirror) is some(fault) and fault.is_repaired_by(@week))
+  @is_known(mirror) and not (@faults.get(mirror) is some(fault) and fault.is_repaired_by(@week))
 }
 
 fn Project.is_on_docket(self, mirror: Mirror) -> Bool {
@@ -31,7 +30,7 @@ fn Project.is_on_docket(self, mirror: Mirror) -> Bool {
   }
 
   is_back = @order_for(mirror) is some(order) and order.back_in_week <= @week
-  (@has_seen_fault(mirror) or @was_ever_admitted(mirror)) and not is_back
+  @knows_of_fault(mirror) and not is_back
 }
 
 // What would go on record, if the director passed these mirrors and disclosed the rest.
