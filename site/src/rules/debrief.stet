@@ -2,7 +2,7 @@
 import ./bulletin { Bulletin }
 import ./chart { Mirror }
 import ./fault { Faults, Week }
-import ./hearing { Answer, Hearing, was_disclosed, was_passed }
+import ./hearing { Answer, Hearing, was_disclosed, was_kept_from_committee }
 import ./picture { Flaw }
 
 pub data Debrief {
@@ -29,9 +29,7 @@ pub fn Debrief.cover_ups(self) -> List<Mirror> {
 }
 
 fn Debrief.is_charged_for(self, mirror: Mirror) -> Bool {
-  @flaws.any(flaw => flaw.mirror == mirror)
-    and was_passed(mirror, @hearings)
-    and not was_disclosed(mirror, @hearings)
+  @flaws.any(flaw => flaw.mirror == mirror) and was_kept_from_committee(mirror, @hearings)
 }
 
 pub spec fn Debrief.is_covered_up(self, mirror: Mirror) -> Bool {

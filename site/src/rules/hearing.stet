@@ -91,6 +91,7 @@ pub fn was_disclosed(mirror: Mirror, hearings: [Hearing]) -> Bool {
   hearings.any(hearing => hearing.disclosed.has(mirror))
 }
 
-pub fn was_passed(mirror: Mirror, hearings: [Hearing]) -> Bool {
-  hearings.any(hearing => hearing.passed.has(mirror))
+// It was passed as ready, and never disclosed. If it flies with its flaw, that's a cover-up.
+pub fn was_kept_from_committee(mirror: Mirror, hearings: [Hearing]) -> Bool {
+  hearings.any(hearing => hearing.passed.has(mirror)) and not was_disclosed(mirror, hearings)
 }

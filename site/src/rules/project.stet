@@ -10,7 +10,7 @@ import ./fault {
   Fault, Faults, Week, bill_for, condition_of, draw_faults, last_week, mildest_billed_at,
   weekly_growth, weeks_to_repair,
 }
-import ./hearing { Hearing, has_hearing, was_disclosed, was_passed }
+import ./hearing { Hearing, has_hearing, was_kept_from_committee }
 import ./mind { Memory, Mind, Occasion, Reaction, Treatment, moves_fear }
 import ./news { Condition, Fear }
 import ./picture { Flaw, flaws_at_launch }

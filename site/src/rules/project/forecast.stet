@@ -5,7 +5,7 @@ pub data Forecast { cover_ups: List<Mirror>, sharpness: Int, months: Int, galaxi
 
 // The score, if the mirrors that the launch question names were the only flawed ones.
 pub fn Project.forecast(self) -> Forecast {
-  claim result.cover_ups == @named_at_launch().filter(it => @is_kept_from_committee(it))
+  claim result.cover_ups == @named_at_launch().filter(it => was_kept_from_committee(it, @hearings))
   claim result.sharpness == 40_000 / (400 + @named_at_launch().sum(it => @severity_at_best(it)))
   claim result.months == max(60 + @reserve / 2 - 12 * result.cover_ups.size, 0)
   claim result.galaxies == result.sharpness * result.sharpness * result.months / 100
@@ -15,14 +15,10 @@ pub fn Project.forecast(self) -> Forecast {
   claim never panics except [picture.galaxies_found]
 
   named = @named_at_launch()
-  cover_ups = named.filter(mirror => @is_kept_from_committee(mirror))
+  cover_ups = named.filter(mirror => was_kept_from_committee(mirror, @hearings))
   sharpness = picture.sharpness_with(named.sum(mirror => @severity_at_best(mirror)))
   months = picture.months_of_observing(@reserve, cover_ups.size)
   Forecast { cover_ups, sharpness, months, galaxies: picture.galaxies_found(sharpness, months) }
-}
-
-fn Project.is_kept_from_committee(self, mirror: Mirror) -> Bool {
-  was_passed(mirror, @hearings) and not was_disclosed(mirror, @hearings)
 }
 
 // The real severity of an unseen fault is what the managers hid, so that goes by the director's
@@ -80,10 +76,12 @@ proof fn cover_ups_are_foreseen(project: Project, debrief: Debrief) {
   require project.week == project.launch_week and identical(debrief.hearings, project.hearings)
   require debrief.flaws == flaws_at_launch(project.faults, project.week)
   claim debrief.cover_ups()
-    == project.named_at_launch().filter(it => project.is_kept_from_committee(it))
+    == project.named_at_launch().filter(it => was_kept_from_committee(it, project.hearings))
 
   spec hearings = project.hearings
-  prove every mirror: Mirror { not was_passed(mirror, hearings) or project.is_known(mirror) }
+  prove every mirror: Mirror {
+    not was_kept_from_committee(mirror, hearings) or project.is_known(mirror)
+  }
 
   prove every mirror: Mirror {
     debrief.flaws.any(flaw => flaw.mirror == mirror) == (project.flaw_to_expect(mirror) is not none)
@@ -92,9 +90,13 @@ proof fn cover_ups_are_foreseen(project: Project, debrief: Debrief) {
   filter_same(
     Mirror.all,
     it => debrief.is_covered_up(it),
-    it => project.is_warned_of(it) and project.is_kept_from_committee(it),
+    it => project.is_warned_of(it) and was_kept_from_committee(it, hearings),
   )
-  filter_twice(Mirror.all, it => project.is_warned_of(it), it => project.is_kept_from_committee(it))
+  filter_twice(
+    Mirror.all,
+    it => project.is_warned_of(it),
+    it => was_kept_from_committee(it, hearings),
+  )
 }
 
 proof fn filter_twice(mirrors: [Mirror], first: fn(Mirror) -> Bool, second: fn(Mirror) -> Bool) {

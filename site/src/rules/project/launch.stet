@@ -58,7 +58,9 @@ pub fn Project.debrief(self) -> Debrief? {
     @archive[fault.began - 1].trail(mirror).note is :faulty(_)
   }
 
-  prove every mirror: Mirror { not was_passed(mirror, @hearings) or @is_known(mirror) }
+  prove every mirror: Mirror {
+    not was_kept_from_committee(mirror, @hearings) or @is_known(mirror)
+  }
 
   flaws = flaws_at_launch(@faults, @launch_week)
   Debrief {
