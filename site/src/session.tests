@@ -1,8 +1,10 @@
 import test_tabs { BrowserTab, css, open_tab, wait }
 import ./helpers {
-  another_tab_saves, ask_to_end_week, delay, launch, launch_button, launched, open_game, open_save,
-  reserve, resign, saved_game, saved_in, start_again, store_text, visit, weeks_pass,
+  another_tab_saves, ask_to_end_week, delay, launch, launch_button, launched, moves_until,
+  open_game, open_save, reserve, resign, saved_game, saved_in, start_again, store_text, visit,
+  weeks_pass,
 }
+import ./rules/fault { Week }
 
 with test_tabs
 
@@ -207,6 +209,23 @@ test "a yes to missing the visit opens no hearing in a game that has changed sin
   another_tab_saves(tab, newer, is_heard: each(true, false))
   tab.click("End it anyway")
   expect tab.is_visible(has_changed) and tab.count(css("dialog")) == 0 and saved_in(tab) == newer
+}
+
+// In week 2 the yes would end the week, and in week 3 it would only open the hearing.
+test "a yes to missing the visit is refused for the rules' own reason, if they have one" {
+  (week, newer, reason): (Week, Saved, Text) = each(
+    (2, saved_game(moves_until(4)), has_changed),
+    (2, saved_game(moves_until(10)), "It's the week of the launch."),
+    (2, Saved {}, has_changed),
+    (3, saved_game(moves_until(10)), has_changed),
+    (3, Saved {}, has_changed),
+  )
+  tab = open_game(moves_until(week))
+  tab.click("End the week")
+  another_tab_saves(tab, newer, is_heard: each(true, false))
+  tab.click("End it anyway")
+  expect tab.texts(css(".toast span")) == [reason]
+  expect tab.count(css("dialog")) == 0 and saved_in(tab) == newer
 }
 
 test "a tab that missed the way to a hearing's week doesn't skip the hearing" {
