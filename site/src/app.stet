@@ -3,6 +3,7 @@ import widgets/dialog
 import widgets/toasts
 import ./drawings/telescope { Gold }
 import ./parts/left_out { LeftOut }
+import ./save
 import ./screens/briefing { Briefing }
 import ./screens/desk { Desk }
 import ./screens/inquiry { Inquiry }
@@ -20,7 +21,7 @@ claim never uses Storage.set except [
   session.start,
   session.save_move,
   session.leave,
-  session.give_way_to_the_save,
+  save.give_way_to_the_save,
 ]
 
 // The game can change while a question is open. Only these ask one, as they note what it's about.
@@ -58,9 +59,9 @@ view Screen() {
   match session.project {
     none => <Briefing/>
     some(project) => match project.debrief() {
-      none => <Desk key={session.drops} project={project}/>
+      none => <Desk key={save.drops} project={project}/>
       some(_) if liftoff.climb.running => <Liftoff/>
-      some(debrief) => <Inquiry key={session.drops} debrief={debrief}/>
+      some(debrief) => <Inquiry key={save.drops} debrief={debrief}/>
     }
   }
 }

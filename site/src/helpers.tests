@@ -11,7 +11,7 @@ import ./rules/budget { LaunchWeek }
 import ./rules/chart { Mirror }
 import ./rules/fault { Week }
 import ./rules/game { Game, Move }
-import ./session { Saved }
+import ./save { Saved }
 
 // These have no hearings, like the weeks of a save from before there were any.
 pub fn weeks_pass(count: Size) -> List<Move> { List.filled(count, Move.end_week) }

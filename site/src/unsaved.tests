@@ -6,7 +6,7 @@ import ./helpers {
 }
 import ./rules/chart { Mirror }
 import ./rules/game { Game, Move }
-import ./session { Saved }
+import ./save { Saved }
 
 with test_tabs
 

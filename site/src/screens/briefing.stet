@@ -2,13 +2,14 @@
 import ../drawings/telescope { Brochure }
 import ../rules/budget { LaunchWeek, cost_of_a_booked_week, cost_of_a_delay, reserve_after_booking }
 import ../rules/fault { last_polishing_week, last_week }
+import ../save
 import ../session
 import ../words/terms { friday_of, money }
 
 pub view Briefing() {
   <main class="briefing">
     <div class="pitch">
-      if session.is_unreadable {
+      if save.is_unreadable {
         <p class="alert warning" role="status">
           "Your saved game couldn't be read, so this is a fresh start."
         </p>
@@ -20,10 +21,8 @@ pub view Briefing() {
       </p>
       <Duties/>
       <Booking/>
-      if session.best_score > 0 {
-        <p class="muted">
-          "Your best telescope found {session.best_score.with_commas()} galaxies."
-        </p>
+      if save.best_score > 0 {
+        <p class="muted">"Your best telescope found {save.best_score.with_commas()} galaxies."</p>
       }
     </div>
     <Brochure/>

@@ -5,6 +5,7 @@ import ../rules/chart { Mirror }
 import ../rules/debrief { Debrief }
 import ../rules/fault { Week }
 import ../rules/picture { months_for_a_cover_up }
+import ../save
 import ../session
 import ../words/terms { friday_of, money }
 import ../words/verdict { verdict }
@@ -91,8 +92,8 @@ view Score(debrief: Debrief) {
       <dt>"Faults that a memo ever admitted"</dt>
       <dd>"{debrief.faults_admitted()} of {debrief.faults.size}"</dd>
     </div>
-    if session.best_score > 0 {
-      <div><dt>"Your best before this"</dt><dd>{session.best_score.with_commas()}</dd></div>
+    if save.best_score > 0 {
+      <div><dt>"Your best before this"</dt><dd>{save.best_score.with_commas()}</dd></div>
     }
   </dl>
 }
