@@ -11,25 +11,28 @@ import ./screens/liftoff { Liftoff }
 import ./session
 
 // Nothing launches the telescope, pays for a delay or puts a game away until the player says yes.
-claim before session.save_move(move, _, _) {
+claim before session.play_as_seen(move, _) {
   if move is :launch | :delay_launch { dialog.confirm returned true }
 }
 
-claim before session.leave(_, _) { dialog.confirm returned true }
+claim before session.leave(_) { dialog.confirm returned true }
 
 claim never uses Storage.set except [
   session.start,
-  session.save_move,
+  session.play_as_seen,
   session.leave,
   save.give_way_to_the_save,
 ]
 
-// The game can change while a question is open. Only these ask one, as they note what it's about.
-claim never uses dialog.confirm except [
-  session.ask_to_play,
-  session.ask_to_go_on,
-  session.ask_to_leave,
-]
+// The game can change while a question is open. Only this asks one, as it notes what it's about,
+// and the yes is used for just that game.
+claim never uses dialog.confirm except [session.ask]
+
+claim before session.play_as_seen(move, seen) {
+  if move is :launch | :delay_launch { session.ask returned some(seen) }
+}
+
+claim before session.leave(seen) { session.ask returned some(seen) }
 
 // On a phone, each new screen would otherwise open part of the way down.
 task start_at_the_top {

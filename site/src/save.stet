@@ -48,9 +48,15 @@ pub live is_unreadable = @stored.is_unreadable and @unsaved is none
 // The most galaxies that any earlier telescope found, or 0 if none has been launched.
 pub live best_score = max(@current.best_score, @salvaged.value.best_score)
 
+// The game that the player saw when they chose to do something. It has the count of drops too,
+// since another tab may have saved the very moves that were dropped.
+pub type Seen { pub readonly game: Game?, drops: Int }
+
+pub fn seen_now() -> Seen { Seen { game: @current.game, drops: @drops } }
+
 // The change is tried on the newest game. Returns false, and says why, if it's refused.
-pub fn change(drops_seen: Int, make_change: fn(edit Saved) fails Refusal) -> Bool {
-  if not catch_up(drops_seen) { return false }
+pub fn change(seen: Seen, make_change: fn(edit Saved) fails Refusal) -> Bool {
+  if not catch_up(seen) { return false }
 
   // It may be written over a damaged save, so it takes that save's best score along.
   var changed = Saved { game: @current.game, best_score: @best_score }
@@ -65,13 +71,13 @@ pub fn change(drops_seen: Int, make_change: fn(edit Saved) fails Refusal) -> Boo
 
 // Takes up any save that this tab has missed. If the game that the player saw has been dropped
 // since, this says so and returns false.
-pub fn catch_up(drops_seen: Int) -> Bool {
+pub fn catch_up(seen: Seen) -> Bool {
   @salvaged.read_again()
 
   // If this finds a new save, it runs `give_way_to_the_save` at once, which may add to `drops`.
   @stored.read_again()
-  if @drops != drops_seen { warn_of_dropped_moves() }
-  @drops == drops_seen
+  if @drops != seen.drops { warn_of_dropped_moves() }
+  @drops == seen.drops
 }
 
 fn write(value: Saved, has_moves: Bool) {

@@ -4,7 +4,7 @@ import widgets/toasts
 import ./rules/budget { LaunchWeek }
 import ./rules/game { Game, Move }
 import ./rules/project { Refusal }
-import ./save { Saved }
+import ./save { Saved, Seen }
 import ./words/terms { explain }
 
 live outcome = save.current.game?.replay_and_count()
@@ -21,67 +21,60 @@ pub live seed = save.current.game?.seed
 // If another tab has started a game meanwhile, this one joins it.
 pub fn start(booked_week: LaunchWeek) {
   game = Game { seed: u32(Random.below(1_000_000_000)), booked_week }
-  _ = save.change(save.drops, it => {
+  _ = save.change(save.seen_now(), it => {
     if it.game is none { it.game = game }
   })
 }
 
-pub fn play(move: Move) {
-  if save.current.game is some(seen) { _ = save_move(move, seen, save.drops) }
-}
+// For a move that needs no question.
+pub fn play(move: Move) { _ = play_as_seen(move, save.seen_now()) }
 
-// A yes is for the game as it was when the question was put. Returns whether the move was made.
-pub fn ask_to_play(
-  move: Move,
+// The game can change while a question is open. So a yes gives the game that was asked about, to
+// pass to the functions below, and a no gives none.
+pub fn ask(
   question: Str,
   detail: Str,
   accept: Str,
   decline: Str? = none,
-) -> Bool {
-  seen = save.current.game else return false
-  drops_seen = save.drops
-  await dialog.confirm(question, detail: detail, accept: accept, decline: decline)
-    and save_move(move, seen, drops_seen)
+  is_destructive: Bool = false,
+) -> Seen? {
+  seen = save.seen_now()
+  if seen.game is none { return none }
+  is_yes = await dialog.confirm(
+    question,
+    detail: detail,
+    accept: accept,
+    decline: decline,
+    is_destructive: is_destructive,
+  )
+
+  if is_yes { seen } else { none }
 }
 
-// For a question that leads to no move yet. Returns whether it had a yes, in an unchanged game.
-pub fn ask_to_go_on(question: Str, detail: Str, accept: Str) -> Bool {
-  seen = save.current.game else return false
-  drops_seen = save.drops
-  if not await dialog.confirm(question, detail: detail, accept: accept) { return false }
-  if not save.catch_up(drops_seen) { return false }
-  if save.current.game == seen { return true }
-  toasts.show(explain(:game_has_changed), kind: :warning)
-  false
-}
-
-fn save_move(move: Move, seen: Game, drops_seen: Int) -> Bool {
-  save.change(drops_seen, it => {
+// The move is made in that game and in no other. Returns false, and says why, if it's refused.
+pub fn play_as_seen(move: Move, seen: Seen) -> Bool {
+  game = seen.game else return false
+  save.change(seen, it => {
     if edit it.game is some(newest) {
-      newest.play(move, seen)
+      newest.play(move, game)
     } else {
       fail Refusal.game_has_changed
     }
   })
 }
 
-pub fn ask_to_leave(question: Str, detail: Str, accept: Str, is_destructive: Bool = false) {
-  asked_about = @seed else return
-  drops_seen = save.drops
-  if await dialog.confirm(
-    question,
-    detail: detail,
-    accept: accept,
-    is_destructive: is_destructive,
-  ) {
-    leave(asked_about, drops_seen)
-  }
+// For a yes that leads to no move yet. If the game has changed, this says so and returns false.
+pub fn is_still(seen: Seen) -> Bool {
+  if not save.catch_up(seen) { return false }
+  if save.current.game == seen.game { return true }
+  toasts.show(explain(:game_has_changed), kind: :warning)
+  false
 }
 
-// Another tab may have launched this telescope meanwhile, or started on a new one.
-fn leave(asked_about: u32, drops_seen: Int) {
-  _ = save.change(drops_seen, it => {
-    if it.game is some(newest) and newest.seed == asked_about {
+// Puts that telescope away. Another tab may have launched it meanwhile, or started on a new one.
+pub fn leave(seen: Seen) {
+  _ = save.change(seen, it => {
+    if it.game is some(newest) and newest.seed == seen.game?.seed {
       score = newest.replay().debrief()?.galaxies() else 0
       it = Saved { game: none, best_score: max(it.best_score, score) }
     }

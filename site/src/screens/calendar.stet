@@ -7,6 +7,7 @@ import ../rules/hearing { cut_for_a_disclosure, grant_for_good_news, has_hearing
 import ../rules/mind { fear_of_a_pass }
 import ../rules/picture { months_for_a_cover_up }
 import ../rules/project { Project }
+import ../save { Seen }
 import ../session
 import ../words/terms { friday_of, money }
 import ./briefing { Duties }
@@ -19,20 +20,17 @@ pub view Calendar(project: Project) {
   // A hearing is open only for as long as its week lasts, whichever tab ends that.
   var hearing_week: Week? = none
 
-  action open_hearing(week: Week, has_visited: Bool) {
+  action end_week() {
     skip if running
 
-    if has_visited or await session.ask_to_go_on(no_visit, no_visit_detail, accept: end_anyway) {
-      @hearing_week = week
-    }
-  }
-
-  fn leave_the_desk() {
+    // These are read first, since the project can change while the question is open.
+    (week, is_hearing_due) = (project.week, project.hearing_is_due())
     has_visited = project.this_weeks_visit() is not none
-    if project.hearing_is_due() {
-      open_hearing(project.week, has_visited)
-    } else {
-      end_week(has_visited)
+    seen = if has_visited { save.seen_now() } else { await ask_about_missed_visit() else return }
+    if not is_hearing_due {
+      _ = session.play_as_seen(:end_week, seen)
+    } else if has_visited or session.is_still(seen) {
+      @hearing_week = week
     }
   }
 
@@ -68,7 +66,7 @@ pub view Calendar(project: Project) {
           <Icon name={icons.rocket}/>"Launch"
         </button>
       } else {
-        <button class="primary" on.click={leave_the_desk()}>"End the week"</button>
+        <button class="primary" on.click={end_week()}>"End the week"</button>
       }
     </div>
   </header>
@@ -101,20 +99,10 @@ view Timeline(project: Project) {
   </ol>
 }
 
-const no_visit = "End the week without a visit?"
-const no_visit_detail = "You haven't been to a workshop, and the visit can't be saved for later."
-const end_anyway = "End it anyway"
-
-// The question also keeps a double click from throwing a week away.
-action end_week(has_visited: Bool) {
-  skip if running
-
-  if has_visited {
-    session.play(:end_week)
-    return
-  }
-
-  _ = await session.ask_to_play(:end_week, no_visit, no_visit_detail, accept: end_anyway)
+// It also keeps a double click from throwing a week away.
+fn ask_about_missed_visit() -> Seen? {
+  detail = "You haven't been to a workshop, and the visit can't be saved for later."
+  await session.ask("End the week without a visit?", detail, accept: "End it anyway")
 }
 
 action ask_to_delay(week: Int) {
@@ -122,14 +110,17 @@ action ask_to_delay(week: Int) {
 
   detail = "It would move to {friday_of(week)}, in week {week}, and can't be moved back."
   accept = "Pay {money(cost_of_a_delay)}"
-  _ = await session.ask_to_play(:delay_launch, "Delay the launch by a week?", detail, accept)
+  seen = await session.ask("Delay the launch by a week?", detail, accept) else return
+  _ = session.play_as_seen(:delay_launch, seen)
 }
 
 action ask_to_resign() {
   skip if running
 
   detail = "This project will be lost, and you'll start on a new telescope."
-  await session.ask_to_leave("Resign as director?", detail, accept: "Resign", is_destructive: true)
+  question = "Resign as director?"
+  seen = await session.ask(question, detail, accept: "Resign", is_destructive: true) else return
+  session.leave(seen)
 }
 
 view Help(on.close) {

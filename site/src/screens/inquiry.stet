@@ -68,7 +68,8 @@ action ask_to_start_again() {
   skip if running
 
   detail = "This picture and its archive will be put away for good. Your best score is kept."
-  await session.ask_to_leave("Build a new telescope?", detail, accept: "Start again")
+  seen = await session.ask("Build a new telescope?", detail, accept: "Start again") else return
+  session.leave(seen)
 }
 
 view Score(debrief: Debrief) {

@@ -9,15 +9,9 @@ import ../words/terms { labels }
 pub action ask_to_launch(standing: List<Mirror>, retracted: List<Mirror>, forecast: Forecast) {
   skip if running
 
-  if await session.ask_to_play(
-    :launch,
-    "Go for launch?",
-    detail: "{warnings(standing, retracted)} {outlook(forecast)} Nothing can be fixed in space.",
-    accept: "Go",
-    decline: "Hold",
-  ) {
-    climb()
-  }
+  detail = "{warnings(standing, retracted)} {outlook(forecast)} Nothing can be fixed in space."
+  seen = await session.ask("Go for launch?", detail, accept: "Go", decline: "Hold") else return
+  if session.play_as_seen(:launch, seen) { climb() }
 }
 
 fn warnings(standing: [Mirror], retracted: [Mirror]) -> Text {
