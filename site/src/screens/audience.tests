@@ -104,12 +104,6 @@ test "money is spoken of just when it's docked, before the word and after it" {
   expect tab.texts(css(".conversation")) == said
 }
 
-test "Help says that blame doesn't pay in the launch week" {
-  tab = open_game()
-  tab.click("Help")
-  expect tab.has_text(css(".help"), "wins back a little money, except in the week of the launch")
-}
-
 // When this was saved, the two words docked $6M and the telescope found 1,788 galaxies.
 test "an earlier save gets nothing for blame in its launch week, and its best score stays" {
   moves = `"end_week",`.repeat(9) + `{"react":["conrad","blame"]},{"react":["ingrid","blame"]}`

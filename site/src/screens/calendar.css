@@ -36,9 +36,6 @@ h1 { min-width: 7rem; font: 500 2rem / 1 var(--font-heading); white-space: nowra
 .decisions { display: flex; gap: 0.5rem; margin-left: auto; }
 .decisions .primary { min-width: 7.5rem; }
 
-.help { --folder-width: 36rem; }
-.resign { justify-self: start; }
-
 @media (width < 48rem) {
   h1 { min-width: 0; font-size: 1.6rem; }
   .bar { column-gap: 0.5rem; }

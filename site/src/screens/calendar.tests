@@ -21,18 +21,6 @@ test "a delay costs seven million once it's agreed to, and week 16 is the last" 
   expect tab.count(css(".timeline li")) == 16 and tab.is_disabled("Delay")
 }
 
-test "resigning asks first, and then goes back to the start" {
-  tab = open_game([:end_week])
-  tab.click("Help")
-  tab.click("Resign and start over")
-  tab.click("Cancel")
-  expect tab.texts(css("h1")) == ["Week 2"]
-  tab.click("Resign and start over")
-  tab.click("Resign")
-  tab.click("Book the rocket")
-  expect tab.texts(css("h1")) == ["Week 1"]
-}
-
 test "two tabs share one game, and so one visit" {
   first = open_game()
   second = open_tab("/")
@@ -49,13 +37,4 @@ test "the timeline marks the hearings that were held and are to come, by the dat
   delay(tab)
   expect tab.texts(marked) == ["3", "6", "9"]
   expect open_game(weeks_pass(4)).texts(marked) == ["6", "9"]
-}
-
-test "the first screen and Help explain hearings" {
-  tab = open_tab("/")
-  expect tab.has_text(css(".duties"), "Testify in weeks 3, 6 and 9.")
-  for button in ["Book the rocket", "Help"] { tab.click(button) }
-  for rule in ["grants $4M", "cuts $3M for each new", "fear rises by 2", "costs 12 months"] {
-    expect tab.has_text(css(".help"), rule)
-  }
 }

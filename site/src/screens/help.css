@@ -1,0 +1,2 @@
+.help { --folder-width: 36rem; }
+.resign { justify-self: start; }
