@@ -32,23 +32,12 @@ pub fn verdict(debrief: Debrief) -> Verdict {
       == "The director disclosed {labels(told)}, and launched anyway. It's all in the minutes."
   }
 
-  cover_ups = debrief.cover_ups()
-  if not cover_ups.is_empty() {
-    return Verdict {
-      headline: "The director knew",
-      story: "The director passed {labels(cover_ups)} as ready, knowing better. The committee has kept the minutes, and the picture speaks for itself.",
-    }
-  }
-
-  disclosed = debrief.disclosed_flaws()
-  if debrief.sharpness() < 45 and not disclosed.is_empty() {
-    return Verdict {
-      headline: "The committee was told",
-      story: "The director disclosed {labels(disclosed)}, and launched anyway. It's all in the minutes.",
-    }
-  }
-
-  (headline, story) = match debrief.sharpness() {
+  (cover_ups, disclosed) = (debrief.cover_ups(), debrief.disclosed_flaws())
+  (headline, story): (Text, Text) = match debrief.sharpness() {
+    _ if not cover_ups.is_empty() => (
+      "The director knew",
+      "The director passed {labels(cover_ups)} as ready, knowing better. The committee has kept the minutes, and the picture speaks for itself.",
+    )
     100 if debrief.hearings.all(it => it.reports_all_ready()) => ("A perfect star", all_were_ready)
     100 => (
       "A perfect star",
@@ -65,6 +54,10 @@ pub fn verdict(debrief: Debrief) -> Verdict {
     45..=64 => (
       "The costliest smudge in history",
       "An inquiry has been called. It has asked to see the memos.",
+    )
+    _ if not disclosed.is_empty() => (
+      "The committee was told",
+      "The director disclosed {labels(disclosed)}, and launched anyway. It's all in the minutes.",
     )
     else => (
       "Nobody could have known",
