@@ -57,7 +57,7 @@ h1, h2, h3, p { margin: 0; }
   box-shadow: 0 1px 0 #fff8 inset, 0 8px 24px #0007;
 }
 
-/* The only toast with a button has "Dismiss" written out, and needs no × as well. */
+/* A toast that has a button has "Dismiss" written on it, and needs no × as well. */
 .toast button + .toast-dismiss { display: none; }
 
 /* Each state of a mirror has a color for ink on paper, and a brighter one for the sky. */

@@ -3,11 +3,11 @@ import icons { Icon }
 import ../rules/chart { Mirror }
 import ../rules/project { Project, words_a_week }
 import ../words/talk { effect_of, past_tense }
-import ../words/terms { finding, listed }
+import ../words/terms { finding, labels }
 
 pub view Agenda(project: Project) {
   live words = project.this_weeks_words()
-  live waiting = project.awaiting_repair().map(mirror => mirror.label)
+  live waiting = project.awaiting_repair()
 
   <ul class="agenda" aria-label="This week">
     <li class.done={project.this_weeks_visit() is not none}>
@@ -38,7 +38,7 @@ pub view Agenda(project: Project) {
     if not @waiting.is_empty() {
       <li class="waiting">
         <Icon name={icons.wrench}/>
-        <Entry title="Repair {listed(@waiting)}?" detail="The bill grows every week."/>
+        <Entry title="Repair {labels(@waiting)}?" detail="The bill grows every week."/>
       </li>
     }
   </ul>

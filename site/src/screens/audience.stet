@@ -7,7 +7,7 @@ import ../rules/mind { Reaction }
 import ../rules/project { Project, Word, words_a_week }
 import ../session
 import ../words/talk { directors_line, effect_of, recollection, reply, verb }
-import ../words/terms { listed, money }
+import ../words/terms { labels, money }
 
 pub view Audience(project: Project, manager: Manager, on.close) {
   live mind = project.mind(manager)
@@ -74,11 +74,11 @@ fn occasion_text(project: Project, manager: Manager) -> Text {
     return "Caught passing {mirror.label} as ready."
   }
 
-  admitted = project.admitted_by(manager).map(mirror => mirror.label)
+  admitted = project.admitted_by(manager)
   if admitted.is_empty() {
     "Only good news has reached you."
   } else {
-    "Sent bad news about {listed(admitted)}."
+    "Sent bad news about {labels(admitted)}."
   }
 }
 

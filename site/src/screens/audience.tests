@@ -2,7 +2,7 @@ import test_tabs { BrowserTab, css }
 import ../helpers { delay, launch, open_game, open_save, reserve, weeks_pass }
 import ../rules/bulletin { Bulletin }
 import ../rules/fault { Week }
-import ../words/terms { stamp_of }
+import ../words/terms { listed, stamp_of }
 
 with test_tabs
 
