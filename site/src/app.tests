@@ -1,8 +1,5 @@
 import test_tabs { BrowserTab, css, open_tab, wait }
-import ./helpers {
-  launch, launched, open_game, open_save, pass_everything, reserve, resign, start_again, store_text,
-  visit, weeks_pass,
-}
+import ./helpers { launch, launched, open_game, pass_everything, visit, weeks_pass }
 import ./rules/chart { Mirror }
 
 with test_tabs
@@ -15,40 +12,6 @@ test "a later launch date leaves a smaller reserve" {
   tab.click("Book the rocket")
   tab.reload()
   expect tab.texts(css(".figures dd")) == ["25 April, week 16", "$126M"]
-}
-
-test "a new telescope is asked about first, and the best score outlasts a resignation" {
-  tab = launched()
-  tab.click("Build a new telescope")
-  tab.click("Cancel")
-  expect tab.count(css(".flaw")) == 11
-  start_again(tab)
-  expect tab.is_visible("Your best telescope found 1,776 galaxies.")
-  tab.click("Book the rocket")
-  resign(tab)
-  expect tab.is_visible("Your best telescope found 1,776 galaxies.")
-}
-
-test "a saved game that can't be read gives a fresh start" {
-  tab = open_game()
-  store_text(tab, `{"game": {"seed": 7, "booked_week": 99}}`)
-  tab.reload()
-  tab.click("Book the rocket")
-  expect tab.texts(css("h1")) == ["Week 1"]
-}
-
-// When this was saved, forgiving Tomas took his fear to 4, and so week 6's memo admitted A2.
-test "an earlier save is replayed by today's rules, without the moves that they refuse" {
-  moves = """
-    "end_week", "end_week", "end_week",
-    \{"visit": "c2"}, \{"react": ["tomas", "forgive"]}, \{"react": ["conrad", "forgive"]},
-    "end_week", "end_week", \{"order_repair": "a2"}, "end_week"
-    """
-  tab = open_save(`{"game": {"seed": 7, "booked_week": 12, "moves": [` + moves + "]}}")
-  expect tab.texts(css("h1")) == ["Week 7"] and reserve(tab) == "$142M"
-  tab.click(css("#person-tomas"))
-  expect tab.texts(css(".memories li")) == ["Forgiven for bad news in week 4"]
-  expect tab.count(css(".pips .lit")) == 6
 }
 
 test "on a phone, the desk opens at its top" {

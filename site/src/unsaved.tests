@@ -19,6 +19,17 @@ fn dismiss_only(tab: BrowserTab, notice: Str) {
   expect not tab.is_visible(notice)
 }
 
+test "moves that couldn't be saved still count, and are saved once there's room" {
+  tab = open_game()
+  tab.set_storage_full(true)
+  visit(tab, :c2)
+  tab.click("Order the repair")
+  expect tab.is_visible("Your changes couldn't be saved on this device.")
+  tab.set_storage_full(false)
+  tab.click("Forgive Tomas")
+  expect saved_in(tab) == saved_game([:visit(:c2), :order_repair(:c2), :react(:tomas, :forgive)])
+}
+
 test "each move that isn't saved brings the notice back, until a save takes them all" {
   tab = open_game(weeks_pass(2), booked_week: 8)
   tab.set_storage_full(true)
@@ -227,7 +238,7 @@ fn take_turn(tab: BrowserTab, edit model: Model, wish: Wish, interlude: Interlud
       new_seed = model.new_seed()
       model.stored = after(change_for(its_wish, model.stored), model.stored, new_seed)
 
-      // session.tests has the frozen tabs with nothing unsaved.
+      // other_tabs.tests has the frozen tabs with nothing unsaved.
       model.has_missed_a_save = is_frozen and model.has_unsaved_moves
       is_heard = not model.has_missed_a_save
       another_tab_saves(tab, model.stored, is_heard: is_heard)

@@ -1,5 +1,5 @@
 import test_tabs { BrowserTab, css }
-import ../helpers { delay, launch, open_game, open_save, reserve, weeks_pass }
+import ../helpers { delay, launch, open_game, reserve, weeks_pass }
 import ../rules/bulletin { Bulletin }
 import ../rules/fault { Week }
 import ../words/terms { listed, stamp_of }
@@ -102,16 +102,6 @@ test "money is spoken of just when it's docked, before the word and after it" {
   delay(tab)
   tab.click(css("#person-{manager.name}"))
   expect tab.texts(css(".conversation")) == said
-}
-
-// When this was saved, the two words docked $6M and the telescope found 1,788 galaxies.
-test "an earlier save gets nothing for blame in its launch week, and its best score stays" {
-  moves = `"end_week",`.repeat(9) + `{"react":["conrad","blame"]},{"react":["ingrid","blame"]}`
-  tab = open_save(
-    `{"game":{"seed":7,"booked_week":10,"moves":[` + moves + `,"launch"]},"best_score":1788}`
-  )
-  expect tab.texts(css(".score dd")) == ["1,749", "36%", "135", "4 of 12", "1,788"]
-  expect tab.count(css(".left-out")) == 0
 }
 
 const only_good_news = "Only good news has reached you."

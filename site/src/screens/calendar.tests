@@ -1,4 +1,4 @@
-import test_tabs { css, open_tab }
+import test_tabs { css }
 import ../helpers { delay, moves_until, open_game, weeks_pass }
 
 with test_tabs
@@ -19,15 +19,6 @@ test "a delay costs seven million once it's agreed to, and week 16 is the last" 
   delay(tab)
   expect tab.texts(css(".figures dd")) == ["25 April, week 16", "$123M"]
   expect tab.count(css(".timeline li")) == 16 and tab.is_disabled("Delay")
-}
-
-test "two tabs share one game, and so one visit" {
-  first = open_game()
-  second = open_tab("/")
-  first.click(css("#line-a1"))
-  second.click(css("#line-b1"))
-  first.click("Visit the workshop")
-  expect second.is_visible("This week's visit went to A1.")
 }
 
 test "the timeline marks the hearings that were held and are to come, by the date as it stands" {

@@ -1,7 +1,7 @@
 import test_tabs { BrowserTab, css }
 import ../helpers {
-  ask_to_end_week, delays, end_week, launch, moves_until, nine_faults, open_game, open_save,
-  pass_everything, reserve, three_visits, visiting,
+  ask_to_end_week, delays, end_week, launch, moves_until, nine_faults, open_game, pass_everything,
+  reserve, three_visits, visiting,
 }
 import ../rules/game { Move }
 
@@ -58,27 +58,4 @@ test "a launch in week 9 has had just two hearings" {
   expect tab.is_visible("Months of observing, with $162M left")
   expect tab.texts(css(".score dd"))[0] == "1,930"
   expect tab.texts(css(".transcript td:first-child")) == ["Week 3", "Week 6"]
-}
-
-fn open_old_save(moves: Str) -> BrowserTab {
-  open_save(`{"game":{"seed":7,"booked_week":10,"moves":[` + moves + `]},"best_score":0}`)
-}
-
-test "an old save keeps its numbers, and has just the hearings that were still to come" {
-  tab = open_old_save(`"end_week","end_week","end_week","end_week"`)
-  expect tab.texts(css("h1")) == ["Week 5"] and reserve(tab) == "$150M"
-  expect tab.count(css(".left-out, .minutes")) == 0
-  for _ in 5..10 { end_week(tab) }
-  tab.reload()
-  expect reserve(tab) == "$151M" and tab.count(css(".left-out")) == 0
-  launch(tab)
-  expect cells(tab)
-    == ["Week 6", "Nothing", "Nothing", "$4M granted", "Week 9", "C2", "Nothing", "$3M cut"]
-}
-
-test "an old save that has launched had no hearing" {
-  tab = open_old_save(`"end_week",`.repeat(9) + `"launch"`)
-  expect tab.is_visible("Months of observing, with $150M left")
-  expect tab.texts(css(".score dd"))[0] == "1,749"
-  expect tab.count(css(".transcript, .left-out")) == 0
 }

@@ -1,8 +1,9 @@
 // These play the same moves on two telescopes that have the same managers and different faults.
 // A search found pairs of seeds whose memos stay the same, so any difference on the page is a leak.
 import test_tabs { BrowserTab, css }
-import ../helpers { ask_to_end_week, go, launch_button, open_game, store_text, stored_text }
-import ../rules/game { Move }
+import ./helpers { ask_to_end_week, go, launch_button, open_game, store_text, stored_text }
+import ./rules/chart { Manager, Mirror }
+import ./rules/game { Move }
 
 with test_tabs
 

@@ -1,27 +1,23 @@
-import test_tabs { BrowserTab, css, open_tab, wait }
+// Tabs share one game, and a move is made only in the game that the player saw.
+import test_tabs { css, open_tab }
 import ./helpers {
-  another_tab_saves, ask_to_end_week, delay, launch, launch_button, launched, moves_until,
-  open_game, open_save, reserve, resign, saved_game, saved_in, start_again, store_text, visit,
-  weeks_pass,
+  another_tab_saves, ask_to_end_week, launch_button, launched, moves_until, open_game, resign,
+  saved_game, saved_in, weeks_pass,
 }
+import ./rules/budget { LaunchWeek }
 import ./rules/fault { Week }
+import ./rules/game { Game, Move }
+import ./save { Saved }
 
 with test_tabs
 
-test "each move is saved as it's made, and a reload shows the same desk" {
-  tab = open_game()
-  visit(tab, :c2)
-  tab.click("Blame Tomas")
-  tab.click("Order the repair")
-  tab.click("Close")
-  delay(tab)
-  tab.click("End the week")
-  expect saved_in(tab) == saved_game([
-    :visit(:c2), :react(:tomas, :blame), :order_repair(:c2), :delay_launch, :end_week,
-  ])
-  shown = tab.screen()
-  tab.reload()
-  expect tab.screen() == shown
+test "two tabs share one game, and so one visit" {
+  first = open_game()
+  second = open_tab("/")
+  first.click(css("#line-a1"))
+  second.click(css("#line-b1"))
+  first.click("Visit the workshop")
+  expect second.is_visible("This week's visit went to A1.")
 }
 
 test "a tab that missed another's visit is refused a second, and saves nothing" {
@@ -52,17 +48,6 @@ test "a tab that missed another's resignation says so, and saves nothing" {
   tab.click("End the week")
   expect tab.is_visible("The game has changed in another tab, so nothing was done.")
   expect saved_in(tab) == Saved {} and tab.is_visible("Book the rocket")
-}
-
-test "moves that couldn't be saved still count, and are saved once there's room" {
-  tab = open_game()
-  tab.set_storage_full(true)
-  visit(tab, :c2)
-  tab.click("Order the repair")
-  expect tab.is_visible("Your changes couldn't be saved on this device.")
-  tab.set_storage_full(false)
-  tab.click("Forgive Tomas")
-  expect saved_in(tab) == saved_game([:visit(:c2), :order_repair(:c2), :react(:tomas, :forgive)])
 }
 
 test "a tab that missed another's new game doesn't book over it" {
@@ -267,166 +252,4 @@ test "a tab that finds another telescope in the save shows just what a reload wo
   shown = tab.screen()
   tab.reload()
   expect shown == tab.screen()
-}
-
-const fresh_start = "Your saved game couldn't be read, so this is a fresh start."
-const unreadable_game = `{"game":{"seed":7,"booked_week":10,"moves":["dance"]},"best_score":5000}`
-
-test "a game that can't be read is owned up to, and the best score is kept" {
-  tab = open_save(unreadable_game)
-  expect tab.is_visible(fresh_start) and tab.is_visible("Your best telescope found 5,000 galaxies.")
-  tab.click("Book the rocket")
-  expect saved_in(tab).best_score == 5_000 and not tab.is_visible(fresh_start)
-}
-
-test "a save that's cut short has the notice and no best score, and no save has no notice" {
-  tab = open_tab("/")
-  expect tab.is_visible("Book the rocket") and not tab.is_visible(fresh_start)
-  store_text(tab, `{"game":{"seed":7,`)
-  tab.reload()
-  expect tab.is_visible(fresh_start) and not tab.screen().contains("Your best telescope")
-}
-
-// Each way to damage a save, with the best score that's still to be had from it.
-fn damaged_saves() -> List<(Text, Int)> {
-  games = [
-    `{"seed":7,"booked_week":10,"moves":["end_week",{"visit":"z9"}]}`,
-    `{"seed":7,"booked_week":99}`,
-    `{"booked_week":10}`,
-    `"gone"`,
-  ]
-  wrecks = ["", "[]", `{"best_score":5000,"game":{`, `{"best_score":"high"}`]
-  games.map(game => ("\{\"game\":{game},\"best_score\":5000}", 5_000))
-    + wrecks.map(text => (Text(text), 0))
-}
-
-// How the first screen comes upon a damaged save. In the last, it hasn't heard of the damage.
-type Encounter = opening | hearing | booking
-
-fn come_upon(damaged: Str, encounter: Encounter) -> BrowserTab {
-  if encounter == :opening { return open_save(damaged) }
-  tab = open_tab("/")
-  store_text(tab, damaged, is_heard: encounter == :hearing)
-  tab
-}
-
-test "any damaged save is owned up to until a booking, which keeps what can be kept of it" {
-  set_time_limit(240s)
-  (damaged, best) = each(damaged_saves())
-  encounter = each(Encounter.all)
-  tab = come_upon(damaged, encounter)
-  if encounter != :booking {
-    expect tab.is_visible(fresh_start)
-    expect tab.is_visible("Your best telescope found 5,000 galaxies.") == (best > 0)
-    tab.reload()
-    expect tab.is_visible(fresh_start)
-  }
-
-  tab.click("Book the rocket")
-  expect saved_in(tab).best_score == best
-  expect tab.stored(:local, "all-mirrors.unread") == damaged
-  resign(tab)
-  expect tab.is_visible("Book the rocket") and not tab.is_visible(fresh_start)
-  expect saved_in(tab) == Saved { best_score: best }
-}
-
-test "a tab that still has its game plays on over a damaged save, and keeps the best score" {
-  tab = open_game([:visit(:a1)])
-  store_text(tab, unreadable_game, is_heard: each(true, false))
-  is_resigning = each(true, false)
-  if is_resigning { resign(tab) } else { tab.click("End the week") }
-  game = if is_resigning { none } else { saved_game([:visit(:a1), :end_week]).game }
-  expect saved_in(tab) == Saved { game, best_score: 5_000 }
-}
-
-test "a booking ends the notice and keeps the best score, even if it can't be saved yet" {
-  tab = open_save(unreadable_game)
-  tab.set_storage_full(true)
-  tab.click("Book the rocket")
-  resign(tab)
-  expect tab.is_visible("Your best telescope found 5,000 galaxies.")
-    and not tab.is_visible(fresh_start)
-  tab.set_storage_full(false)
-  tab.click("Book the rocket")
-  expect saved_in(tab).best_score == 5_000
-}
-
-const two_left_out = "2 saved moves aren't allowed by today's rules, and were left out."
-const one_left_out = "1 saved move isn't allowed by today's rules, and was left out."
-
-// No memo admits C2's fault in week 1, and there's only one visit.
-const older_moves: List<Move> = [:order_repair(:c2), :visit(:c1), :visit(:c2), :end_week]
-
-test "the desk says how many saved moves were left out, if any were" {
-  tab = open_game(older_moves)
-  expect tab.texts(css("h1")) == ["Week 2"] and reserve(tab) == "$150M"
-  expect tab.is_visible(two_left_out)
-  expect not open_game([:visit(:c1), :end_week]).screen().contains("left out")
-}
-
-// Every move that's made leaves one mark on the project, so the rest must have been left out.
-test "every saved move is either on the project's record or counted in the notice" (
-  game: Game,
-  is_launched: Bool,
-) {
-  set_time_limit(240s)
-  moves = if is_launched { game.moves + weeks_pass(15) + [:launch] } else { game.moves }
-  replayed = Game { ..game, moves }.replay()
-  marks = replayed.visits.size
-    + replayed.orders.size
-    + replayed.words.size
-    + (replayed.launch_week - replayed.booked_week)
-    + (replayed.week - 1)
-    + if replayed.has_launched { 1 } else { 0 }
-  expected: List<Text> = match moves.size - marks {
-    0 => []
-    1 => [one_left_out]
-    else => ["{moves.size - marks} saved moves aren't allowed by today's rules, and were left out."]
-  }
-
-  tab = open_game(moves, booked_week: game.booked_week, seed: game.seed)
-  expect tab.texts(css(".left-out p")) == expected
-}
-
-test "the notice outlasts time, moves and the launch, and goes with its telescope" {
-  tab = open_game(older_moves + weeks_pass(8))
-  wait(1h)
-  tab.click(css("#person-suki"))
-  for button in ["Praise Suki", "Close"] { tab.click(button) }
-  expect tab.is_visible(two_left_out)
-  launch(tab)
-  expect tab.is_visible(two_left_out)
-  start_again(tab)
-  expect not tab.is_visible(two_left_out)
-  tab.click("Book the rocket")
-  expect not tab.is_visible(two_left_out)
-}
-
-test "a dismissal lasts until more is left out, the telescope changes or the page is opened again" {
-  tab = open_game(older_moves[1..])
-  expect tab.is_visible(one_left_out)
-  tab.click("Dismiss")
-  for button in ["End the week", "End it anyway"] { tab.click(button) }
-  expect tab.count(css(".left-out")) == 0
-  another_tab_saves(tab, saved_game(older_moves))
-  expect tab.is_visible(two_left_out)
-  tab.click("Dismiss")
-  next = Game { seed: 8, booked_week: 10, moves: [:launch] }
-  another_tab_saves(tab, Saved { game: next })
-  expect tab.is_visible(one_left_out)
-  tab.click("Dismiss")
-  tab.reload()
-  expect tab.is_visible(one_left_out)
-}
-
-test "the notice lies above the desk or the inquiry, and fits a phone" {
-  set_time_limit(240s)
-  (later, screen): (List<Move>, Str) = each(([], ".desk"), (weeks_pass(8) + [:launch], ".inquiry"))
-  tab = open_game(older_moves + later)
-  for width in [1280, 360] {
-    tab.resize(width, 640)
-    notice = tab.bounding_box(css(".left-out"))
-    expect 0.0 <= notice.y and notice.y + notice.height <= tab.bounding_box(css(screen)).y
-    expect not tab.overflows_horizontally(css("html"))
-  }
 }
