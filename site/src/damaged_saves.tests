@@ -8,21 +8,6 @@ with test_tabs
 const fresh_start = "Your saved game couldn't be read, so this is a fresh start."
 const unreadable_game = `{"game":{"seed":7,"booked_week":10,"moves":["dance"]},"best_score":5000}`
 
-test "a saved game that can't be read gives a fresh start" {
-  tab = open_game()
-  store_text(tab, `{"game": {"seed": 7, "booked_week": 99}}`)
-  tab.reload()
-  tab.click("Book the rocket")
-  expect tab.texts(css("h1")) == ["Week 1"]
-}
-
-test "a game that can't be read is owned up to, and the best score is kept" {
-  tab = open_save(unreadable_game)
-  expect tab.is_visible(fresh_start) and tab.is_visible("Your best telescope found 5,000 galaxies.")
-  tab.click("Book the rocket")
-  expect saved_in(tab).best_score == 5_000 and not tab.is_visible(fresh_start)
-}
-
 test "a save that's cut short has the notice and no best score, and no save has no notice" {
   tab = open_tab("/")
   expect tab.is_visible("Book the rocket") and not tab.is_visible(fresh_start)
@@ -35,11 +20,18 @@ test "a save that's cut short has the notice and no best score, and no save has 
 fn damaged_saves() -> List<(Text, Int)> {
   games = [
     `{"seed":7,"booked_week":10,"moves":["end_week",{"visit":"z9"}]}`,
+    `{"seed":7,"booked_week":10,"moves":["dance"]}`,
     `{"seed":7,"booked_week":99}`,
     `{"booked_week":10}`,
     `"gone"`,
   ]
-  wrecks = ["", "[]", `{"best_score":5000,"game":{`, `{"best_score":"high"}`]
+  wrecks = [
+    "",
+    "[]",
+    `{"best_score":5000,"game":{`,
+    `{"best_score":"high"}`,
+    `{"game": {"seed": 7, "booked_week": 99}}`,
+  ]
   games.map(game => ("\{\"game\":{game},\"best_score\":5000}", 5_000))
     + wrecks.map(text => (Text(text), 0))
 }
@@ -67,6 +59,7 @@ test "any damaged save is owned up to until a booking, which keeps what can be k
   }
 
   tab.click("Book the rocket")
+  expect tab.texts(css("h1")) == ["Week 1"] and not tab.is_visible(fresh_start)
   expect saved_in(tab).best_score == best
   expect tab.stored(:local, "all-mirrors.unread") == damaged
   resign(tab)

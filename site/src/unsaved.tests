@@ -19,17 +19,6 @@ fn dismiss_only(tab: BrowserTab, notice: Str) {
   expect not tab.is_visible(notice)
 }
 
-test "moves that couldn't be saved still count, and are saved once there's room" {
-  tab = open_game()
-  tab.set_storage_full(true)
-  visit(tab, :c2)
-  tab.click("Order the repair")
-  expect tab.is_visible("Your changes couldn't be saved on this device.")
-  tab.set_storage_full(false)
-  tab.click("Forgive Tomas")
-  expect saved_in(tab) == saved_game([:visit(:c2), :order_repair(:c2), :react(:tomas, :forgive)])
-}
-
 test "each move that isn't saved brings the notice back, until a save takes them all" {
   tab = open_game(weeks_pass(2), booked_week: 8)
   tab.set_storage_full(true)
