@@ -1,6 +1,8 @@
-// Plays random games beside a director's notebook, which follows the ticket's words. It's kept from
-// what the desk showed each week, and never asks the rules about a hearing.
+// Plays random games beside a director's notebook, which follows the rules in README.md. It's kept
+// from what the desk showed each week, and never asks the rules about a hearing or the forecast.
 import ./budget { LaunchWeek }
+import ./chart { Manager, Mirror }
+import ./debrief { Debrief }
 import ./mind { Reaction }
 import ./project { Forecast, Project }
 
@@ -20,6 +22,16 @@ type Notebook {
   disclosed: Set<Mirror> = Set(),
   seen: Set<Mirror> = Set(),
   least_severity: Map<Mirror, Int> = Map(),
+}
+
+fn Notebook.is_back(self, mirror: Mirror, week: Int) -> Bool {
+  @due_back.get(mirror) is some(back) and back <= week
+}
+
+fn Notebook.cover_ups(self, launch_week: Int) -> List<Mirror> {
+  Mirror.all.filter(
+    it => @passed.has(it) and not @disclosed.has(it) and not @is_back(it, launch_week)
+  )
 }
 
 fn play_until_friday(edit project: Project, edit notebook: Notebook, turn: Turn) {
@@ -59,9 +71,7 @@ fn note_severities(project: Project, edit notebook: Notebook) {
 
 fn expect_hearing(edit project: Project, edit notebook: Notebook, turn: Turn) {
   week = project.week
-  listed = Mirror.all.filter(
-    it => notebook.known.has(it) and not (notebook.due_back.get(it) is some(back) and back <= week)
-  )
+  listed = Mirror.all.filter(it => notebook.known.has(it) and not notebook.is_back(it, week))
   expect project.docket() == listed
 
   var passed = List<Mirror>(), reserve = project.reserve
@@ -85,11 +95,8 @@ fn expect_hearing(edit project: Project, edit notebook: Notebook, turn: Turn) {
   expect Manager.all.map(it => Int(project.inbox().fear(it))) == fears
 }
 
-test "any game's hearings, cover-ups and forecast are as the director's own notebook has them" (
-  seed: u32,
-  booked_week: LaunchWeek,
-  turns: [Turn; 16],
-) {
+// This compares each hearing with the notebook on the way.
+fn play_until_launch(seed: u32, booked_week: LaunchWeek, turns: [Turn]) -> (Project, Notebook) {
   var project = Project(seed, booked_week), notebook = Notebook {}
   for turn in turns {
     play_until_friday(edit project, edit notebook, turn)
@@ -104,23 +111,40 @@ test "any game's hearings, cover-ups and forecast are as the director's own note
     }
   }
 
-  forecast = project.forecast()
+  (project, notebook)
+}
+
+fn debrief_of(take project: Project) -> Debrief {
   project.launch()
-  debrief = project.debrief() else panic("it didn't launch")
-  cover_ups = Mirror.all.filter(
-    it => notebook.passed.has(it)
-      and not notebook.disclosed.has(it)
-      and not (notebook.due_back.get(it) is some(back) and back <= project.week)
-  )
+  project.debrief() else panic("it didn't launch")
+}
+
+test "any game's hearings and cover-ups are as the director's own notebook has them" (
+  seed: u32,
+  booked_week: LaunchWeek,
+  turns: [Turn; 16],
+) {
+  (project, notebook) = play_until_launch(seed, booked_week, turns)
+  (debrief, cover_ups) = (debrief_of(project), notebook.cover_ups(project.week))
   expect debrief.cover_ups() == cover_ups
   expect debrief.months() == max(60 + project.reserve / 2 - 12 * cover_ups.size, 0)
+}
 
-  notebook.least_severity.retain(
-    (it, _) => not (notebook.due_back.get(it) is some(back) and back <= project.week)
-  )
-  sharpness = 40_000 / (400 + notebook.least_severity.values().sum())
+test "any game's forecast is as the notebook has it, and the launch never does better" (
+  seed: u32,
+  booked_week: LaunchWeek,
+  turns: [Turn; 16],
+) {
+  (project, notebook) = play_until_launch(seed, booked_week, turns)
+  (debrief, cover_ups) = (debrief_of(project), notebook.cover_ups(project.week))
+  var severity = 0
+  for mirror, least in notebook.least_severity {
+    if not notebook.is_back(mirror, project.week) { severity += least }
+  }
+
+  sharpness = 40_000 / (400 + severity)
   months = debrief.months()
   galaxies = sharpness * sharpness * months / 100
-  expect forecast == Forecast { cover_ups, sharpness, months, galaxies }
+  expect project.forecast() == Forecast { cover_ups, sharpness, months, galaxies }
   expect debrief.sharpness() <= sharpness and debrief.galaxies() <= galaxies
 }
