@@ -1,4 +1,4 @@
-"""Drives the built site in Chromium, for the browser's settings that a page test can't change."""
+"""Drives the built site in Chromium, for the pixels and the settings that a page test can't reach."""
 import base64
 import contextlib
 import functools
@@ -10,6 +10,13 @@ import subprocess
 import tempfile
 import threading
 import time
+
+DRAW = """async png => {
+    const picture = await createImageBitmap(new Blob([Uint8Array.from(atob(png), it => it.charCodeAt())]))
+    const canvas = new OffscreenCanvas(picture.width, picture.height).getContext('2d', {willReadFrequently: true})
+    canvas.drawImage(picture, 0, 0)
+    return canvas
+}"""
 
 
 class Files(http.server.SimpleHTTPRequestHandler):
@@ -64,7 +71,7 @@ class Tab:
         return self.browser.call(method, params=params, **self.session)
 
     def set_media(self, features):
-        """Motion is always reduced, so that nothing is measured on its way in."""
+        """Motion is reduced unless these say otherwise, so that nothing is measured on its way in."""
         features = {"prefers-reduced-motion": "reduce", **features}
         self.call(
             "Emulation.setEmulatedMedia",
@@ -105,13 +112,16 @@ class Tab:
             self.run(f"{element}.click()")
             self.run("new Promise(done => requestAnimationFrame(() => requestAnimationFrame(done)))")
 
-    def screenshot(self, name):
-        """Also saves it in tmp/screenshots, to be looked at."""
-        png = base64.b64decode(self.call("Page.captureScreenshot")["data"])
+    def read_screenshot(self, name, reader):
+        """Gives what `reader` returns, which is a JavaScript function of a canvas with the screenshot.
+
+        The screenshot is also saved in tmp/screenshots, to be looked at.
+        """
+        png = self.call("Page.captureScreenshot")["data"]
         os.makedirs("tmp/screenshots", exist_ok=True)
         with open(f"tmp/screenshots/{name}.png", "wb") as file:
-            file.write(png)
-        return png
+            file.write(base64.b64decode(png))
+        return self.run(f"({DRAW})({json.dumps(png)}).then({reader})")
 
 
 @contextlib.contextmanager

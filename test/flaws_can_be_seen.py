@@ -4,24 +4,12 @@
 A page test can't: it counts a transparent element as visible, and reads only a canvas's pixels.
 """
 import math
-import re
-import struct
-import subprocess
 import sys
-import zlib
+
+from chromium import Tab, open_browser
 
 # Telescope 7, left alone and launched in week 10, has these flaws (site/src/helpers.tests).
 FLAWED = {"A1", "B1", "C1", "A2", "C2", "C3", "A4", "C4", "A5", "C5", "B6", "C6"}
-
-SCREENSHOT = "tmp/screenshots/settled.png"
-STEPS = "; ".join([
-    "tab = open_game(weeks_pass(9))",
-    'tab.click(css("button", text: "Launch"))',
-    'tab.click("Go")',
-    "wait(15s)",
-    'tab.screenshot("settled")',
-    'tab.bounding_box(css(".picture"))',
-])
 
 # The picture is 800 units wide, and each flaw lies within this many of its mirror's place.
 REACH = 50
@@ -32,6 +20,15 @@ LIT = 80
 # A flaw has to light this share of its place. The thinnest lights 6%, and a spike of the star 2%.
 LEAST_SHARE = 0.04
 
+# It gives the picture's size, and the brightness of its pixels, a row after another.
+READ = """canvas => {
+    const box = document.querySelector('.picture').getBoundingClientRect()
+    const [x, y, size] = [box.x, box.y, box.width].map(Math.round)
+    const {data} = canvas.getImageData(x, y, size, size)
+    const brightness = at => (data[4 * at] + data[4 * at + 1] + data[4 * at + 2]) / 3
+    return [size, Array.from({length: size * size}, (_, at) => brightness(at))]
+}"""
+
 
 def places():
     """Each mirror's place, in the picture's units from the star."""
@@ -41,40 +38,12 @@ def places():
             yield f"{ring}{bay + 1}", distance * math.sin(angle), -distance * math.cos(angle)
 
 
-def paeth(left, above, corner):
-    return min((left, above, corner), key=lambda near: abs(left + above - corner - near))
-
-
-def brightness_rows(png):
-    width, height, depth, color, _, _, interlace = struct.unpack(">IIBBBBB", png[16:29])
-    assert depth == 8 and color in (2, 6) and not interlace, "the screenshot isn't plain RGB"
-    packed, at = b"", 8
-    while at < len(png):
-        size, kind = struct.unpack(">I4s", png[at:at + 8])
-        if kind == b"IDAT":
-            packed += png[at + 8:at + 8 + size]
-        at += size + 12
-
-    data = zlib.decompress(packed)
-    step = 3 if color == 2 else 4
-    stride = width * step + 1
-    rows, last = [], bytes(width * step)
-    for start in range(0, height * stride, stride):
-        method, row = data[start], bytearray(data[start + 1:start + stride])
-        for i, above in enumerate(last):
-            left, corner = (row[i - step], last[i - step]) if i >= step else (0, 0)
-            if method == 4:
-                row[i] = (row[i] + paeth(left, above, corner)) % 256
-            else:
-                row[i] = (row[i] + (0, left, above, (left + above) // 2)[method]) % 256
-        rows.append([sum(row[i:i + 3]) / 3 for i in range(0, len(row), step)])
-        last = row
-    return rows
-
-
-def lit_share(rows, x, y, radius):
+def lit_share(size, brightness, x, y):
+    """The share of a place that's lit, for a picture that's `size` pixels wide."""
+    scale = size / 800
+    x, y, radius = (400 + x) * scale, (400 + y) * scale, REACH * scale
     pixels = [
-        rows[row][column]
+        brightness[row * size + column]
         for row in range(int(y - radius), int(y + radius) + 1)
         for column in range(int(x - radius), int(x + radius) + 1)
         if math.hypot(column - x, row - y) <= radius
@@ -82,31 +51,29 @@ def lit_share(rows, x, y, radius):
     return sum(pixel >= LIT for pixel in pixels) / len(pixels)
 
 
-def main():
-    command = ["stet", "eval", "site/src/drawings/first_light.stet", STEPS]
-    run = subprocess.run(command, capture_output=True, text=True)
-    frame = re.search(r"BoundingBox \{ x: ([\d.]+), y: ([\d.]+), width: ([\d.]+)", run.stdout)
-    if not frame:
-        sys.exit(f"The picture couldn't be taken.\n{run.stdout}{run.stderr}")
+def settled_picture(browser):
+    """The animations are left to run, since one of them could end with a flaw hidden."""
+    tab = Tab(browser, 1280, 800)
+    tab.set_media({"prefers-reduced-motion": "no-preference"})
+    tab.open_game(["end_week"] * 9, booked_week=10)
+    tab.click("Launch", "Go")
+    tab.wait_for("document.querySelector('.picture')")
+    tab.wait_for("document.getAnimations().every(it => it.playState == 'finished')")
+    return tab.read_screenshot("settled", READ)
 
-    left, top, width = map(float, frame.groups())
-    scale = width / 800
-    with open(SCREENSHOT, "rb") as file:
-        rows = brightness_rows(file.read())
+
+def problems(browser):
+    size, brightness = settled_picture(browser)
 
     # The sound mirrors have to come out dark, so that a bright sky can't pass for a flaw.
-    seen = set()
     for mirror, x, y in places():
-        share = lit_share(rows, left + (400 + x) * scale, top + (400 + y) * scale, REACH * scale)
+        share = lit_share(size, brightness, x, y)
         print(f"{mirror} is {share:.1%} lit")
-        if share >= LEAST_SHARE:
-            seen.add(mirror)
-
-    if seen != FLAWED:
-        sys.exit(
-            f"In {SCREENSHOT}, these flaws can't be seen: {sorted(FLAWED - seen)}. "
-            f"These sound mirrors are lit: {sorted(seen - FLAWED)}."
-        )
+        if mirror in FLAWED and share < LEAST_SHARE:
+            yield f"In tmp/screenshots/settled.png, {mirror}'s flaw can't be seen"
+        if mirror not in FLAWED and share >= LEAST_SHARE:
+            yield f"In tmp/screenshots/settled.png, {mirror} is sound, but its place is lit"
 
 
-main()
+with open_browser() as browser:
+    sys.exit("\n".join(problems(browser)) or None)

@@ -5,9 +5,7 @@ A drawing's text keeps its own color whatever is behind it, and a mark that's on
 loses its color. So the text has to stand out, the marks have to show, and two marks have to match
 if they usually do. Those side by side that usually differ have to differ still.
 """
-import base64
 import itertools
-import json
 import sys
 
 from chromium import Tab, open_browser
@@ -41,10 +39,7 @@ FIND = """(() => {
 })()"""
 
 # It gives each thing's colors in the screenshot, and the commonest of those in its middle.
-READ = """async png => {
-    const picture = await createImageBitmap(new Blob([Uint8Array.from(atob(png), it => it.charCodeAt())]))
-    const canvas = new OffscreenCanvas(picture.width, picture.height).getContext('2d', {willReadFrequently: true})
-    canvas.drawImage(picture, 0, 0)
+READ = """canvas => {
     const colors = ({x, y, width, height}, inset) => {
         const [left, top] = [x + inset * width, y + inset * height].map(Math.round)
         const size = [width, height].map(it => Math.max(1, Math.round(it * (1 - 2 * inset))))
@@ -90,8 +85,8 @@ def check(tab, screen):
     tab.run(FIND)
     for theme, page_color in [("light", 0xFFFFFF), ("dark", 0x000000)]:
         tab.set_media({"forced-colors": "active", "prefers-color-scheme": theme})
-        png = base64.b64encode(tab.screenshot(f"forced-{theme}-{screen}")).decode()
-        if found := sorted(set(faults(tab.run(f"({READ})({json.dumps(png)})"), page_color))):
+        things = tab.read_screenshot(f"forced-{theme}-{screen}", READ)
+        if found := sorted(set(faults(things, page_color))):
             yield f"In {screen}, on a {theme} theme, there are {len(found)} faults: {'; '.join(found[:8])}"
     tab.set_media({})
 
