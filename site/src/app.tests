@@ -1,5 +1,8 @@
 import test_tabs { BrowserTab, css, open_tab, wait }
-import ./helpers { launch, launched, open_game, pass_everything, visit, weeks_pass }
+import ./helpers {
+  end_weeks_and_launch, launch, launched, open_game, open_save, pass_everything, reserve, visit,
+  weeks_pass,
+}
 import ./rules/chart { Mirror }
 
 with test_tabs
@@ -12,6 +15,24 @@ test "a later launch date leaves a smaller reserve" {
   tab.click("Book the rocket")
   tab.reload()
   expect tab.texts(css(".figures dd")) == ["25 April, week 16", "$126M"]
+}
+
+test "the example in README.md plays as it says" {
+  tab = open_save(`{"game":{"seed":7,"booked_week":10}}`)
+  expect tab.texts(css("h1")) == ["Week 1"] and reserve(tab) == "$150M"
+  expect tab.count(css(".line .is-ready")) == 18
+  expect tab.texts(css("#line-c2 .sentence")) == ["On track, with its paperwork in order."]
+  visit(tab, :c2)
+  expect tab.texts(css(".finding b")) == ["Wrong curve, severity 35"]
+  expect tab.texts(css(".occasion"))[1..] == List.filled(2, Text("Caught passing C2 as ready."))
+  for button in ["Forgive Ingrid", "Forgive Conrad"] { tab.click(button) }
+  expect tab.texts(css(".effect")) == ["Fear falls from 5 to 2.", "Fear falls from 7 to 4."]
+  for button in ["Order the repair", "Close"] { tab.click(button) }
+  expect reserve(tab) == "$142M"
+  end_weeks_and_launch(tab)
+  expect tab.count(css(".flaw")) == 11 and tab.texts(css(".score dd"))[0] == "1,805"
+  for button in [css("#flaw-b1"), "Unfold", "Unfold", "Unfold"] { tab.click(button) }
+  expect tab.texts(css(".said"))[3].starts_with("The scratch runs from edge to edge.")
 }
 
 test "on a phone, the desk opens at its top" {
